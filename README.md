@@ -1,0 +1,3 @@
+# Records That Fade
+
+An HTTP service for an archive whose records lose detail with age. SPEC.md has the brief.
