@@ -7,6 +7,7 @@ import server/config
 import server/http
 import server/members
 import server/saved_state
+import ./access { Role }
 import ./routes/accounts
 import ./routes/forms
 import ./state { database }
@@ -27,13 +28,14 @@ fn main() {
   port = settings.port("PORT") else 8080
   http_config = http.Config {
     max_body: 131_072,
+    staff_role: Role.admin.code,
     logged_params: ["id"],  // The log shows each write's :id, so it mustn't be a secret.
   }
 
   // Check the settings first, since opening the data may upgrade it, and that can't be undone.
   http_config.validate(host)
   with saved_state.Store = database.open() {
-    members.add_admin_from_env("ADMIN_NAME", "ADMIN_PASSWORD", database)
+    members.add_admin_from_env("ADMIN_NAME", "ADMIN_PASSWORD", database, role: Role.admin.code)
     cores.each(config.core_count(port), _ => {
       http.serve(
         host,

@@ -2,6 +2,7 @@
 // synced to a log on disk before its response is sent.
 import server/saved_state { Tx }
 import server/store
+import ./access { Role }
 import ./form { Form }
 
 pub type State { pub forms: store.Table<Text, Form> = store.Table() }
@@ -20,5 +21,9 @@ pub State is saved_state.Stored {
 
     forms_stay = forms.all_changes(before.forms, (_, _, form) => form is not none)
     tx.guard_rule("a form is never removed", forms_stay)
+
+    is_officer = tx.role == Role.officer.code
+    forms_by_officer = forms.all_changes(before.forms, (_, _, _) => is_officer)
+    tx.guard_rule("only an officer defines a form", forms_by_officer)
   }
 }

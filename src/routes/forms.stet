@@ -1,16 +1,32 @@
 // Defining form types.
-import server/http { Request, Response, SignedIn }
+import error
+import json { Json }
+import server/http { Request, Response }
 import server/verbs { Verbs }
+import /src/access { Officer, Reader }
 import /src/form { Form, Name }
 import /src/state { database }
 
-pub fn add_routes(edit router: http.Router<Text>) { router.write("PUT /forms/:name", define) }
+pub fn add_routes(edit router: http.Router<Text>) {
+  // allow(mass-assignment): whoever defines a form sets all of it.
+  router.write("PUT /forms/:name", define)
+  router.read("GET /forms/:name", show)
+  router.read("GET /forms", list)
+}
 
-fn define(caller: SignedIn<Text>, request: Request, name: Name, form: Form) -> Response {
+fn define(officer: Officer, request: Request, name: Name, form: Form) -> Response {
   form.validate()
-  database.write(request, caller, (state, _) => {
+  database.write(request, officer.caller, (state, _) => {
     status: u16 = if state.forms.has(name) { 200 } else { 201 }
     state.forms.put(name, form)
     http.json_of(status, form)
   })
+}
+
+fn show(_: Reader, name: Name) -> Form { error.found(database.state().forms.get(name)) }
+
+data FormNames is Json { forms: List<Text> }
+
+fn list(_: Reader, request: Request) -> FormNames {
+  database.read(request, state => FormNames { forms: state.forms.all().keys() })
 }

@@ -1,0 +1,36 @@
+// Tests of the whole service. Each module in src/routes/ has the tests of its own routes.
+import server/scenarios { anonymous, served_routes }
+import ./scene { hire, with_server }
+
+with scenarios
+
+// Who may use each route that isn't for everyone who has an account.
+const allowed: List<(Text, List<Role>)> = [
+  ("GET /users", [:admin]),
+  ("POST /users", [:admin]),
+  ("DELETE /users/:id", [:admin]),
+  ("PUT /forms/:name", [:officer]),
+  ("GET /forms/:name", [:researcher, :officer, :legal]),
+  ("GET /forms", [:researcher, :officer, :legal]),
+]
+
+const unrestricted: List<Text> = ["POST /login", "POST /logout", "PUT /me/password", "GET /healthz"]
+
+test "each route refuses exactly the roles that may not use it" {
+  with_server(() => {
+    clients = Role.all.map(role => (role, hire(role)))
+    for (method, pattern) in served_routes() {
+      route = "{method} {pattern}"
+      if unrestricted.has(route) { continue }
+
+      (_, roles) =
+        allowed.first_where(((listed, _)) => listed == route) else panic("{route} isn't listed")
+      path = pattern.replace(":", "")
+      body = if method == "GET" { "" } else { `{}` }
+      expect anonymous().call(method, path, body).status() == 401
+      for (role, client) in clients {
+        expect (client.call(method, path, body).status() == 403) == not roles.has(role)
+      }
+    }
+  })
+}

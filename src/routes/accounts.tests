@@ -1,0 +1,27 @@
+import server/scenarios { anonymous }
+import /src/scene { hire, signed_in, with_server }
+
+with scenarios
+
+test "an admin adds people with a role, and can shut them out" {
+  with_server(() => {
+    (admin, officer) = (signed_in("root"), hire(:officer))
+    users = admin.get("/users")
+    expect users.text_at("users.0.role") == "admin" and users.text_at("users.1.role") == "officer"
+    expect officer.get("/forms").status() == 200
+
+    expect admin.delete("/users/{users.text_at("users.1.id")}").status() == 204
+    expect officer.get("/forms").status() == 401
+    expect admin.delete("/users/{users.text_at("users.0.id")}").status() == 403
+    expect admin.delete("/users/nobody").status() == 404
+  })
+}
+
+test "someone can replace the password that the admin gave them" {
+  with_server(() => {
+    change = `{"old_password":"legal password","new_password":"only I know this"}`
+    expect hire(:legal).put("/me/password", change).status() == 200
+    expect anonymous().post("/login", "name=legal&password=legal+password", :form).status() == 401
+    expect anonymous().post("/login", "name=legal&password=only+I+know+this", :form).status() == 200
+  })
+}
