@@ -1,6 +1,7 @@
 // A form type: the fields that its records have.
 import error
 import json { Json }
+import ./value { Kind }
 
 const name_characters = ascii_set_where(c => c is 'a'..='z' | '0'..='9' | '_' | '-')
 
@@ -8,8 +9,6 @@ const name_characters = ascii_set_where(c => c is 'a'..='z' | '0'..='9' | '_' | 
 pub type Name = Text
   where 1 <= it.size <= 64 and it.bytes.all(c => name_characters.has(c)),
     "must be 1 to 64 of a-z, 0-9, _ and -"
-
-pub type Kind = number | date | text
 
 pub data Field { name: Name, kind: Kind }
 
