@@ -1,7 +1,7 @@
-// A form type: the fields that its records have.
+// A form type: the fields that its records have, and the steps by which each loses detail.
 import error
 import json { Json }
-import ./value { Kind }
+import ./value { Detail, Kind, can_follow, suits }
 
 const name_characters = ascii_set_where(c => c is 'a'..='z' | '0'..='9' | '_' | '-')
 
@@ -10,7 +10,18 @@ pub type Name = Text
   where 1 <= it.size <= 64 and it.bytes.all(c => name_characters.has(c)),
     "must be 1 to 64 of a-z, 0-9, _ and -"
 
-pub data Field { name: Name, kind: Kind }
+pub type Count = Int where 0 <= it <= 1_000_000
+
+// This long after `event`, a field keeps only `keep`.
+pub data Step { event: Name, years: Count = 0, months: Count = 0, days: Count = 0, keep: Detail }
+
+pub type Steps = List<Step> where it.size <= 20
+
+pub data Field { name: Name, kind: Kind, steps: Steps = [] }
+  where steps.all(step => suits(step.keep, kind)), "has a step that doesn't suit its kind",
+    every later in 0..steps.size {
+      every earlier in 0..later { can_follow(steps[later].keep, steps[earlier].keep) }
+    }, "has a step that keeps detail which an earlier one removes"
 
 pub type Fields = List<Field> where 1 <= it.size <= 200
 

@@ -142,6 +142,23 @@ pub proof fn steps_combine(value: Value, kind: Kind, finer: Detail, coarser: Det
   }
 }
 
+// Nor does applying a step after a coarser one.
+pub proof fn finer_step_is_done(value: Value, kind: Kind, finer: Detail, coarser: Detail) {
+  require is_of(value, kind), suits(finer, kind), suits(coarser, kind), can_follow(coarser, finer)
+  claim coarsened(coarsened(value, kind, coarser), kind, finer) == coarsened(value, kind, coarser)
+
+  if value is :amounts(range) and finer is :band(narrow) and coarser is :band(wide) {
+    bands_line_up(range.low, narrow, wide)
+    bands_line_up(range.high, narrow, wide)
+  }
+}
+
+proof fn bands_line_up(amount: Amount, narrow: Width, wide: Width) {
+  require wide % narrow == 0
+  claim band_start(band_start(amount, wide), narrow) == band_start(amount, wide)
+  claim band_end(band_end(amount, wide), narrow) == band_end(amount, wide)
+}
+
 proof fn bands_nest(amount: Amount, narrow: Width, wide: Width) {
   require wide % narrow == 0
   claim band_start(band_start(amount, narrow), wide) == band_start(amount, wide)

@@ -29,3 +29,34 @@ test "a form's fields have different, plain names" {
     expect officer.put("/forms/wages", `{"fields":[]}`).status() == 400
   })
 }
+
+// A form with one field, whose steps keep each of `details` in turn.
+fn with_steps(kind: Str, details: [Str]) -> Text {
+  steps = details.map(detail => `{"event":"closed","years":1,"keep":` + detail + `}`).join(",")
+  `{"fields":[{"name":"a","kind":"` + kind + `","steps":[` + steps + `]}]}`
+}
+
+test "each step has to suit its field, and keep no more than the one before" {
+  with_server(() => {
+    officer = hire(:officer)
+    for good in [
+      with_steps("number", [`{"band":10}`, `{"band":50}`, `"nothing"`]),
+      with_steps("date", [`"month"`, `"year"`]),
+      with_steps("text", [`{"prefix":4}`, `{"prefix":2}`]),
+    ] {
+      expect officer.put("/forms/good", good).status() is 200 | 201
+    }
+
+    for bad in [
+      with_steps("number", [`{"band":10}`, `{"band":25}`]),
+      with_steps("number", [`"nothing"`, `{"band":10}`]),
+      with_steps("number", [`"year"`]),
+      with_steps("date", [`"year"`, `"month"`]),
+      with_steps("text", [`{"prefix":2}`, `{"prefix":4}`]),
+    ] {
+      expect officer.put("/forms/bad", bad).text_at("field") == "fields[0]"
+    }
+
+    expect officer.put("/forms/bad", with_steps("number", [`{"band":0}`])).status() == 400
+  })
+}
