@@ -37,6 +37,18 @@ pub Officer is verbs.Caller<Text> {
   }
 }
 
+// An officer or a member of the legal staff, who may see whom and what a record is about.
+pub check Custodian { pub caller: SignedIn<Text> }
+
+pub Custodian is verbs.Caller<Text> {
+  checks = ["not researcher", "not admin"]
+
+  fn admit(take by: SignedIn<Text>, _given: (), edit _tx: NoDatabase) -> Custodian {
+    require_role(by, [:officer, :legal])
+    Custodian { caller: by }
+  }
+}
+
 // Someone who may see forms, and search what remains of their records.
 pub check Reader { pub caller: SignedIn<Text> }
 

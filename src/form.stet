@@ -5,7 +5,8 @@ import ./value { Detail, Kind, can_follow, suits }
 
 const name_characters = ascii_set_where(c => c is 'a'..='z' | '0'..='9' | '_' | '-')
 
-// The name of a form, a field or an event. It has one spelling, so two names can't look alike.
+// The name of a form, a field, an event, a case or a subject. It has only one spelling, so that
+// nothing is missed for a difference in capitals or spaces.
 pub type Name = Text
   where 1 <= it.size <= 64 and it.bytes.all(c => name_characters.has(c)),
     "must be 1 to 64 of a-z, 0-9, _ and -"
@@ -33,6 +34,13 @@ pub fn Form.validate(self) {
   for at, field in @fields {
     if names.has(field.name) { fail invalid("fields[{at}].name", "is used twice") }
     names.add(field.name)
+  }
+}
+
+// Whether one form's records are also records of the other.
+pub fn Form.has_same_fields(self, other: Form) -> Bool {
+  @fields.size == other.fields.size and every at, field in @fields {
+    field.name == other.fields[at].name and field.kind == other.fields[at].kind
   }
 }
 

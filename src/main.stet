@@ -10,11 +10,13 @@ import server/saved_state
 import ./access { Role }
 import ./routes/accounts
 import ./routes/forms
+import ./routes/records
 import ./state { database }
 
 fn add_routes(edit router: http.Router<Text>) {
   accounts.add_routes(edit router)
   forms.add_routes(edit router)
+  records.add_routes(edit router)
   router.health("/healthz", () => true)
 }
 

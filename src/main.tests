@@ -12,6 +12,10 @@ const allowed: List<(Text, List<Role>)> = [
   ("PUT /forms/:name", [:officer]),
   ("GET /forms/:name", [:researcher, :officer, :legal]),
   ("GET /forms", [:researcher, :officer, :legal]),
+  ("POST /forms/:name/records", [:officer]),
+  ("GET /records/:id", [:officer, :legal]),
+  ("GET /cases/:name/records", [:officer, :legal]),
+  ("GET /subjects/:name/records", [:officer, :legal]),
 ]
 
 const unrestricted: List<Text> = ["POST /login", "POST /logout", "PUT /me/password", "GET /healthz"]

@@ -21,3 +21,34 @@ pub fn hire(role: Role) -> TestClient {
   expect signed_in("root").post("/users", user.finish()).status() == 201
   signed_in(role.name)
 }
+
+pub const tax_return = """
+  \{"fields": [
+    \{"name": "income", "kind": "number", "steps": [
+      \{"event": "closed", "years": 1, "keep": \{"band": 10000}},
+      \{"event": "closed", "years": 5, "keep": "nothing"}]},
+    \{"name": "deductions", "kind": "number"},
+    \{"name": "born", "kind": "date", "steps": [
+      \{"event": "filed", "years": 10, "keep": "year"}]},
+    \{"name": "postcode", "kind": "text", "steps": [
+      \{"event": "closed", "years": 1, "keep": \{"prefix": 3}},
+      \{"event": "closed", "years": 5, "keep": "nothing"}]}]}
+  """
+
+pub const ann = `{"income":52340,"deductions":1200,"born":"1980-05-17","postcode":"SW1A 2AA"}`
+
+// Hires an officer, who defines the form "tax".
+pub fn open_archive() -> TestClient {
+  officer = hire(:officer)
+  expect officer.put("/forms/tax", tax_return).status() == 201
+  officer
+}
+
+pub fn new_record(case: Str, values: Str, subject: Str = "t1") -> Text {
+  `{"case":"` + case + `","subject":"` + subject + `","values":` + values + `}`
+}
+
+// Files a "tax" record, and returns its id.
+pub fn file_return(officer: TestClient, case: Str, values: Str, subject: Str = "t1") -> Text {
+  officer.post("/forms/tax/records", new_record(case, values, subject)).text_at("id")
+}

@@ -4,11 +4,27 @@ import server/saved_state { Tx }
 import server/store
 import ./access { Role }
 import ./form { Form }
+import ./record { Record, RecordIndexes }
+import ./schedule
 
-pub type State { pub forms: store.Table<Text, Form> = store.Table() }
+pub type State {
+  pub forms: store.Table<Text, Form> = store.Table(),
+  pub records: store.Table<Text, Record, store.InMemory, RecordIndexes> = store.Table(),
+}
+
 pub State is store.Tables
 
 pub const database = saved_state.Database<State>.new()
+
+pub fn State.form_of(self, record: Record) -> Form {
+  @forms.get(record.form) else panic("a form is never removed")
+}
+
+// Whether `form` can take this name without changing what any stored value means.
+pub fn State.can_define(self, name: Str, form: Form) -> Bool {
+  current = @forms.get(name) else return true
+  current.has_same_fields(form) or @records.count_by(it => it.form, name) == 0
+}
 
 pub State is saved_state.Stored {
   keeps_members = true
@@ -17,13 +33,28 @@ pub State is saved_state.Stored {
   // saved.
   fn rules(before: State, after: State, edit tx: Tx) {
     // A new table won't compile until it's listed here.
-    State { forms } = after
+    State { forms, records } = after
 
-    forms_stay = forms.all_changes(before.forms, (_, _, form) => form is not none)
-    tx.guard_rule("a form is never removed", forms_stay)
+    forms_stay = forms.all_changes(before.forms, (name, _, new) => {
+      new is some(form) and before.can_define(name, form)
+    })
+
+    tx.guard_rule("a form is never removed, and keeps its fields once it has records", forms_stay)
+
+    records_fit = records.all_changes(before.records, (_, _, new) => {
+      new is some(record)
+        and forms.get(record.form) is some(form)
+        and schedule.fits(record.values, form)
+    })
+
+    tx.guard_rule("a record is never removed, and fits its form", records_fit)
 
     is_officer = tx.role == Role.officer.code
     forms_by_officer = forms.all_changes(before.forms, (_, _, _) => is_officer)
     tx.guard_rule("only an officer defines a form", forms_by_officer)
+
+    filed_by_officer =
+      records.all_changes(before.records, (_, was, _) => was is not none or is_officer)
+    tx.guard_rule("only an officer files a record", filed_by_officer)
   }
 }

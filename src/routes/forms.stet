@@ -17,6 +17,10 @@ pub fn add_routes(edit router: http.Router<Text>) {
 fn define(officer: Officer, request: Request, name: Name, form: Form) -> Response {
   form.validate()
   database.write(request, officer.caller, (state, _) => {
+    if not state.can_define(name, form) {
+      fail error.conflict("a form that has records has to keep its fields", code: "form_in_use")
+    }
+
     status: u16 = if state.forms.has(name) { 200 } else { 201 }
     state.forms.put(name, form)
     http.json_of(status, form)
