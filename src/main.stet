@@ -9,6 +9,7 @@ import server/members
 import server/saved_state
 import ./access { Role }
 import ./routes/accounts
+import ./routes/cases
 import ./routes/forms
 import ./routes/records
 import ./state { database }
@@ -17,6 +18,7 @@ fn add_routes(edit router: http.Router<Text>) {
   accounts.add_routes(edit router)
   forms.add_routes(edit router)
   records.add_routes(edit router)
+  cases.add_routes(edit router)
   router.health("/healthz", () => true)
 }
 

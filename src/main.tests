@@ -16,6 +16,9 @@ const allowed: List<(Text, List<Role>)> = [
   ("GET /records/:id", [:officer, :legal]),
   ("GET /cases/:name/records", [:officer, :legal]),
   ("GET /subjects/:name/records", [:officer, :legal]),
+  ("GET /cases/:name/events", [:officer, :legal]),
+  ("PUT /cases/:name/events/:event", [:officer]),
+  ("DELETE /cases/:name/events/:event", [:officer]),
 ]
 
 const unrestricted: List<Text> = ["POST /login", "POST /logout", "PUT /me/password", "GET /healthz"]

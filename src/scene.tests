@@ -52,3 +52,8 @@ pub fn new_record(case: Str, values: Str, subject: Str = "t1") -> Text {
 pub fn file_return(officer: TestClient, case: Str, values: Str, subject: Str = "t1") -> Text {
   officer.post("/forms/tax/records", new_record(case, values, subject)).text_at("id")
 }
+
+pub fn close_case(officer: TestClient, case: Str, on: Str) {
+  date = json.object().put("on", on).finish()
+  expect officer.put("/cases/{case}/events/closed", date).status() == 200
+}

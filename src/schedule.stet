@@ -6,6 +6,9 @@ import ./value { Original, Value, coarsened, finer_step_is_done, is_of, may_be, 
 // The date of each event that's known, by its name.
 pub type Events = Map<Text, Date>
 
+// The one event that belongs to a record, and not to its case.
+pub const filed = "filed"
+
 // Returns none while the step's event hasn't happened, or if the day would be after the year 9999.
 pub fn due_on(step: Step, events: Events) -> Date? {
   claim if result is some(due) { events.get(step.event) is some(happened) and happened <= due }
@@ -52,18 +55,18 @@ pub fn faded(values: [Value], form: Form, events: Events, today: Date) -> List<V
 
 // No step that's due is left undone: applying it again would remove nothing.
 pub proof fn nothing_is_overdue(
-  filed: Value,
+  value: Value,
   field: Field,
   events: Events,
   today: Date,
   step: Step,
 ) {
-  require is_of(filed, field.kind), field.steps.has(step), is_due(step, events, today)
-  claim coarsened(faded_value(filed, field, events, today), field.kind, step.keep)
-    == faded_value(filed, field, events, today)
+  require is_of(value, field.kind), field.steps.has(step), is_due(step, events, today)
+  claim coarsened(faded_value(value, field, events, today), field.kind, step.keep)
+    == faded_value(value, field, events, today)
 
   if field.steps.find_last_where(each => is_due(each, events, today)) is some(last) {
-    finer_step_is_done(filed, field.kind, step.keep, field.steps[last].keep)
+    finer_step_is_done(value, field.kind, step.keep, field.steps[last].keep)
   }
 }
 
@@ -104,14 +107,14 @@ pub fn late_sweep_is_the_same(
   faded(swept, form, events, today) == late
 }
 
-proof fn sweeps_combine(filed: Value, field: Field, events: Events, earlier: Date, today: Date) {
-  require is_of(filed, field.kind), earlier <= today
-  claim faded_value(faded_value(filed, field, events, earlier), field, events, today)
-    == faded_value(filed, field, events, today)
+proof fn sweeps_combine(value: Value, field: Field, events: Events, earlier: Date, today: Date) {
+  require is_of(value, field.kind), earlier <= today
+  claim faded_value(faded_value(value, field, events, earlier), field, events, today)
+    == faded_value(value, field, events, today)
 
   if field.steps.find_last_where(step => is_due(step, events, earlier)) is some(first)
       and field.steps.find_last_where(step => is_due(step, events, today)) is some(second) {
     prove is_due(field.steps[first], events, today)
-    steps_combine(filed, field.kind, field.steps[first].keep, field.steps[second].keep)
+    steps_combine(value, field.kind, field.steps[first].keep, field.steps[second].keep)
   }
 }

@@ -5,11 +5,14 @@ import server/store
 import ./access { Role }
 import ./form { Form }
 import ./record { Record, RecordIndexes }
-import ./schedule
+import ./schedule { Events }
+
+pub data Case { events: Events = Map() }
 
 pub type State {
   pub forms: store.Table<Text, Form> = store.Table(),
   pub records: store.Table<Text, Record, store.InMemory, RecordIndexes> = store.Table(),
+  pub cases: store.Table<Text, Case> = store.Table(),
 }
 
 pub State is store.Tables
@@ -18,6 +21,16 @@ pub const database = saved_state.Database<State>.new()
 
 pub fn State.form_of(self, record: Record) -> Form {
   @forms.get(record.form) else panic("a form is never removed")
+}
+
+// A case only has a row once it has had an event.
+pub fn State.case(self, name: Str) -> Case { @cases.get(name) else Case {} }
+
+// All that a record's steps can be timed from.
+pub fn State.events_of(self, record: Record) -> Events {
+  var events = @case(record.case).events
+  events[schedule.filed] = record.filed_on
+  events
 }
 
 // Whether `form` can take this name without changing what any stored value means.
@@ -33,7 +46,7 @@ pub State is saved_state.Stored {
   // saved.
   fn rules(before: State, after: State, edit tx: Tx) {
     // A new table won't compile until it's listed here.
-    State { forms, records } = after
+    State { forms, records, cases } = after
 
     forms_stay = forms.all_changes(before.forms, (name, _, new) => {
       new is some(form) and before.can_define(name, form)
@@ -56,5 +69,8 @@ pub State is saved_state.Stored {
     filed_by_officer =
       records.all_changes(before.records, (_, was, _) => was is not none or is_officer)
     tx.guard_rule("only an officer files a record", filed_by_officer)
+
+    events_by_officer = cases.all_changes(before.cases, (_, _, _) => is_officer)
+    tx.guard_rule("only an officer records an event", events_by_officer)
   }
 }

@@ -7,7 +7,9 @@ import server/verbs { Verbs }
 import /src/access { Custodian, Officer }
 import /src/form { Name }
 import /src/record { Record }
+import /src/schedule
 import /src/state { State, database }
+import /src/value { Detail }
 import /src/wire { Known, Paging }
 
 pub fn add_routes(edit router: http.Router<Text>) {
@@ -48,6 +50,9 @@ fn file(officer: Officer, request: Request, name: Name, new: NewRecord) -> Respo
   })
 }
 
+// `due_on` is left out while the step waits for its event.
+data TimedStep { field: Text, event: Text, keep: Detail, due_on: Date? }
+
 data RecordReply is Json {
   id: Text,
   form: Text,
@@ -55,10 +60,19 @@ data RecordReply is Json {
   subject: Text?,
   filed_on: Date,
   values: Map<Text, Known>,
+  steps: List<TimedStep>,
 }
 
 fn reply_for(state: State, id: Str, record: Record) -> RecordReply {
   form = state.form_of(record)
+  events = state.events_of(record)
+  steps = form.fields.flat_map(field => field.steps.map(step => TimedStep {
+    field: field.name,
+    event: step.event,
+    keep: step.keep,
+    due_on: schedule.due_on(step, events),
+  }))
+
   RecordReply {
     id,
     form: record.form,
@@ -66,6 +80,7 @@ fn reply_for(state: State, id: Str, record: Record) -> RecordReply {
     subject: record.subject,
     filed_on: record.filed_on,
     values: wire.known_values(record.values, form),
+    steps,
   }
 }
 
