@@ -37,6 +37,18 @@ pub Officer is verbs.Caller<Text> {
   }
 }
 
+// A member of the legal staff.
+pub check Legal { pub caller: SignedIn<Text> }
+
+pub Legal is verbs.Caller<Text> {
+  checks = ["not researcher", "not officer", "not admin"]
+
+  fn admit(take by: SignedIn<Text>, _given: (), edit _tx: NoDatabase) -> Legal {
+    require_role(by, [:legal])
+    Legal { caller: by }
+  }
+}
+
 // An officer or a member of the legal staff, who may see whom and what a record is about.
 pub check Custodian { pub caller: SignedIn<Text> }
 

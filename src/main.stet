@@ -11,6 +11,7 @@ import ./access { Role }
 import ./routes/accounts
 import ./routes/cases
 import ./routes/forms
+import ./routes/holds
 import ./routes/records
 import ./state { database }
 
@@ -19,6 +20,7 @@ fn add_routes(edit router: http.Router<Text>) {
   forms.add_routes(edit router)
   records.add_routes(edit router)
   cases.add_routes(edit router)
+  holds.add_routes(edit router)
   router.health("/healthz", () => true)
 }
 

@@ -19,6 +19,10 @@ const allowed: List<(Text, List<Role>)> = [
   ("GET /cases/:name/events", [:officer, :legal]),
   ("PUT /cases/:name/events/:event", [:officer]),
   ("DELETE /cases/:name/events/:event", [:officer]),
+  ("POST /holds", [:legal]),
+  ("POST /holds/:id/release", [:legal]),
+  ("GET /holds/:id", [:officer, :legal]),
+  ("GET /holds", [:officer, :legal]),
 ]
 
 const unrestricted: List<Text> = ["POST /login", "POST /logout", "PUT /me/password", "GET /healthz"]

@@ -57,3 +57,17 @@ pub fn close_case(officer: TestClient, case: Str, on: Str) {
   date = json.object().put("on", on).finish()
   expect officer.put("/cases/{case}/events/closed", date).status() == 200
 }
+
+// `scope` is "record", "case" or "subject".
+pub fn new_hold(scope: Str, name: Str) -> Text {
+  json.object().object("scope", json.object().put(scope, name)).put("reason", "appeal").finish()
+}
+
+// Returns the hold's id.
+pub fn place_hold(legal: TestClient, scope: Str, name: Str) -> Text {
+  legal.post("/holds", new_hold(scope, name)).text_at("id")
+}
+
+pub fn release_hold(legal: TestClient, id: Str) {
+  expect legal.post("/holds/{id}/release", "").status() == 200
+}

@@ -4,6 +4,7 @@ import server/saved_state { Tx }
 import server/store
 import ./access { Role }
 import ./form { Form }
+import ./hold { Hold, Holds }
 import ./record { Record, RecordIndexes }
 import ./schedule { Events }
 
@@ -13,6 +14,7 @@ pub type State {
   pub forms: store.Table<Text, Form> = store.Table(),
   pub records: store.Table<Text, Record, store.InMemory, RecordIndexes> = store.Table(),
   pub cases: store.Table<Text, Case> = store.Table(),
+  pub holds: Holds = store.Table(),
 }
 
 pub State is store.Tables
@@ -46,7 +48,7 @@ pub State is saved_state.Stored {
   // saved.
   fn rules(before: State, after: State, edit tx: Tx) {
     // A new table won't compile until it's listed here.
-    State { forms, records, cases } = after
+    State { forms, records, cases, holds } = after
 
     forms_stay = forms.all_changes(before.forms, (name, _, new) => {
       new is some(form) and before.can_define(name, form)
@@ -72,5 +74,15 @@ pub State is saved_state.Stored {
 
     events_by_officer = cases.all_changes(before.cases, (_, _, _) => is_officer)
     tx.guard_rule("only an officer records an event", events_by_officer)
+
+    holds_by_legal = holds.all_changes(before.holds, (_, _, _) => tx.role == Role.legal.code)
+    tx.guard_rule("only legal staff place or release a hold", holds_by_legal)
+
+    only_released = holds.all_changes(before.holds, (_, was, new) => {
+      placed = was else return true
+      new is some(hold) and Hold { ..hold, released: none } == placed
+    })
+
+    tx.guard_rule("the only change to a hold is its release", only_released)
   }
 }

@@ -6,6 +6,7 @@ import server/http { Request, Response }
 import server/verbs { Verbs }
 import /src/access { Custodian, Officer }
 import /src/form { Name }
+import /src/hold
 import /src/record { Record }
 import /src/schedule
 import /src/state { State, database }
@@ -61,6 +62,7 @@ data RecordReply is Json {
   filed_on: Date,
   values: Map<Text, Known>,
   steps: List<TimedStep>,
+  holds: List<Text>,
 }
 
 fn reply_for(state: State, id: Str, record: Record) -> RecordReply {
@@ -81,6 +83,7 @@ fn reply_for(state: State, id: Str, record: Record) -> RecordReply {
     filed_on: record.filed_on,
     values: wire.known_values(record.values, form),
     steps,
+    holds: hold.holds_on(state.holds, id, record),
   }
 }
 
