@@ -13,6 +13,7 @@ import ./routes/cases
 import ./routes/forms
 import ./routes/holds
 import ./routes/records
+import ./routes/sweeps
 import ./state { database }
 
 fn add_routes(edit router: http.Router<Text>) {
@@ -21,6 +22,7 @@ fn add_routes(edit router: http.Router<Text>) {
   records.add_routes(edit router)
   cases.add_routes(edit router)
   holds.add_routes(edit router)
+  sweeps.add_routes(edit router)
   router.health("/healthz", () => true)
 }
 

@@ -23,6 +23,9 @@ const allowed: List<(Text, List<Role>)> = [
   ("POST /holds/:id/release", [:legal]),
   ("GET /holds/:id", [:officer, :legal]),
   ("GET /holds", [:officer, :legal]),
+  ("POST /sweeps", [:officer]),
+  ("GET /sweeps/:id", [:officer, :legal]),
+  ("GET /sweeps", [:officer, :legal]),
 ]
 
 const unrestricted: List<Text> = ["POST /login", "POST /logout", "PUT /me/password", "GET /healthz"]

@@ -1,6 +1,6 @@
 // Helpers for the tests that run the real server on a simulated network, disk and clock.
 import json
-import server/scenarios { TestClient, anonymous, as_user }
+import server/scenarios { Reply, TestClient, anonymous, as_user, becomes_true }
 import ./access { Role }
 import ./main
 
@@ -71,3 +71,19 @@ pub fn place_hold(legal: TestClient, scope: Str, name: Str) -> Text {
 pub fn release_hold(legal: TestClient, id: Str) {
   expect legal.post("/holds/{id}/release", "").status() == 200
 }
+
+// Sweeps, and returns the sweep's report once it has finished.
+pub fn sweep_now(officer: TestClient) -> Reply {
+  path = "/sweeps/{officer.post("/sweeps", "").text_at("id")}"
+  expect becomes_true(1m, () => officer.get(path).contains("finished_at"))
+  officer.get(path)
+}
+
+// What remains of one field, as JSON.
+pub fn remains(client: TestClient, id: Str, field: Str) -> Text {
+  client.get("/records/{id}").json_at("values.{field}")
+}
+
+pub const exact_income = `{"state":"exact","value":52340}`
+pub const banded_income = `{"state":"range","from":50000,"to":59999}`
+pub const erased = `{"state":"erased"}`

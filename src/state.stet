@@ -1,5 +1,6 @@
 // The stored data, and the rules that it follows. Rows are kept in memory, and each change is
 // synced to a log on disk before its response is sent.
+import time { Date }
 import server/saved_state { Tx }
 import server/store
 import ./access { Role }
@@ -7,14 +8,28 @@ import ./form { Form }
 import ./hold { Hold, Holds }
 import ./record { Record, RecordIndexes }
 import ./schedule { Events }
+import ./value { Value }
 
 pub data Case { events: Events = Map() }
+
+// `fading` has the id of the last record that the sweep has passed.
+pub type Stage = fading(Text) | erasing | finished(Moment)
+
+// `records_held` counts those that would have lost detail but for a hold.
+pub data Sweep {
+  by: Text?,
+  started_at: Moment,
+  stage: Stage = :fading(""),
+  records_faded: Int = 0,
+  records_held: Int = 0,
+}
 
 pub type State {
   pub forms: store.Table<Text, Form> = store.Table(),
   pub records: store.Table<Text, Record, store.InMemory, RecordIndexes> = store.Table(),
   pub cases: store.Table<Text, Case> = store.Table(),
   pub holds: Holds = store.Table(),
+  pub sweeps: store.Table<Text, Sweep> = store.Table(),
 }
 
 pub State is store.Tables
@@ -35,6 +50,15 @@ pub fn State.events_of(self, record: Record) -> Events {
   events
 }
 
+// The values that a record's steps leave it by `today`, if it isn't held.
+pub fn State.due_values(self, record: Record, today: Date) -> List<Value> {
+  schedule.faded(record.values, @form_of(record), @events_of(record), today)
+}
+
+pub fn State.sweep(self, id: Str) -> Sweep {
+  @sweeps.get(id) else panic("a sweep is never removed")
+}
+
 // Whether `form` can take this name without changing what any stored value means.
 pub fn State.can_define(self, name: Str, form: Form) -> Bool {
   current = @forms.get(name) else return true
@@ -43,12 +67,27 @@ pub fn State.can_define(self, name: Str, form: Form) -> Bool {
 
 pub State is saved_state.Stored {
   keeps_members = true
+  keeps_jobs = true
 
   // This runs after every change, whichever route or job made it. If a rule is broken, nothing is
   // saved.
   fn rules(before: State, after: State, edit tx: Tx) {
     // A new table won't compile until it's listed here.
-    State { forms, records, cases, holds } = after
+    State { forms, records, cases, holds, sweeps: _ } = after
+
+    held_stay = records.all_changes(before.records, (id, was, _) => {
+      not (was is some(record) and hold.is_held(before.holds, id, record))
+    })
+
+    kept_held_stay = tx.keeps_rule("a record under any hold loses nothing", held_stay)
+    proved require kept_held_stay
+
+    only_fading = records.all_changes(before.records, (_, was, new) => {
+      record = was else return true
+      new == Record { ..record, values: before.due_values(record, time.date(tx.now)) }
+    })
+
+    tx.guard_rule("a record only changes by the steps that are due", only_fading)
 
     forms_stay = forms.all_changes(before.forms, (name, _, new) => {
       new is some(form) and before.can_define(name, form)

@@ -1,0 +1,126 @@
+import tasks
+import server/scenarios {
+  becomes_true, checkpoint, count_files_containing, power_loss, start, wait,
+}
+import /src/scene {
+  ann, banded_income, close_case, erased, exact_income, file_return, hire, new_hold, new_record,
+  open_archive, place_hold, release_hold, remains, sweep_now, with_server,
+}
+
+with scenarios
+
+test "a sweep applies the steps that are due, and no others" {
+  with_server(() => {
+    officer = open_archive()
+    ids = ["open", "recent", "year", "old"].map(case => file_return(officer, case, ann))
+    close_case(officer, "recent", "2026-03-02")
+    close_case(officer, "year", "2026-03-01")
+    close_case(officer, "old", "2022-03-01")
+
+    expect sweep_now(officer).int_at("records_faded") == 2
+    expect ids.map(id => remains(officer, id, "income"))
+      == [exact_income, exact_income, banded_income, erased]
+    expect remains(officer, ids[2], "postcode") == `{"state":"prefix","starts_with":"SW1"}`
+    expect remains(officer, ids[3], "deductions") == `{"state":"exact","value":1200}`
+    expect sweep_now(officer).int_at("records_faded") == 0
+
+    // A later date doesn't bring anything back.
+    close_case(officer, "old", "2026-01-01")
+    expect sweep_now(officer).int_at("records_faded") == 0
+  })
+}
+
+test "a record loses nothing until its last hold is released" {
+  with_server(() => {
+    (officer, legal) = (open_archive(), hire(:legal))
+    (id, unrelated) =
+      (file_return(officer, "c1", ann), file_return(officer, "c2", ann, subject: "t2"))
+    holds = [
+      place_hold(legal, "record", id),
+      place_hold(legal, "case", "c1"),
+      place_hold(legal, "subject", "t1"),
+    ]
+    for case in ["c1", "c2"] { close_case(officer, case, "2020-01-01") }
+
+    last = each(0..3)
+    for at, hold in holds {
+      if at != last { release_hold(legal, hold) }
+    }
+
+    expect sweep_now(officer).int_at("records_held") == 1
+    expect remains(officer, id, "income") == exact_income
+    expect remains(officer, unrelated, "income") == erased
+
+    release_hold(legal, holds[last])
+    _ = sweep_now(officer)
+    expect remains(officer, id, "income") == erased
+  })
+}
+
+test "a hold that races with a sweep keeps all that the record had when it was placed" {
+  with_server(() => {
+    (officer, legal) = (open_archive(), hire(:legal))
+    id = file_return(officer, "c1", ann)
+    close_case(officer, "c1", "2020-01-01")
+    (_, when_placed) = simulate(
+      only: [],
+      () => tasks.all(
+        () => sweep_now(officer),
+        () => {
+          expect legal.post("/holds", new_hold("case", "c1")).status() == 201
+          remains(legal, id, "income")
+        },
+      ),
+    )
+
+    expect remains(legal, id, "income") == when_placed
+  })
+}
+
+test "removed detail is in no file, and was never logged" {
+  with_server(() => {
+    officer = open_archive()
+    since = checkpoint()
+    keyed = officer.with_header("idempotency-key", "k")
+    expect keyed.post("/forms/tax/records", new_record("c1", ann)).status() == 201
+    expect officer.post("/forms/tax/records", new_record("c1", `{"income":"SW1A 2AA"}`)).status()
+      == 400
+    expect count_files_containing("SW1A 2AA") > 0
+
+    close_case(officer, "c1", "2026-01-01")
+    _ = sweep_now(officer)
+    expect count_files_containing("A 2AA") == 0 and count_files_containing("SW1") > 0
+
+    close_case(officer, "c1", "2020-01-01")
+    _ = sweep_now(officer)
+    power_loss()
+    start([])
+    expect count_files_containing("SW1") == 0
+    expect since.places_reached("SW1").is_empty()
+  })
+}
+
+test "whatever fails, a sweep that has begun finishes, erases its detail and spares held records" {
+  with_server(() => {
+    (officer, legal) = (open_archive(), hire(:legal))
+    id = file_return(officer, "c1", ann)
+    held = file_return(officer, "c1", `{"income":52340}`)
+    _ = place_hold(legal, "record", held)
+    close_case(officer, "c1", "2020-01-01")
+
+    begun = simulate(() => {
+      reply = officer.post("/sweeps", "")
+      wait(1s)
+      reply
+    })
+
+    expect becomes_true(
+      5m,
+      () => officer.get("/sweeps?limit=1").contains("finished_at")
+        or officer.get("/sweeps").int_at("sweeps.size") == 0,
+    )
+    if begun.end is :status(202) { expect remains(officer, id, "postcode") == erased }
+    expect (remains(officer, id, "postcode") == erased) == (count_files_containing("SW1") == 0)
+    expect remains(officer, held, "income") == exact_income
+  })
+}
