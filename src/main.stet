@@ -15,6 +15,7 @@ import ./routes/holds
 import ./routes/records
 import ./routes/sweeps
 import ./state { database }
+import ./sweep
 
 fn add_routes(edit router: http.Router<Text>) {
   accounts.add_routes(edit router)
@@ -44,6 +45,10 @@ fn main() {
   http_config.validate(host)
   with saved_state.Store = database.open() {
     members.add_admin_from_env("ADMIN_NAME", "ADMIN_PASSWORD", database, role: Role.admin.code)
+
+    // Legal staff have to be able to place holds even if this fails, as on a full disk.
+    sweep.catch_up() catch e { Log.line("couldn't catch up with the daily sweeps: {e}") }
+
     cores.each(config.core_count(port), _ => {
       http.serve(
         host,

@@ -30,6 +30,7 @@ pub type State {
   pub cases: store.Table<Text, Case> = store.Table(),
   pub holds: Holds = store.Table(),
   pub sweeps: store.Table<Text, Sweep> = store.Table(),
+  pub last_daily_sweep: Date? = none,
 }
 
 pub State is store.Tables
@@ -73,7 +74,7 @@ pub State is saved_state.Stored {
   // saved.
   fn rules(before: State, after: State, edit tx: Tx) {
     // A new table won't compile until it's listed here.
-    State { forms, records, cases, holds, sweeps: _ } = after
+    State { forms, records, cases, holds, sweeps: _, last_daily_sweep: _ } = after
 
     held_stay = records.all_changes(before.records, (id, was, _) => {
       not (was is some(record) and hold.is_held(before.holds, id, record))

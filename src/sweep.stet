@@ -35,6 +35,13 @@ pub fn begin(edit state: State, edit tx: Tx, by: Text?) -> Text {
   id
 }
 
+fn begin_daily(edit state: State, edit tx: Tx) {
+  today = time.date(tx.now)
+  if state.last_daily_sweep == today { return }
+  state.last_daily_sweep = today
+  _ = begin(edit state, edit tx, by: none)
+}
+
 // Sweeps the next batch, and returns whether any records may be left. Holds are checked in the same
 // change as the edits, so one that's placed during a sweep counts from that moment.
 fn fade_batch(edit state: State, edit tx: Tx, sweep_id: Str) -> Bool {
@@ -87,4 +94,17 @@ pub fn run_queue() {
     try_timeout: 24h,
     limits: tasks.Limits {},
   })
+}
+
+// Begins a sweep at each midnight UTC, until the server stops.
+pub fn run_daily() { jobs.every(database, "daily sweep", 24h, begin_daily) }
+
+// Applies what fell due while the server was stopped. Call this before it takes requests, or a new
+// hold, date or step could reach a record first, and leave it other values than daily sweeps would
+// have. The queue then does the erasing.
+pub fn catch_up() {
+  database.change(rules.no_caller(), (state, tx) => begin_daily(edit state, edit tx))
+  for (id, sweep) in database.state().sweeps.all().to_list() {
+    if sweep.stage is :fading(_) { fade_all(id) }
+  }
 }

@@ -13,6 +13,7 @@ pub fn add_routes(edit router: http.Router<Text>) {
   router.read("GET /sweeps/:id", show)
   router.read("GET /sweeps", list)
   router.background(() => sweep.run_queue())
+  router.background(() => sweep.run_daily())
 }
 
 // Removed detail is gone from the files once `finished_at` is there.

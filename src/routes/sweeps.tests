@@ -1,6 +1,7 @@
 import tasks
 import server/scenarios {
-  becomes_true, checkpoint, count_files_containing, power_loss, start, wait,
+  becomes_true, checkpoint, count_files_containing, day, kill, move_clock, power_loss,
+  set_disk_fault, start, wait,
 }
 import /src/scene {
   ann, banded_income, close_case, erased, exact_income, file_return, hire, new_hold, new_record,
@@ -114,13 +115,56 @@ test "whatever fails, a sweep that has begun finishes, erases its detail and spa
       reply
     })
 
-    expect becomes_true(
-      5m,
-      () => officer.get("/sweeps?limit=1").contains("finished_at")
-        or officer.get("/sweeps").int_at("sweeps.size") == 0,
-    )
+    expect becomes_true(5m, () => officer.get("/sweeps?limit=1").contains("finished_at"))
     if begun.end is :status(202) { expect remains(officer, id, "postcode") == erased }
     expect (remains(officer, id, "postcode") == erased) == (count_files_containing("SW1") == 0)
     expect remains(officer, held, "income") == exact_income
+  })
+}
+
+test "the service sweeps by itself each midnight, and not at a restart on the same day" {
+  with_server(() => {
+    officer = open_archive()
+    id = file_return(officer, "c1", ann)
+    close_case(officer, "c1", "2026-01-01")
+    kill()
+    start([])
+    wait(14h)
+    expect remains(officer, id, "income") == exact_income
+
+    wait(1h)
+    expect remains(officer, id, "income") == banded_income
+    expect count_files_containing("A 2AA") == 0
+    expect officer.get("/sweeps").int_at("sweeps.size") == 2
+  })
+}
+
+test "an outage leaves the same values as daily sweeps, even if a hold follows it at once" {
+  with_server(() => {
+    (officer, legal) = (open_archive(), hire(:legal))
+    id = file_return(officer, "c1", ann)
+    close_case(officer, "c1", "2026-03-03")
+
+    if each(false, true) {
+      kill()
+      move_clock(day * 4)
+      set_disk_fault(:slow(100ms))  // so that a sweep in the background would lose the race
+      start([])
+    } else {
+      wait(day * 4)
+    }
+
+    _ = place_hold(legal, "case", "c1")
+    expect remains(officer, id, "income") == banded_income
+    expect becomes_true(1m, () => count_files_containing("A 2AA") == 0)
+  })
+}
+
+test "a sweep reaches the records of every batch" {
+  with_server(() => {
+    officer = open_archive()
+    for _ in 0..251 { _ = file_return(officer, "c1", ann) }
+    close_case(officer, "c1", "2020-01-01")
+    expect sweep_now(officer).int_at("records_faded") == 251
   })
 }
