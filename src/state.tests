@@ -1,0 +1,83 @@
+// These tests break each rule in `State.rules` on purpose. The routes never do, so nothing else
+// would notice if a rule were weakened or removed.
+import ./form { Field, Step }
+import ./hold { Scope, Signature }
+
+const erase = Step { event: "filed", years: 1, keep: :nothing }
+
+fn form_with(field: Str) -> Form {
+  Form { fields: [Field { name: field, kind: :text, steps: [erase] }] }
+}
+
+fn record_of(year: time.Year, take value: Value) -> Record {
+  Record {
+    form: "f",
+    case: "c",
+    subject: "s",
+    filed_on: Date { year, month: 1, day: 1 },
+    values: [value],
+  }
+}
+
+fn hold_on(take scope: Scope) -> Hold {
+  Hold { scope, reason: "appeal", placed: Signature { by: "lee", at: Moment.epoch() } }
+}
+
+// Returns the rule that this edit breaks in 1970, or "". The record "due" is due to be erased, and
+// "new" isn't. There's one hold, "h".
+fn broken(role: Role, make_edit: fn(edit State), held: Scope = :case("other")) -> Text {
+  var before = State {}
+  before.forms.put("f", form_with("a"))
+  before.records.put("due", record_of(1960, :text("x")))
+  before.records.put("new", record_of(1970, :text("x")))
+  before.holds.put("h", hold_on(held))
+  var after = copy before, tx = saved_state.fake_tx("someone", Moment.epoch(), role.code)
+  make_edit(edit after)
+  saved_state.run_rules(before, after, edit tx)
+  "{tx.broken_rule?.text() else return ""}"
+}
+
+fn erase_due(edit state: State) { state.records.put("due", record_of(1960, :erased)) }
+
+test "a record under any hold loses nothing" {
+  expect broken(:officer, erase_due) == ""
+  scope: Scope = each(:record("due"), :case("c"), :subject("s"))
+  expect broken(:officer, erase_due, held: scope).contains("under any hold")
+}
+
+test "a record only changes by the steps that are due" {
+  expect broken(:officer, state => state.records.put("new", record_of(1970, :erased)))
+    .contains("due")
+  expect broken(:officer, state => state.records.put("due", record_of(1960, :text("y"))))
+    .contains("due")
+  expect broken(:officer, state => state.records.remove("due")) != ""
+}
+
+test "records and forms keep fitting each other" {
+  misfit = Record { ..record_of(1970, :blank), values: [] }
+  expect broken(:officer, state => state.records.put("third", misfit)).contains("fits its form")
+  expect broken(:officer, state => state.forms.put("f", form_with("b")))
+    .contains("keeps its fields")
+  expect broken(:officer, state => state.forms.remove("f")).contains("never removed")
+}
+
+test "each table is only changed by its role" {
+  role = each(Role.all)
+  expect (broken(role, state => state.forms.put("g", form_with("a"))) == "") == (role == :officer)
+  expect (broken(role, state => state.records.put("third", record_of(1970, :blank))) == "")
+    == (role == :officer)
+  expect (broken(role, state => state.cases.put("c", Case {})) == "") == (role == :officer)
+  expect (broken(role, state => state.holds.put("i", hold_on(:case("c")))) == "")
+    == (role == :legal)
+}
+
+test "the only change to a hold is its release" {
+  signature = Signature { by: "lee", at: Moment.epoch() }
+  expect broken(:legal, state => state.holds.put("h", Hold {
+    ..hold_on(:case("other")),
+    released: signature,
+  })) == ""
+
+  expect broken(:legal, state => state.holds.put("h", hold_on(:case("c")))).contains("its release")
+  expect broken(:legal, state => state.holds.remove("h")).contains("its release")
+}
