@@ -12,6 +12,7 @@ import ./routes/accounts
 import ./routes/cases
 import ./routes/forms
 import ./routes/holds
+import ./routes/preview
 import ./routes/records
 import ./routes/sweeps
 import ./state { database }
@@ -24,6 +25,7 @@ fn add_routes(edit router: http.Router<Text>) {
   cases.add_routes(edit router)
   holds.add_routes(edit router)
   sweeps.add_routes(edit router)
+  preview.add_routes(edit router)
   router.health("/healthz", () => true)
 }
 

@@ -26,6 +26,7 @@ const allowed: List<(Text, List<Role>)> = [
   ("POST /sweeps", [:officer]),
   ("GET /sweeps/:id", [:officer, :legal]),
   ("GET /sweeps", [:officer, :legal]),
+  ("GET /preview", [:officer, :legal]),
 ]
 
 const unrestricted: List<Text> = ["POST /login", "POST /logout", "PUT /me/password", "GET /healthz"]

@@ -1,0 +1,50 @@
+// Showing what a sweep would do. Nothing here is saved.
+import json { Json }
+import time { Date }
+import server/http { Request }
+import server/verbs { Verbs }
+import /src/access { Custodian }
+import /src/hold
+import /src/record { Record }
+import /src/state { State, database }
+import /src/sweep
+import /src/wire { Known, Paging }
+
+pub fn add_routes(edit router: http.Router<Text>) { router.read("GET /preview", preview) }
+
+data Change { now: Known, becomes: Known }
+
+// If it has any `holds`, its changes are what those prevent.
+data Affected { id: Text, form: Text, case: Text, holds: List<Text>, changes: Map<Text, Change> }
+
+data Preview is Json { on: Date, records: List<Affected>, next: Text? }
+
+data Day is http.Query { on: Date? = none }
+
+// This takes the forms, events and holds as they are now, whatever the day.
+fn preview(_: Custodian, request: Request, day: Day, paging: Paging) -> Preview {
+  on = day.on else time.date(Clock.now())
+  database.read(request, state => {
+    page = state.records.all()
+      .page(paging.after, paging.limit, (id, record) => affected(state, id, record, on))
+    Preview { on, records: page.items, next: page.next }
+  })
+}
+
+fn affected(state: State, id: Str, record: Record, on: Date) -> Affected? {
+  values = match sweep.outcome(state, id, record, on) {
+    :unchanged => return none
+    :held(values) | :fades(values) => values
+  }
+
+  form = state.form_of(record)
+  after = wire.known_values(values, form)
+  var changes = Map<Text, Change>()
+  for name, now in wire.known_values(record.values, form) {
+    becomes = after.get(name) else panic("both have the form's fields")
+    if becomes != now { changes[name] = Change { now, becomes } }
+  }
+
+  holds = hold.holds_on(state.holds, id, record)
+  Affected { id, form: record.form, case: record.case, holds, changes }
+}
