@@ -14,6 +14,7 @@ import ./routes/forms
 import ./routes/holds
 import ./routes/preview
 import ./routes/records
+import ./routes/search
 import ./routes/sweeps
 import ./state { database }
 import ./sweep
@@ -26,6 +27,7 @@ fn add_routes(edit router: http.Router<Text>) {
   holds.add_routes(edit router)
   sweeps.add_routes(edit router)
   preview.add_routes(edit router)
+  search.add_routes(edit router)
   router.health("/healthz", () => true)
 }
 

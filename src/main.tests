@@ -27,6 +27,8 @@ const allowed: List<(Text, List<Role>)> = [
   ("GET /sweeps/:id", [:officer, :legal]),
   ("GET /sweeps", [:officer, :legal]),
   ("GET /preview", [:officer, :legal]),
+  ("POST /forms/:name/search", [:researcher, :officer, :legal]),
+  ("POST /forms/:name/count", [:researcher, :officer, :legal]),
 ]
 
 const unrestricted: List<Text> = ["POST /login", "POST /logout", "PUT /me/password", "GET /healthz"]

@@ -1,0 +1,98 @@
+import server/scenarios { TestClient }
+import /src/scene {
+  ann, close_case, file_return, hire, open_archive, sweep_now, tax_return, with_server,
+}
+
+with scenarios
+
+// Files Ann's return three times, so that it's exact, banded and erased. Returns their ids.
+fn file_three_ages(officer: TestClient) -> List<Text> {
+  ids = ["open", "year", "old"].map(case => file_return(officer, case, ann))
+  close_case(officer, "year", "2026-01-01")
+  close_case(officer, "old", "2020-01-01")
+  _ = sweep_now(officer)
+  ids
+}
+
+// A letter for each record: d if it's a definite match, p if it's a possible one, or else a dash.
+fn verdicts(client: TestClient, ids: [Text], conditions: Str) -> Text {
+  body = `{"where":` + conditions + `}`
+  found = client.post("/forms/tax/search", body)
+  letters = ids
+    .map(id => {
+      if found.json_at("definite").contains(id) {
+        "d"
+      } else if found.json_at("possible").contains(id) {
+        "p"
+      } else {
+        "-"
+      }
+    })
+    .join("")
+
+  counts = client.post("/forms/tax/count", body)
+  expect counts.int_at("definite") == letters.count("d")
+    and counts.int_at("possible") == letters.count("p")
+  letters
+}
+
+test "a search says which matches are definite, and which are only possible" {
+  with_server(() => {
+    (ids, researcher) = (file_three_ages(open_archive()), hire(:researcher))
+    for (conditions, expected) in [
+      (`{}`, "ddd"),
+      (`{"income":{"equals":52340}}`, "dpp"),
+      (`{"income":{"equals":52341}}`, "-pp"),
+      (`{"income":{"from":50000,"to":59999}}`, "ddp"),
+      (`{"income":{"from":60000}}`, "--p"),
+      (`{"income":{"to":50000}}`, "-pp"),
+      (`{"postcode":{"starts_with":"SW"}}`, "ddp"),
+      (`{"postcode":{"starts_with":"SW1A"}}`, "dpp"),
+      (`{"postcode":{"equals":"SW1B 1AA"}}`, "-pp"),
+      (`{"postcode":{"equals":"N1"}}`, "--p"),
+      (`{"born":{"from":"1980-05-17"}}`, "ddd"),
+      (`{"born":{"to":"1980-05-17"},"income":{"from":0}}`, "ddp"),
+      (`{"born":{"equals":"1980-05-18"},"income":{"from":0}}`, "---"),
+    ] {
+      expect verdicts(researcher, ids, conditions) == expected
+    }
+  })
+}
+
+test "a search shows one form's values, in pages, and not whom they're about" {
+  with_server(() => {
+    (officer, researcher) = (open_archive(), hire(:researcher))
+    ids = file_three_ages(officer)
+    expect officer.put("/forms/other", tax_return).status() == 201
+    expect researcher.post("/forms/other/count", `{}`).int_at("definite") == 0
+
+    body = `{"where":{"income":{"from":0}}}`
+    first = researcher.post("/forms/tax/search?limit=2", body)
+    expect first.int_at("definite.size") == 2 and first.int_at("possible.size") == 0
+    expect first.int_at("definite.1.values.income.from") == 50_000
+    expect not first.contains("case") and not first.contains("subject")
+    rest = researcher.post("/forms/tax/search?after={first.text_at("next")}", body)
+    expect rest.int_at("definite.size") == 0 and rest.text_at("possible.0.id") == ids[2]
+  })
+}
+
+test "a condition has to suit its field" {
+  with_server(() => {
+    officer = open_archive()
+    for conditions in [
+      `{"salary":{"equals":1}}`,
+      `{"income":{}}`,
+      `{"income":{"from":null}}`,
+      `{"income":{"equals":1,"to":2}}`,
+      `{"income":{"from":2,"to":1}}`,
+      `{"income":{"starts_with":"1"}}`,
+      `{"income":{"from":1},"income":{"to":5}}`,
+      `{"born":{"from":"2001-01-01","to":"2000-01-01"}}`,
+      `{"postcode":{"from":"A"}}`,
+    ] {
+      expect officer.post("/forms/tax/search", `{"where":` + conditions + `}`).status() == 400
+    }
+
+    expect officer.post("/forms/other/search", `{}`).status() == 404
+  })
+}
