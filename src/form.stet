@@ -1,6 +1,7 @@
 // A form type: the fields that its records have, and the steps by which each loses detail.
 import error
 import json { Json }
+import ./total { Term }
 import ./value { Detail, Kind, can_follow, suits }
 
 const name_characters = ascii_set_where(c => c is 'a'..='z' | '0'..='9' | '_' | '-')
@@ -26,7 +27,12 @@ pub data Field { name: Name, kind: Kind, steps: Steps = [] }
 
 pub type Fields = List<Field> where 1 <= it.size <= 200
 
-pub data Form is Json { fields: Fields }
+// `add` and `subtract` name number fields.
+pub data Computed { name: Name, add: List<Name> = [], subtract: List<Name> = [] }
+
+pub type ComputedFields = List<Computed> where it.size <= 50
+
+pub data Form is Json { fields: Fields, computed: ComputedFields = [] }
 
 // Fails with a 400 that names the first part of the form that's wrong.
 pub fn Form.validate(self) {
@@ -35,6 +41,40 @@ pub fn Form.validate(self) {
     if names.has(field.name) { fail invalid("fields[{at}].name", "is used twice") }
     names.add(field.name)
   }
+
+  numbers = Set.of(@fields.filter(field => field.kind is :number).map(field => field.name))
+  for at, computed in @computed {
+    path = "computed[{at}]"
+    if names.has(computed.name) { fail invalid("{path}.name", "is used twice") }
+    names.add(computed.name)
+
+    // With a field in it twice, a total's range could be wider than the truth allows.
+    inputs = computed.add + computed.subtract
+    if inputs.is_empty()
+        or Set.of(inputs).size < inputs.size
+        or not inputs.all(name => numbers.has(name)) {
+      fail invalid(path, "has to add or subtract number fields, and each only once")
+    }
+  }
+}
+
+// The terms of each computed field, by its name.
+pub fn Form.formulas(self) -> Map<Text, List<Term>> {
+  var positions = Map<Text, Size>()
+  for at, field in @fields { positions[field.name] = at }
+
+  var formulas = Map<Text, List<Term>>()
+  for computed in @computed {
+    var terms = List<Term>()
+    for n, name in computed.add + computed.subtract {
+      at = positions.get(name) else panic("the form was validated")
+      terms.push(Term { at, is_subtracted: n >= computed.add.size })
+    }
+
+    formulas[computed.name] = terms
+  }
+
+  formulas
 }
 
 // Whether one form's records are also records of the other.

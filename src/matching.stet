@@ -1,5 +1,6 @@
 // Whether a record meets a search's conditions, going only by what remains of it.
 import time { Date }
+import ./total { Term, may_all_be, true_total }
 import ./value { Amount, Dates, Original, Value, exact, may_be }
 
 // Both ends are included, and one that's none is open.
@@ -68,18 +69,27 @@ pub proof fn exact_values_are_decided(original: Original, condition: Condition) 
   claim judge_value(exact(original), condition) is not :possible
 }
 
-// A condition on the field at this position in its form.
-pub type Test = field(Size, Condition)
+// A condition on the field at this position in its form, or on a computed field.
+pub type Test = field(Size, Condition) | computed(List<Term>, Bounds)
 
 spec fn passes(originals: [Original], test: Test) -> Bool {
   match test {
     :field(at, condition) => at < originals.size and meets(originals[at], condition)
+    :computed(terms, bounds) => is_within(true_total(originals, terms), bounds)
   }
 }
 
 fn judge_test(values: [Value], test: Test) -> Verdict {
+  claim every originals: List<Original> {
+    if may_all_be(values, originals) { is_honest(result, passes(originals, test)) }
+  }
+
   match test {
     :field(at, condition) => judge_value(values[at], condition)
+    :computed(terms, bounds) => match total.total(values, terms) {
+      :between(low, high) => judge_range(low, high, bounds)
+      :erased => :possible
+    }
   }
 }
 
@@ -88,8 +98,22 @@ pub fn judge(values: [Value], tests: [Test]) -> Verdict {
   claim (result is :definite) == tests.all(test => judge_test(values, test) is :definite)
   claim (result is :no) == tests.any(test => judge_test(values, test) is :no)
 
+  // Whatever it was filed with, a definite match really matches, and a real one isn't left out.
+  claim every originals: List<Original> {
+    if may_all_be(values, originals) {
+      is_honest(result, tests.all(test => passes(originals, test)))
+    }
+  }
+
   var so_far = Verdict.definite
-  for test in tests {
+  for done, test in tests {
+    invariant so_far is not :no
+    invariant every originals: List<Original> {
+      if may_all_be(values, originals) and so_far is :definite {
+        tests[..done].all(each => passes(originals, each))
+      }
+    }
+
     match judge_test(values, test) {
       :no => return :no
       :possible => so_far = :possible
@@ -98,13 +122,4 @@ pub fn judge(values: [Value], tests: [Test]) -> Verdict {
   }
 
   so_far
-}
-
-// Whatever a record was filed with, a definite match really matches, and a real one isn't left out.
-pub proof fn searches_are_honest(values: [Value], originals: [Original], tests: [Test]) {
-  require values.size == originals.size,
-    every at, stored in values { may_be(stored, originals[at]) }
-  claim if judge(values, tests) returns verdict {
-    is_honest(verdict, tests.all(test => passes(originals, test)))
-  }
 }

@@ -32,7 +32,8 @@ pub const tax_return = """
       \{"event": "filed", "years": 10, "keep": "year"}]},
     \{"name": "postcode", "kind": "text", "steps": [
       \{"event": "closed", "years": 1, "keep": \{"prefix": 3}},
-      \{"event": "closed", "years": 5, "keep": "nothing"}]}]}
+      \{"event": "closed", "years": 5, "keep": "nothing"}]}],
+   "computed": [\{"name": "taxable", "add": ["income"], "subtract": ["deductions"]}]}
   """
 
 pub const ann = `{"income":52340,"deductions":1200,"born":"1980-05-17","postcode":"SW1A 2AA"}`

@@ -3,6 +3,7 @@ import json { Json, RawJson, Tree }
 import time { Date }
 import server/http
 import ./form { Form, invalid }
+import ./total
 import ./value { Amount, Original, Value, exact, max_amount }
 
 pub type PageSize = Int where 1 <= it <= 1_000
@@ -74,9 +75,16 @@ fn between<T: Json + Equal>(from: T, to: T) -> Known {
   Known { state: :range, from: json.encode_raw(from), to: json.encode_raw(to) }
 }
 
-// A record's values, by the names of their fields.
+// A record's values, by the names of their fields, and then its computed ones.
 pub fn known_values(values: [Value], form: Form) -> Map<Text, Known> {
   var named = Map<Text, Known>()
   for at, field in form.fields { named[field.name] = known(values[at]) }
+  for name, terms in form.formulas() {
+    named[name] = match total.total(values, terms) {
+      :between(low, high) => between(low, high)
+      :erased => Known { state: :erased }
+    }
+  }
+
   named
 }

@@ -60,3 +60,22 @@ test "each step has to suit its field, and keep no more than the one before" {
     expect officer.put("/forms/bad", with_steps("number", [`{"band":0}`])).status() == 400
   })
 }
+
+test "a computed field has its own name, and uses each of some number fields once" {
+  with_server(() => {
+    officer = hire(:officer)
+    fields = `{"fields":[{"name":"n","kind":"number"},{"name":"t","kind":"text"}],"computed":[`
+    expect officer.put("/forms/f", fields + `{"name":"c","subtract":["n"]}]}`).status() == 201
+    for computed in [
+      `{"name":"n","add":["n"]}`,
+      `{"name":"c"}`,
+      `{"name":"c","add":["t"]}`,
+      `{"name":"c","add":["c"]}`,
+      `{"name":"c","add":["n"],"subtract":["n"]}`,
+    ] {
+      expect officer.put("/forms/f", fields + computed + `]}`)
+        .text_at("field")
+        .starts_with("computed[0]")
+    }
+  })
+}

@@ -76,8 +76,13 @@ fn count(_: Reader, request: Request, name: Name, sent: Search) -> Counts {
 }
 
 fn read_tests(sent: Search, form: Form) -> List<Test> {
+  formulas = form.formulas()
   sent.conditions.map((name, condition) => {
     path = "where.{name}"
+    if formulas.get(name) is some(terms) {
+      return Test.computed(terms, read_bounds(condition, path))
+    }
+
     at = form.fields.find_where(field => field.name == name)
       else fail invalid(path, "isn't a field")
     Test.field(at, read_condition(condition, form.fields[at].kind, path))

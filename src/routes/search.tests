@@ -46,6 +46,9 @@ test "a search says which matches are definite, and which are only possible" {
       (`{"income":{"from":50000,"to":59999}}`, "ddp"),
       (`{"income":{"from":60000}}`, "--p"),
       (`{"income":{"to":50000}}`, "-pp"),
+      (`{"taxable":{"equals":51140}}`, "dpp"),
+      (`{"taxable":{"from":48800,"to":58799}}`, "ddp"),
+      (`{"taxable":{"to":48799}}`, "--p"),
       (`{"postcode":{"starts_with":"SW"}}`, "ddp"),
       (`{"postcode":{"starts_with":"SW1A"}}`, "dpp"),
       (`{"postcode":{"equals":"SW1B 1AA"}}`, "-pp"),

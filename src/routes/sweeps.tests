@@ -168,3 +168,19 @@ test "a sweep reaches the records of every batch" {
     expect sweep_now(officer).int_at("records_faded") == 251
   })
 }
+
+test "a computed field loses what its inputs lose" {
+  with_server(() => {
+    officer = open_archive()
+    id = file_return(officer, "c1", ann)
+    expect remains(officer, id, "taxable") == `{"state":"exact","value":51140}`
+
+    close_case(officer, "c1", "2026-01-01")
+    _ = sweep_now(officer)
+    expect remains(officer, id, "taxable") == `{"state":"range","from":48800,"to":58799}`
+
+    close_case(officer, "c1", "2020-01-01")
+    _ = sweep_now(officer)
+    expect remains(officer, id, "taxable") == erased
+  })
+}
