@@ -1,6 +1,11 @@
 // Tests of the whole service. Each module in src/routes/ has the tests of its own routes.
+import server/access_test { Customer }
+import server/request_search
 import server/scenarios { anonymous, served_routes }
-import ./scene { hire, with_server }
+import ./scene {
+  ann, close_case, file_return, hire, hire_named, place_hold, release_hold, signed_in, tax_return,
+  with_server,
+}
 
 with scenarios
 
@@ -50,4 +55,26 @@ test "each route refuses exactly the roles that may not use it" {
       }
     }
   })
+}
+
+// Passes through each state that's hard to reach by chance. Everyone shares one archive.
+fn set_up(name: Str) -> Customer {
+  (officer, legal) = (hire_named("{name}-officer", :officer), hire_named("{name}-legal", :legal))
+  _ = officer.put("/forms/tax", tax_return)
+  id = file_return(officer, name, ann)
+  close_case(officer, name, "2026-01-01")
+  release_hold(legal, place_hold(legal, "record", id))
+  _ = place_hold(legal, "case", name)
+  _ = officer.post("/sweeps", "")
+  _ = officer.post(
+    "/forms/tax/search",
+    `{"where":{"taxable":{"from":1},"postcode":{"equals":"N1"}}}`,
+  )
+  Customer { people: [officer, legal, signed_in("root")] }
+}
+
+// This sends thousands of generated requests, and fails if one breaks a rule in state.stet, causes
+// a panic or gets a 500.
+test "no sequence of requests breaks a rule" (seed: request_search.Seed) {
+  request_search.run(with_server, seed, set_up)
 }

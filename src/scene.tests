@@ -14,13 +14,14 @@ pub fn signed_in(name: Str) -> TestClient {
     .with_login(anonymous().post("/login", "name={name}&password={name}+password", :form))
 }
 
-// Adds someone who is named for their role, and logs them in.
-pub fn hire(role: Role) -> TestClient {
-  user =
-    json.object().put("name", role.name).put("password", "{role.name} password").put("role", role)
+// Adds someone, and logs them in.
+pub fn hire_named(name: Str, role: Role) -> TestClient {
+  user = json.object().put("name", name).put("password", "{name} password").put("role", role)
   expect signed_in("root").post("/users", user.finish()).status() == 201
-  signed_in(role.name)
+  signed_in(name)
 }
+
+pub fn hire(role: Role) -> TestClient { hire_named(role.name, role) }
 
 pub const tax_return = """
   \{"fields": [
