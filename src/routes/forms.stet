@@ -8,8 +8,12 @@ import /src/form { Form, Name }
 import /src/state { database }
 
 pub fn add_routes(edit router: http.Router<Text>) {
-  // allow(mass-assignment): whoever defines a form sets all of it.
-  router.write("PUT /forms/:name", define)
+  // There's room for a form that's at all of its limits.
+  router.with(http.Options { max_body: 2 << 20 }, group => {
+    // allow(mass-assignment): whoever defines a form sets all of it.
+    group.write("PUT /forms/:name", define)
+  })
+
   router.read("GET /forms/:name", show)
   router.read("GET /forms", list)
 }

@@ -10,7 +10,10 @@ import /src/state { State, database }
 import /src/sweep
 import /src/wire { Known, Paging }
 
-pub fn add_routes(edit router: http.Router<Text>) { router.read("GET /preview", preview) }
+pub fn add_routes(edit router: http.Router<Text>) {
+  // It may read every record.
+  router.with(http.Options { slow: :finish }, group => group.read("GET /preview", preview))
+}
 
 data Change { now: Known, becomes: Known }
 

@@ -13,7 +13,7 @@ import /src/value { Amount, Dates, Kind }
 import /src/wire { Known, Paging }
 
 pub fn add_routes(edit router: http.Router<Text>) {
-  router.with(http.Options { sensitive: true }, group => {
+  router.with(http.Options { sensitive: true, slow: :finish }, group => {
     group.read("POST /forms/:name/search", search)
     group.read("POST /forms/:name/count", count)
   })

@@ -1,0 +1,135 @@
+#!/usr/bin/env python3
+"""Checks the built server for what a simulation can't show: the bytes of its real files, and the
+largest forms and records. It starts in an empty folder, with PROGRAM and PORT set."""
+import http.client
+import json
+import os
+import pathlib
+import subprocess
+import time
+
+tokens = {}
+
+
+def start():
+    settings = {"ADMIN_NAME": "root", "ADMIN_PASSWORD": "root password", "DATA": "data"}
+    with open("server.log", "a") as log:
+        server = subprocess.Popen(
+            [os.environ["PROGRAM"]], env=os.environ | settings, stdout=subprocess.PIPE, stderr=log
+        )
+    assert server.stdout.readline().startswith(b"ready"), "the server didn't start"
+    return server
+
+
+def call(who, method, path, body=None, status=200, key=None):
+    headers = {"content-type": "application/json"}
+    if who:
+        headers["authorization"] = f"Bearer {tokens[who]}"
+    if key:
+        headers["idempotency-key"] = key
+    connection = http.client.HTTPConnection("127.0.0.1", int(os.environ["PORT"]), timeout=60)
+    connection.request(method, path, None if body is None else json.dumps(body), headers)
+    reply = connection.getresponse()
+    text = reply.read()
+    connection.close()
+    assert reply.status == status, (method, path, reply.status, text[:300])
+    return json.loads(text)
+
+
+def log_in(name):
+    login = {"name": name, "password": f"{name} password"}
+    if name != "root":
+        call("root", "POST", "/users", login | {"role": name}, 201)
+    tokens[name] = call(None, "POST", "/login", login)["token"]
+
+
+def sweep():
+    path = "/sweeps/" + call("officer", "POST", "/sweeps", status=202)["id"]
+    for _ in range(1200):
+        report = call("officer", "GET", path)
+        if "finished_at" in report:
+            return report
+        time.sleep(0.05)
+    raise AssertionError("the sweep didn't finish")
+
+
+def is_in_files(*spellings):
+    contents = [path.read_bytes() for path in pathlib.Path().rglob("*") if path.is_file()]
+    return any(spelling in each for spelling in spellings for each in contents)
+
+
+def is_number_in_files(n):
+    """The store writes a number's significant bytes, lowest first."""
+    return is_in_files(str(n).encode(), n.to_bytes(8, "little").rstrip(b"\0"))
+
+
+def fade_a_record():
+    income, held_income = 918_273_645_546, 564_738_291_928
+    call("officer", "PUT", "/forms/tax", {
+        "fields": [
+            {"name": "income", "kind": "number", "steps": [{"event": "closed", "keep": {"band": 10**9}}]},
+            {"name": "address", "kind": "text", "steps": [{"event": "closed", "keep": {"prefix": 3}}]},
+        ],
+        "computed": [{"name": "total", "add": ["income"]}],
+    }, 201)
+    record = {"case": "c1", "values": {"income": income, "address": "12 Quince Lane"}}
+    faded = call("officer", "POST", "/forms/tax/records", record, 201, key="k1")["id"]
+    record = {"case": "c1", "values": {"income": held_income}}
+    held = call("officer", "POST", "/forms/tax/records", record, 201)["id"]
+    call("legal", "POST", "/holds", {"scope": {"record": held}, "reason": "appeal"}, 201)
+    call("officer", "PUT", "/cases/c1/events/closed", {"on": "2020-01-01"})
+    call("officer", "GET", "/preview")
+    call("researcher", "POST", "/forms/tax/search", {"where": {"total": {"equals": income}}}, key="k2")
+
+    # Finding them first shows that this search of the files works.
+    assert is_number_in_files(income) and is_in_files(b"Quince")
+    sweep()
+    assert not is_number_in_files(income) and not is_in_files(b"Quince")
+    assert is_number_in_files(held_income)
+    return faded
+
+
+def use_every_route_on(name, form, values, count):
+    call("officer", "PUT", f"/forms/{name}", form, 201)
+    for _ in range(count):
+        call("officer", "POST", f"/forms/{name}/records", {"case": name, "values": values}, 201)
+    call("officer", "PUT", f"/cases/{name}/events/e", {"on": "2020-01-01"})
+
+    named = form["fields"] + form.get("computed", [])
+    search = {"where": {f["name"]: {"from": 0} for f in named if f.get("kind") != "text"}}
+    assert call("officer", "GET", "/preview?limit=1000")["records"]
+    assert call("officer", "GET", f"/cases/{name}/records?limit=1000")["records"]
+    assert call("researcher", "POST", f"/forms/{name}/search?limit=1000", search)["definite"]
+    assert sweep()["records_faded"] == count
+    assert call("researcher", "POST", f"/forms/{name}/count", search)["definite"] == count
+
+
+def use_the_largest_inputs():
+    names = [f"{n:064}" for n in range(200)]
+    values = {name: 10**15 for name in names}
+    steps = [{"event": "e", "keep": {"band": 2**n}} for n in range(1, 21)]
+
+    fields = [{"name": name, "kind": "number", "steps": steps} for name in names]
+    computed = [{"name": f"c{n}", "add": names} for n in range(50)]
+    use_every_route_on("largest-form", {"fields": fields, "computed": computed}, values, 1000)
+
+    fields = [{"name": "a", "kind": "text", "steps": [{"event": "e", "keep": {"prefix": 130_000}}]}]
+    use_every_route_on("longest-text", {"fields": fields}, {"a": "x" * 131_000}, 300)
+
+
+server = start()
+try:
+    for name in ["root", "officer", "legal", "researcher"]:
+        log_in(name)
+    faded = fade_a_record()
+
+    server.kill()
+    server.wait()
+    server = start()
+    assert call("legal", "GET", f"/records/{faded}")["values"]["income"]["from"] == 918 * 10**9
+
+    use_the_largest_inputs()
+    server.terminate()
+    assert server.wait(30) == 0, "the server didn't stop cleanly"
+finally:
+    server.kill()
