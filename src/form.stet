@@ -77,11 +77,18 @@ pub fn Form.formulas(self) -> Map<Text, List<Term>> {
   formulas
 }
 
-// Whether one form's records are also records of the other.
-pub fn Form.has_same_fields(self, other: Form) -> Bool {
-  @fields.size == other.fields.size and every at, field in @fields {
-    field.name == other.fields[at].name and field.kind == other.fields[at].kind
-  }
+// Whether this form's records can go on under `revised`. Steps may be retimed or added, but not
+// dropped, so all that were ever applied to a field follow one another. Otherwise bands of 25 could
+// replace bands of 10, and turn 20 to 29 into 0 to 49, which no other band becomes.
+pub fn Form.can_become(self, revised: Form) -> Bool {
+  @fields.size == revised.fields.size
+    and every at, field in @fields { field.can_become(revised.fields[at]) }
+}
+
+fn Field.can_become(self, revised: Field) -> Bool {
+  @name == revised.name
+    and @kind == revised.kind
+    and @steps.all(step => revised.steps.any(kept => kept.keep == step.keep))
 }
 
 // A 400 about one part of a request. The reason can't quote what was sent, since it's logged.

@@ -63,7 +63,7 @@ pub fn State.sweep(self, id: Str) -> Sweep {
 // Whether `form` can take this name without changing what any stored value means.
 pub fn State.can_define(self, name: Str, form: Form) -> Bool {
   current = @forms.get(name) else return true
-  current.has_same_fields(form) or @records.count_by(it => it.form, name) == 0
+  current.can_become(form) or @records.count_by(it => it.form, name) == 0
 }
 
 pub State is saved_state.Stored {
@@ -94,7 +94,7 @@ pub State is saved_state.Stored {
       new is some(form) and before.can_define(name, form)
     })
 
-    tx.guard_rule("a form is never removed, and keeps its fields once it has records", forms_stay)
+    tx.guard_rule("a form is never removed, and keeps its fields and steps once in use", forms_stay)
 
     records_fit = records.all_changes(before.records, (_, _, new) => {
       new is some(record)

@@ -22,7 +22,10 @@ fn define(officer: Officer, request: Request, name: Name, form: Form) -> Respons
   form.validate()
   database.write(request, officer.caller, (state, _) => {
     if not state.can_define(name, form) {
-      fail error.conflict("a form that has records has to keep its fields", code: "form_in_use")
+      fail error.conflict(
+        "a form that has records has to keep its fields, and can only retime or add steps",
+        code: "form_in_use",
+      )
     }
 
     status: u16 = if state.forms.has(name) { 200 } else { 201 }

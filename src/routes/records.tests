@@ -53,12 +53,15 @@ test "records are listed by case and by subject, in pages" {
   })
 }
 
-test "a form that has records can change its steps, but not its fields" {
+test "a form that has records can retime and add steps, but not drop one or change its fields" {
   with_server(() => {
     officer = open_archive()
     _ = file_return(officer, "c1", ann)
-    expect officer.put("/forms/tax", tax_return.replace("10000", "500")).status() == 200
-    expect officer.put("/forms/tax", tax_return.replace("income", "wages")).status() == 409
+    expect officer.put("/forms/tax", tax_return.replace(`"years": 5`, `"years": 7`)).status() == 200
+    wider = tax_return.replace(`10000}}`, `10000}}, {"event": "closed", "keep": {"band": 50000}}`)
+    expect officer.put("/forms/tax", wider).status() == 200
+    expect officer.put("/forms/tax", wider.replace("10000", "25000")).status() == 409
+    expect officer.put("/forms/tax", wider.replace("income", "wages")).status() == 409
   })
 }
 
@@ -69,5 +72,9 @@ test "a repeat with the same idempotency key doesn't file twice" {
     expect officer.post("/forms/tax/records", new_record("c1", ann)).text_at("error")
       == "already_done"
     expect officer.get("/cases/c1/records").int_at("records.size") == 1
+
+    // The key keeps no hash of the values, so it can't be used to confirm a guess at them.
+    guess = officer.post("/forms/tax/records", new_record("c1", `{"income":1}`))
+    expect guess.text_at("error") == "already_done"
   })
 }
