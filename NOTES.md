@@ -13,6 +13,10 @@
   name or a tax number belongs in a field.
 - **Should a record go once all of its fields are erased?** We keep it, since a search that left it
   out would claim to know that it didn't match.
+- **Do backups count as the service's files?** We take it that they don't. A sweep can't reach a
+  copy of the data folder, or disk blocks that the files no longer use, so expire backups and
+  encrypt the disk. Restoring a backup also loses the holds that were placed since, and the service
+  sweeps as it starts.
 
 ## What must always hold
 
@@ -24,3 +28,39 @@
 5. A definite match really matches, and a search never leaves out a record that might.
 6. A preview changes nothing, and shows what a sweep on that day would do.
 7. Only legal staff place and release holds, and only records officers decide what fades.
+
+## Other rules
+
+- Days are in UTC, by the machine's clock. A clock that's set far ahead fades records early, for
+  good.
+- A step is due on its day. Years and months are added before days, and stop at a short month's end,
+  so a year after 29 February is 28 February.
+- A field takes its last step that's due, even if an earlier one is still waiting for its event.
+- Values only change in a sweep. A record that's filed or dated as already overdue stays whole until
+  the next one, which leaves time to preview it or hold it.
+- An event may be dated in the future, redated or withdrawn. That never brings detail back.
+- Removed detail may be in the files until its sweep has `finished_at`.
+- If catching up fails at the start, as on a full disk, the service logs that and serves anyway, so
+  that holds can be placed. The sweep is retried until it's done.
+- Once a form has records, it keeps its fields' names, kinds and order, and what each step keeps.
+  Steps can be retimed or added, and computed fields changed, for old records too. To switch a step
+  off, time it from an event that never happens.
+- A record can't be edited or deleted, and a released hold stays on file.
+- A hold on a case or a subject covers records that are filed later, and may be placed before there
+  are any. Held records are searched with all the detail that they still have.
+- Bands begin at multiples of their width. A text that's shorter than a prefix stays whole. Texts
+  are compared exactly, including their capitals.
+- A field that's left out is blank. A blank meets no condition, and counts as 0 in a computed field.
+  Erasing hides that a field was blank, so an erased value is always a possible match.
+- Conditions are judged one at a time. So a record may be `possible` under conditions on a computed
+  field and its inputs that couldn't all hold together.
+- Nothing fades a hold's reason, or a field that repeats what another has lost, such as the tax on
+  an income. Give such a field steps of its own.
+- Searches don't show a record's case, subject or holds, which could link it to a fuller record.
+- An account has one role, and an admin can't see records. But an admin can add an account in any
+  role, so has to be trusted.
+- A filing that's repeated with an idempotency key gets 409 `already_done`, and not the record's id,
+  since no hash of the request is kept.
+- Names of forms, fields, events, cases and subjects are 1 to 64 of a-z, 0-9, _ and -. Numbers are
+  within 10^15 of 0. A form has up to 200 fields of 20 steps, and 50 computed fields. A case has up
+  to 200 events, and a record is sent in up to 128 KiB.

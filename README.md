@@ -1,3 +1,118 @@
 # Records That Fade
 
-An HTTP service for an archive whose records lose detail with age. SPEC.md has the brief.
+An HTTP service for an archive whose records lose detail with age. Records officers give each field
+of a form a series of steps, such as an exact income becoming a band and then being erased, timed
+from events like a case closing. Legal staff place holds that pause this. Researchers search what
+remains, and are told which matches are definite and which are only possible.
+
+NOTES.md has the open questions, and the decisions that a user would notice.
+
+## Running it
+
+    stet build
+    ADMIN_NAME=root ADMIN_PASSWORD='a long password' tmp/main
+
+It listens on 127.0.0.1:8080 (`HOST`, `PORT`) and keeps its data in data/ (`DATA`). In another
+shell:
+
+```sh
+api() { curl -s -X "$2" "127.0.0.1:8080$3" -H "Authorization: Bearer $1" ${4:+--json "$4"}; echo; }
+log_in() {
+  curl -s 127.0.0.1:8080/login -d "name=$1&password=a+long+password" | sed 's/.*"token":"//; s/".*//'
+}
+
+admin=$(log_in root)
+for role in officer legal researcher; do
+  api $admin POST /users '{"name": "'$role'", "password": "a long password", "role": "'$role'"}'
+done
+officer=$(log_in officer) legal=$(log_in legal) researcher=$(log_in researcher)
+
+api $officer PUT /forms/tax '{
+  "fields": [
+    {"name": "income", "kind": "number", "steps": [
+      {"event": "closed", "years": 2, "keep": {"band": 10000}},
+      {"event": "closed", "years": 50, "keep": "nothing"}]},
+    {"name": "deductions", "kind": "number"}],
+  "computed": [{"name": "taxable", "add": ["income"], "subtract": ["deductions"]}]}'
+
+for case in c1 c2; do
+  api $officer POST /forms/tax/records '{"case": "'$case'", "values": {"income": 52340, "deductions": 1200}}'
+  api $officer PUT /cases/$case/events/closed '{"on": "2020-06-30"}'
+done
+
+api $legal POST /holds '{"scope": {"case": "c2"}, "reason": "Under appeal"}'
+api $officer GET /preview
+api $officer POST /sweeps; sleep 1
+api $researcher POST /forms/tax/search '{"where": {"income": {"from": 52000}}}'
+```
+
+The held record is a `definite` match, with `{"state":"exact","value":52340}`. The other is a
+`possible` one, with `{"state":"range","from":50000,"to":59999}`, and its `taxable` is now a range
+too.
+
+## The API
+
+| Route | Who | What it does |
+|-|-|-|
+| `PUT /forms/:name` | officer | Defines or revises a form |
+| `GET /forms`, `/forms/:name` | officer, legal, researcher | Lists or shows forms |
+| `POST /forms/:name/records` | officer | Files `{case, subject?, filed_on?, values}` |
+| `GET /records/:id` | officer, legal | Shows a record, its holds, and when its steps are due |
+| `GET /cases/:name/records`, `/subjects/:name/records` | officer, legal | Lists related records |
+| `PUT`, `DELETE /cases/:name/events/:event` | officer | Dates an event with `{on}`, or withdraws it |
+| `GET /cases/:name/events` | officer, legal | Shows a case's events |
+| `POST /holds`, `/holds/:id/release` | legal | Holds a `record`, a `case` or a `subject`, or releases it |
+| `GET /holds`, `/holds/:id` | officer, legal | Lists or shows holds |
+| `GET /preview?on=DATE` | officer, legal | Shows what a sweep would change, and what holds prevent |
+| `POST /sweeps` | officer | Begins a sweep now. One also begins each midnight UTC |
+| `GET /sweeps`, `/sweeps/:id` | officer, legal | Reports on sweeps. One is done when it has `finished_at` |
+| `POST /forms/:name/search`, `/count` | officer, legal, researcher | Returns or counts the matches |
+| `POST`, `GET /users`, `DELETE /users/:id` | admin | Adds, lists or disables accounts |
+| `POST /login`, `/logout`, `PUT /me/password` | everyone | The last takes `{old_password, new_password}` |
+
+Lists of records, matches, holds and sweeps come in pages. Pass `?limit=` (up to 1,000), and a
+reply's `next` as `?after=`.
+
+A step has an `event`, any of `years`, `months` and `days`, and what to `keep`. The event is one of
+the case's, or `filed` for the record's own `filed_on`. Each step has to keep no more than the one
+before, so a band's width is a multiple of the last.
+
+| `kind` | A step can `keep` | A search can ask for |
+|-|-|-|
+| `number` (whole) | `{"band": 1000}`, `"nothing"` | `equals`, or one or both of `from` and `to` |
+| `date` | `"month"`, `"year"`, `"nothing"` | `equals`, or one or both of `from` and `to` |
+| `text` | `{"prefix": 3}`, `"nothing"` | `equals` or `starts_with` |
+
+A value's `state` is `exact` (with `value`), `range` (`from`, `to`), `prefix` (`starts_with`),
+`blank` or `erased`. A computed field is searched as a number is.
+
+## What's proved, and what's tested
+
+**Proved,** taking the store's word for its tables and indexes:
+
+- No route or job changes or removes a record while any hold on it, its case or its subject is in
+  force.
+- For the same form and event dates, one late sweep gives a record exactly the values that sweeps
+  on any earlier days would have led to.
+- A field stays as it is until one of its steps is due, no step that's due is left undone, and what
+  remains is true of the original. Working out the day on which a step is due is only tested.
+- Two originals that differ only in what a step removes become the same value.
+- A computed field's range contains the true total. A definite match really meets the conditions,
+  and a record that meets them is never judged not to. A condition on a stored field that has lost
+  nothing is always decided. Reading conditions and formulas, and paging, are only tested.
+
+**Checked on every change to the data:** a record only changes by the steps that are due, only
+officers change forms, file records and date events, only legal staff change holds, and a form in
+use keeps its fields and steps.
+
+**Only tested:**
+
+- After a sweep, removed detail is in none of the files or the log, even after a crash or a power
+  loss. A script also searches the built server's real files.
+- A sweep reaches every record, runs each midnight, and catches up after an outage. Generated
+  histories are compared with a model that sweeps every day.
+- A condition on a faded field is only `possible` when the lost detail decides it.
+- A preview matches the sweep, and each role can use just its own routes.
+
+With a million records of four fields, it used 250 MB. A search of them all took 0.4 s, and a sweep
+that changed them all took 9 s.
