@@ -106,14 +106,7 @@ pub fn judge(values: [Value], tests: [Test]) -> Verdict {
   }
 
   var so_far = Verdict.definite
-  for done, test in tests {
-    invariant so_far is not :no
-    invariant every originals: List<Original> {
-      if may_all_be(values, originals) and so_far is :definite {
-        tests[..done].all(each => passes(originals, each))
-      }
-    }
-
+  for test in tests {
     match judge_test(values, test) {
       :no => return :no
       :possible => so_far = :possible

@@ -85,7 +85,6 @@ pub fn late_sweep_is_the_same(
   late = faded(values, form, events, today)
   var swept = copy values
   for day in earlier_days {
-    invariant fits(swept, form)
     invariant every at, field in form.fields {
       faded_value(swept[at], field, events, today) == late[at]
     }

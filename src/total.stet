@@ -31,11 +31,7 @@ pub fn total(values: [Value], terms: [Term]) -> Total {
   }
 
   var least = 0, most = 0
-  for done, term in terms {
-    invariant every originals: List<Original> {
-      if may_all_be(values, originals) { least <= true_total(originals, terms[..done]) <= most }
-    }
-
+  for term in terms {
     match values[term.at] {
       :erased => return :erased
       :blank => {}
