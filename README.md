@@ -94,9 +94,9 @@ A value's `state` is `exact` (with `value`), `range` (`from`, `to`), `prefix` (`
   force.
 - For the same form and event dates, one late sweep gives a record exactly the values that sweeps
   on any earlier days would have led to.
-- A field stays as it is until one of its steps is due, no step that's due is left undone, and what
-  remains is true of the original. Working out the day on which a step is due is only tested.
-- Two originals that differ only in what a step removes become the same value.
+- A field only changes by a step that's due, no step that's due is left undone, and what remains is
+  true of the original. Working out the day on which a step is due is only tested.
+- Two originals become the same value exactly when they differ only in what a step removes.
 - A computed field's range contains the true total. A definite match really meets the conditions,
   and a record that meets them is never judged not to. A condition on a stored field that has lost
   nothing is always decided. Reading conditions and formulas, and paging, are only tested.

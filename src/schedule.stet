@@ -28,7 +28,10 @@ fn faded_value(value: Value, field: Field, events: Events, today: Date) -> Value
   claim is_of(result, field.kind)
 
   // Nothing is lost early, and what remains is true.
-  claim if not field.steps.any(step => is_due(step, events, today)) { result == value }
+  claim result == value or any step in field.steps {
+    is_due(step, events, today) and result == coarsened(value, field.kind, step.keep)
+  }
+
   claim every original: Original {
     if may_be(value, original) { may_be(result, original) }
   }

@@ -202,3 +202,10 @@ pub proof fn nothing_survives(a: Original, b: Original, kind: Kind, detail: Deta
   require look_alike(a, b, detail)
   claim coarsened(exact(a), kind, detail) == coarsened(exact(b), kind, detail)
 }
+
+// And a step removes no more than that: originals that differ in what it keeps stay apart.
+pub proof fn the_rest_survives(a: Original, b: Original, kind: Kind, detail: Detail) {
+  require is_of(exact(a), kind), is_of(exact(b), kind), suits(detail, kind)
+  require a != b, not look_alike(a, b, detail)
+  claim coarsened(exact(a), kind, detail) != coarsened(exact(b), kind, detail)
+}
