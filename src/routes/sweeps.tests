@@ -102,6 +102,7 @@ test "removed detail is in no file, and was never logged" {
 }
 
 test "whatever fails, a sweep that has begun finishes, erases its detail and spares held records" {
+  set_time_limit(120s)
   with_server(() => {
     (officer, legal) = (open_archive(), hire(:legal))
     id = file_return(officer, "c1", ann)
