@@ -10,6 +10,9 @@ import /src/scene {
 
 with scenarios
 
+// The start of this postcode can't turn up in a file by chance, as "SW1" can in a password's hash.
+const marked = ann.replace("SW1", "ŠŴĨ")
+
 test "a sweep applies the steps that are due, and no others" {
   with_server(() => {
     officer = open_archive()
@@ -83,21 +86,21 @@ test "removed detail is in no file, and was never logged" {
     officer = open_archive()
     since = checkpoint()
     keyed = officer.with_header("idempotency-key", "k")
-    expect keyed.post("/forms/tax/records", new_record("c1", ann)).status() == 201
-    expect officer.post("/forms/tax/records", new_record("c1", `{"income":"SW1A 2AA"}`)).status()
+    expect keyed.post("/forms/tax/records", new_record("c1", marked)).status() == 201
+    expect officer.post("/forms/tax/records", new_record("c1", `{"income":"ŠŴĨA 2AA"}`)).status()
       == 400
-    expect count_files_containing("SW1A 2AA") > 0
+    expect count_files_containing("ŠŴĨA 2AA") > 0
 
     close_case(officer, "c1", "2026-01-01")
     _ = sweep_now(officer)
-    expect count_files_containing("A 2AA") == 0 and count_files_containing("SW1") > 0
+    expect count_files_containing("A 2AA") == 0 and count_files_containing("ŠŴĨ") > 0
 
     close_case(officer, "c1", "2020-01-01")
     _ = sweep_now(officer)
     power_loss()
     start([])
-    expect count_files_containing("SW1") == 0
-    expect since.places_reached("SW1").is_empty()
+    expect count_files_containing("ŠŴĨ") == 0
+    expect since.places_reached("ŠŴĨ").is_empty()
   })
 }
 
@@ -105,7 +108,7 @@ test "whatever fails, a sweep that has begun finishes, erases its detail and spa
   set_time_limit(120s)
   with_server(() => {
     (officer, legal) = (open_archive(), hire(:legal))
-    id = file_return(officer, "c1", ann)
+    id = file_return(officer, "c1", marked)
     held = file_return(officer, "c1", `{"income":52340}`)
     _ = place_hold(legal, "record", held)
     close_case(officer, "c1", "2020-01-01")
@@ -118,7 +121,7 @@ test "whatever fails, a sweep that has begun finishes, erases its detail and spa
 
     expect becomes_true(5m, () => officer.get("/sweeps?limit=1").contains("finished_at"))
     if begun.end is :status(202) { expect remains(officer, id, "postcode") == erased }
-    expect (remains(officer, id, "postcode") == erased) == (count_files_containing("SW1") == 0)
+    expect (remains(officer, id, "postcode") == erased) == (count_files_containing("ŠŴĨ") == 0)
     expect remains(officer, held, "income") == exact_income
   })
 }
