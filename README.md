@@ -95,7 +95,9 @@ A value's `state` is `exact` (with `value`), `range` (`from`, `to`), `prefix` (`
 - For the same form and event dates, one late sweep gives a record exactly the values that sweeps
   on any earlier days would have led to.
 - A field only changes by a step that's due, no step that's due is left undone, and what remains is
-  true of the original. Working out the day on which a step is due is only tested.
+  true of the original.
+- A step is due on exactly the day that NOTES.md gives, counted from its case's event or its
+  record's `filed_on`.
 - Two originals become the same value exactly when they differ only in what a step removes.
 - A computed field's range contains the true total. A definite match really meets the conditions,
   and a record that meets them is never judged not to. A condition on a stored field that has lost

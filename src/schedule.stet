@@ -9,8 +9,24 @@ pub type Events = Map<Text, Date>
 // The one event that belongs to a record, and not to its case.
 pub const filed = "filed"
 
+// Whether a step is due on just this day. Years and months are added together, and stop at a short
+// month's end. The days come after that.
+spec fn falls_on(step: Step, events: Events, day: Date) -> Bool {
+  happened = events.get(step.event) else return false
+  months = happened.month - 1 + step.months
+  (year, month) = (happened.year + step.years + months / 12, months % 12 + 1)
+  year <= 9999
+    and time.epoch_day(day)
+      == step.days + time.epoch_day(Date {
+        year,
+        month,
+        day: min(happened.day, time.month_length(year, month)),
+      })
+}
+
 // Returns none while the step's event hasn't happened, or if the day would be after the year 9999.
 pub fn due_on(step: Step, events: Events) -> Date? {
+  claim every day: Date { (result == day) == falls_on(step, events, day) }
   claim if result is some(due) { events.get(step.event) is some(happened) and happened <= due }
 
   happened = try events.get(step.event)
@@ -18,6 +34,8 @@ pub fn due_on(step: Step, events: Events) -> Date? {
 }
 
 fn is_due(step: Step, events: Events, today: Date) -> Bool {
+  claim result == any day: Date { falls_on(step, events, day) and day <= today }
+
   due_on(step, events) is some(due) and due <= today
 }
 

@@ -14,6 +14,31 @@ test "a step is timed by the calendar" {
   expect due(Step { ..erase, event: "appealed" }, "2027-03-01") is none
 }
 
+test "years and months are added together, and then the days" {
+  erase = Step { event: "closed", keep: :nothing }
+  expect due(Step { ..erase, months: 1, days: 2 }, "2025-01-30") == day("2025-03-02")
+  expect due(Step { ..erase, years: 1, days: 1 }, "2023-02-28") == day("2024-02-29")
+
+  // A short month that's only passed on the way takes nothing off the day.
+  expect due(Step { ..erase, months: 2 }, "2025-01-31") == day("2025-03-31")
+  expect due(Step { ..erase, years: 1, months: 1 }, "2024-02-29") == day("2025-03-29")
+  expect due(Step { ..erase, years: 1, months: 1 }, "2023-01-31") == day("2024-02-29")
+
+  expect due(Step { ..erase, months: 14 }, "2098-12-31") == day("2100-02-28")
+  expect due(Step { ..erase, months: 1, days: 1 }, "9999-11-30") == day("9999-12-31")
+}
+
+test "however the calendar falls, detail is kept for as long as was asked, and not much longer" {
+  for closed in day("2023-01-01").through(day("2024-12-31")) {
+    for (years, months, days) in [(0, 0, 30), (0, 1, 0), (0, 11, 2), (1, 0, 0), (4, 13, 400)] {
+      step = Step { event: "closed", years, months, days, keep: :nothing }
+      on = due(step, "{closed}") else panic("it's before the year 9999")
+      kept = on.day_number() - closed.day_number()
+      expect 365 * years + 28 * months + days <= kept <= 366 * years + 31 * months + days
+    }
+  }
+}
+
 fn income_on(today: Str, events: [(Text, Date)]) -> Value {
   steps: List<Step> = [
     Step { event: "closed", years: 1, keep: :band(1_000) },

@@ -46,6 +46,14 @@ pub fn State.case(self, name: Str) -> Case { @cases.get(name) else Case {} }
 
 // All that a record's steps can be timed from.
 pub fn State.events_of(self, record: Record) -> Events {
+  claim result.get("filed") == record.filed_on
+  claim every event: Text {
+    if event != "filed" {
+      result.get(event)
+        == if @cases.row(record.case) is some(case) { case.events.get(event) } else { none }
+    }
+  }
+
   var events = @case(record.case).events
   events[schedule.filed] = record.filed_on
   events
