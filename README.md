@@ -99,6 +99,9 @@ A value's `state` is `exact` (with `value`), `range` (`from`, `to`), `prefix` (`
 - A step is due on exactly the day that NOTES.md gives, counted from its case's event or its
   record's `filed_on`.
 - Two originals become the same value exactly when they differ only in what a step removes.
+- That step still leaves no trace after any earlier sweeps, changes of date and revisions that a
+  form in use is allowed. A value is always whole, or what one of its form's steps keeps of the
+  original.
 - A computed field's range contains the true total. A definite match really meets the conditions,
   and a record that meets them is never judged not to. A condition on a stored field that has lost
   nothing is always decided. Reading conditions and formulas, and paging, are only tested.

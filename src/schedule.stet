@@ -1,7 +1,12 @@
 // When steps fall due, and what a record's values are once they have.
+part revisions
+
 import time { Date }
 import ./form { Field, Form, Step }
-import ./value { Original, Value, coarsened, finer_step_is_done, is_of, may_be, steps_combine }
+import ./value {
+  Detail, Kind, Original, Value, coarsened, exact, finer_step_is_done, is_of, look_alike, may_be,
+  nothing_survives, steps_combine, suits,
+}
 
 // The date of each event that's known, by its name.
 pub type Events = Map<Text, Date>
