@@ -94,6 +94,9 @@ A value's `state` is `exact` (with `value`), `range` (`from`, `to`), `prefix` (`
   force.
 - For the same form and event dates, one late sweep gives a record exactly the values that sweeps
   on any earlier days would have led to.
+- Each batch of a sweep applies what's due to every record that it passes and that isn't held, and
+  touches no other. Together the batches pass over nothing, and the job only rewrites the files once
+  they have run. That the job runs them to the end, and again after a crash, is only tested.
 - A field only changes by a step that's due, no step that's due is left undone, and what remains is
   true of the original.
 - A step is due on exactly the day that NOTES.md gives, counted from its case's event or its
@@ -114,7 +117,7 @@ use keeps its fields and steps.
 
 - After a sweep, removed detail is in none of the files or the log, even after a crash or a power
   loss. A script also searches the built server's real files.
-- A sweep reaches every record, runs each midnight, and catches up after an outage. Generated
+- A sweep runs each midnight, and catches up after an outage. Generated
   histories are compared with a model that sweeps every day.
 - A condition on a faded field is only `possible` when the lost detail decides it.
 - A preview matches the sweep, and each role can use just its own routes.

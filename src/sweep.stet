@@ -17,6 +17,15 @@ const batch_size = 250
 pub type Outcome = unchanged | held(List<Value>) | fades(List<Value>)
 
 pub fn outcome(state: State, id: Str, record: Record, today: Date) -> Outcome {
+  spec due = state.due_values(record, today)
+  claim match result {
+    :unchanged => due == record.values
+    :held(values) =>
+      values == due and due != record.values and hold.is_held(state.holds, id, record)
+    :fades(values) =>
+      values == due and due != record.values and not hold.is_held(state.holds, id, record)
+  }
+
   values = state.due_values(record, today)
   if values == record.values { return :unchanged }
   if hold.is_held(state.holds, id, record) { :held(values) } else { :fades(values) }
@@ -42,15 +51,72 @@ fn begin_daily(edit state: State, edit tx: Tx) {
   _ = begin(edit state, edit tx, by: none)
 }
 
+// Whether a sweep is done with the record `id`.
+spec fn has_passed(state: State, sweep_id: Str, id: Text) -> Bool {
+  if state.sweeps.row(sweep_id)?.stage is some(:fading(last_id)) { id <= last_id } else { true }
+}
+
+// Whether `now` is what a sweep of `before` on `today` should leave of the record `id`.
+spec fn is_swept(before: State, id: Str, now: Record?, today: Date) -> Bool {
+  record = before.records.row(id) else return now is none
+  if hold.is_held(before.holds, id, record) { return now == record }
+  now == Record { ..record, values: before.due_values(record, today) }
+}
+
 // Sweeps the next batch, and returns whether any records may be left. Holds are checked in the same
 // change as the edits, so one that's placed during a sweep counts from that moment.
 fn fade_batch(edit state: State, edit tx: Tx, sweep_id: Str) -> Bool {
+  claim result == (state.sweeps.row(sweep_id)?.stage is some(:fading(_)))
+
+  claim identical(state, State { ..old state, records: state.records, sweeps: state.sweeps })
+
+  // It never goes back, and it only asks to go on once it has passed a record.
+  claim if result {
+    state.sweeps.row(sweep_id)?.stage is some(:fading(reached))
+      and state.records.row(reached) is not none
+      and not has_passed(old state, sweep_id, reached)
+  }
+
+  claim every id: Text {
+    if has_passed(old state, sweep_id, id) { has_passed(state, sweep_id, id) }
+  }
+
+  // It sweeps each record that it passes, and no other.
+  claim every id: Text {
+    if has_passed(state, sweep_id, id) and not has_passed(old state, sweep_id, id) {
+      is_swept(old state, id, state.records.row(id), time.date(tx.now))
+    } else {
+      state.records.row(id) == (old state).records.row(id)
+    }
+  }
+
   var sweep = state.sweep(sweep_id)
   :fading(last_id) = copy sweep.stage else return false
   tx.allow_when_full()
   today = time.date(tx.now)
   ids = state.records.all().after(last_id).limit(batch_size).keys()
-  for id in ids {
+  prove every i in 0..ids.size {
+    last_id < ids[i] and every j in 0..i { ids[j] < ids[i] }
+  }
+
+  prove every id: Text {
+    if state.records.row(id) is not none
+        and last_id < id
+        and (ids.is_empty() or id <= ids[ids.size - 1]) {
+      ids.has(id)
+    }
+  }
+
+  for done, id in ids {
+    invariant identical(state, State { ..old state, records: state.records })
+    invariant every other: Text {
+      if ids[..done].has(other) {
+        is_swept(old state, other, state.records.row(other), today)
+      } else {
+        state.records.row(other) == (old state).records.row(other)
+      }
+    }
+
     record = state.records.get(id) else panic("it was just listed")
     match outcome(state, id, record, today) {
       :unchanged => {}
@@ -67,6 +133,35 @@ fn fade_batch(edit state: State, edit tx: Tx, sweep_id: Str) -> Bool {
   not ids.is_empty()
 }
 
+// A sweep's batches, from first to last, pass over no record, and give each just the outcome that a
+// preview finds for it beforehand. It's only here to be proved.
+pub fn sweep_reaches_every_record(edit state: State, edit tx: Tx, id: Text) -> Bool {
+  require not id.is_empty()
+  claim result
+
+  before = copy state
+  today = time.date(tx.now)
+  sweep_id = begin(edit state, edit tx, by: none)
+  loop {
+    invariant time.date(tx.now) == today
+    invariant identical(state, State { ..before, records: state.records, sweeps: state.sweeps })
+    invariant if has_passed(state, sweep_id, id) {
+      is_swept(before, id, state.records.row(id), today)
+    } else {
+      state.records.row(id) == before.records.row(id)
+    }
+
+    if not fade_batch(edit state, edit tx, sweep_id) { break }
+  }
+
+  prove is_swept(before, id, state.records.row(id), today)
+  record = before.records.get(id) else return not state.records.has(id)
+  state.records.get(id) == match outcome(before, id, record, today) {
+    :unchanged | :held(_) => record
+    :fades(values) => Record { ..record, values }
+  }
+}
+
 fn fade_all(sweep_id: Str) {
   while database.change(
     rules.no_caller(),
@@ -76,6 +171,9 @@ fn fade_all(sweep_id: Str) {
 
 // The store's log has the old rows until it's rewritten.
 fn fade_and_erase(job: jobs.Job<Text>) {
+  claim before saved_state.Database.erase_removed_data(_) { fade_all returned _ }
+  claim if succeeds { saved_state.Database.erase_removed_data returned _ }
+
   fade_all(job.value)
   database.erase_removed_data()
 }

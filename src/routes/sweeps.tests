@@ -173,6 +173,54 @@ test "a sweep reaches the records of every batch" {
   })
 }
 
+type Lot = not_due | held | due
+
+// A sweep takes 250 records at a time. Its first batch here has nothing due, its second is all
+// held, and the last two are mixed, with a record that's due on each side of where they meet.
+fn lot_at(place: Int) -> Lot {
+  match place {
+    0..=249 => :not_due
+    250..=499 => :held
+    500 | 749 | 750 => :due
+    else => Lot.all[place % 3]
+  }
+}
+
+test "a sweep passes over nothing, even after batches that change nothing, or a crash between them" {
+  set_time_limit(120s)
+  with_server(() => {
+    (officer, legal) = (open_archive(), hire(:legal))
+    filed = List.filled_by(756, n => (file_return(officer, "c{n}", ann), "c{n}")).sorted()
+    var due = List<Text>(), held = 0
+    for place, (id, case) in filed {
+      if lot_at(place) is not :not_due { close_case(officer, case, "2020-01-01") }
+      if lot_at(place) is :due { due.push(id) }
+      if lot_at(place) is :held {
+        _ = place_hold(legal, "record", id)
+        held += 1
+      }
+    }
+
+    set_disk_fault(:slow(100ms))
+    path = "/sweeps/{officer.post("/sweeps", "").text_at("id")}"
+    if each(false, true) {
+      while officer.get(path).int_at("records_held") == 0 { wait(10ms) }
+      expect officer.get(path).int_at("records_faded") == 0
+      power_loss()
+      start([])
+    }
+
+    expect becomes_true(1m, () => officer.get(path).contains("finished_at"))
+    report = officer.get(path)
+    expect report.int_at("records_faded") == due.size and report.int_at("records_held") == held
+
+    found = officer.post("/forms/tax/search?limit=1000", `{"where":{"income":{"equals":52340}}}`)
+    expect found.int_at("definite.size") == filed.size - due.size
+    expect found.int_at("possible.size") == due.size
+      and due.all(id => found.json_at("possible").contains(id))
+  })
+}
+
 test "a computed field loses what its inputs lose" {
   with_server(() => {
     officer = open_archive()
