@@ -97,6 +97,9 @@ A value's `state` is `exact` (with `value`), `range` (`from`, `to`), `prefix` (`
 - Each batch of a sweep applies what's due to every record that it passes and that isn't held, and
   touches no other. Together the batches pass over nothing, and the job only rewrites the files once
   they have run. That the job runs them to the end, and again after a crash, is only tested.
+- For the same data and day, a preview lists a record just when it has something due, and names
+  exactly the holds on it. A sweep then changes the listed records that have none, and no others.
+  Writing out the values, and paging, are only tested.
 - A field only changes by a step that's due, no step that's due is left undone, and what remains is
   true of the original.
 - A step is due on exactly the day that NOTES.md gives, counted from its case's event or its

@@ -57,6 +57,12 @@ pub fn is_held(holds: Holds, id: Str, record: Record) -> Bool {
 
 // The ids of the holds that are in force on a record.
 pub fn holds_on(holds: Holds, id: Str, record: Record) -> List<Text> {
+  claim every hold_id: Text {
+    result.has(hold_id) == (holds.row(hold_id) is some(hold) and covers(hold, id, record))
+  }
+
+  claim result.is_empty() == not is_held(holds, id, record)
+
   var ids = holds.all_with_key(it => it.record, id).keys()
   ids += holds.all_with_key(it => it.case, record.case).keys()
   if record.subject is some(subject) { ids += holds.all_with_key(it => it.subject, subject).keys() }

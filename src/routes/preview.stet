@@ -35,6 +35,14 @@ fn preview(_: Custodian, request: Request, day: Day, paging: Paging) -> Preview 
 }
 
 fn affected(state: State, id: Str, record: Record, on: Date) -> Affected? {
+  // It lists just the records that have something due, and names a hold just when a sweep spares
+  // one.
+  claim match sweep.outcome(state, id, record, on) {
+    :unchanged => result is none
+    :held(_) => result is some(shown) and shown.id == id and not shown.holds.is_empty()
+    :fades(_) => result is some(shown) and shown.id == id and shown.holds.is_empty()
+  }
+
   values = match sweep.outcome(state, id, record, on) {
     :unchanged => return none
     :held(values) | :fades(values) => values
