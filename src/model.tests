@@ -1,172 +1,267 @@
-// Runs generated histories on the server and on a plain model, which keeps every original and
-// sweeps on every day. It's written from the spec, and calls none of the server's code.
+// A plain model of the archive, which keeps every original and sweeps on every day. It's written
+// from the spec, and calls none of the server's code. histories.tests compares the two.
+//
+// It has few possible values, so that they often meet the edge of a band or of a condition.
 import json
 import time { Date }
-import server/scenarios { TestClient, day, kill, move_clock, start, wait }
-import ./scene {
-  close_case, file_return, hire, place_hold, release_hold, remains, sweep_now, with_server,
+
+pub type Party = a | b
+pub type Number = Int where -100 <= it < 300
+
+pub table Birthday | text: Str {
+  leap_day         | "2024-02-29"
+  first_of_may     | "2024-05-01"
+  end_of_may       | "2024-05-31"
+  new_year         | "2025-01-01"
 }
 
-const form = """
-  \{"fields": [\{"name": "income", "kind": "number", "steps": [
-    \{"event": "closed", "days": 1, "keep": \{"band": 10}},
-    \{"event": "closed", "days": 2, "keep": \{"band": 100}},
-    \{"event": "filed", "days": 6, "keep": "nothing"}]}]}
-  """
+fn Birthday.date(self) -> Date { Date.parse(@text) else panic("that's a date") }
 
-type Party = a | b
-type Income = Int where 0 <= it < 300
-type DaysAgo = Int where -1 <= it <= 2
+pub table Town | text: Str {
+  zurich       | "Zürich"
+  zug          | "Zug"
+  zurs         | "Zürs"
+  zu           | "Zü"
+  z            | "Z"
+  empty        | ""
+}
 
-type Action =
-  | file(case: Party, subject: Party, income: Income)
-  | close(Party, DaysAgo)
-  | reopen(Party)
-  | hold_case(Party)
-  | hold_subject(Party)
-  | hold_latest_record
-  | release_oldest
-  | sweep
-  | next_day
-  | two_day_outage
+// What a record is filed with. None is a blank.
+pub data Filing { income: Number?, costs: Number?, born: Birthday?, town: Town? }
 
-// Even if each is an outage, the sessions last.
-type Actions = List<Action> where it.size <= 14
+pub fn Filing.json(self) -> Text {
+  var values = json.object()
+  if @income is some(income) { values = values.put("income", income) }
+  if @costs is some(costs) { values = values.put("costs", costs) }
+  if @born is some(born) { values = values.put("born", born.text) }
+  if @town is some(town) { values = values.put("town", town.text) }
+  values.finish()
+}
 
-// `steps_done` is how far down the form's three steps it has gone.
-data ModelRecord {
+pub table Field | kind: Str {
+  income        | "number"
+  costs         | "number"
+  born          | "date"
+  town          | "text"
+}
+
+// How much a field has lost. Each level removes more than the one before, and 4 removes it all.
+pub type Level = Int where 1 <= it <= 4
+
+fn width_at(level: Int) -> Int { [1, 10, 50, 100][level] }
+
+fn keep_json(field: Field, level: Level) -> Text {
+  if level == 4 { return `"nothing"` }
+  match field {
+    :income | :costs => json.object().put("band", width_at(level)).finish()
+    :born => if level == 1 { `"month"` } else { `"year"` }
+    :town => json.object().put("prefix", 4 - level).finish()
+  }
+}
+
+pub type Event = closed | filed
+pub type Days = Int where 0 <= it <= 6
+pub data Timing { event: Event, days: Days }
+
+// It has one computed field, "net", which is the income less the costs.
+pub data Form { steps: Map<(Field, Level), Timing> }
+
+pub fn Form.json(self) -> Text {
+  fields = Field.all.map(field => {
+    var steps = List<Text>()
+    for level in 1..=4 {
+      timing = @steps.get((field, level)) else continue
+      keep = keep_json(field, level)
+      steps.push("\{\"event\":\"{timing.event.name}\",\"days\":{timing.days},\"keep\":{keep}}")
+    }
+
+    "\{\"name\":\"{field.name}\",\"kind\":\"{field.kind}\",\"steps\":[{steps.join(",")}]}"
+  })
+
+  net = `{"name":"net","add":["income"],"subtract":["costs"]}`
+  "\{\"fields\":[{fields.join(",")}],\"computed\":[{net}]}"
+}
+
+// `levels` has the level that each field has reached, which is 0 while it's whole.
+pub data Record {
   id: Text,
   case: Party,
   subject: Party,
-  income: Int,
-  filed: Int,
-  steps_done: Int = 0,
+  filed_on: Date,
+  filing: Filing,
+  levels: [Int; 4] = [0; 4],
 }
 
-data ModelHold { id: Text, scope: Text, name: Text }
+pub data Hold { id: Text, scope: Text, name: Text }
 
-// Days are counted from the start of the scene.
-data Model {
-  today: Int = 0,
-  records: List<ModelRecord> = [],
-  closed: Map<Party, Int> = Map(),
-  holds: List<ModelHold> = [],
+pub data Model {
+  form: Form,
+  today: Date = Date { year: 2027, month: 3, day: 1 },
+  records: List<Record> = [],
+  closed: Map<Party, Date> = Map(),
+  holds: List<Hold> = [],
 }
 
-fn Model.sweep(edit self) {
-  for edit record in @records {
-    is_held = @holds.any(hold => {
-      hold.scope == "record" and hold.name == record.id
-        or hold.scope == "case" and hold.name == record.case.name
-        or hold.scope == "subject" and hold.name == record.subject.name
-    })
+pub fn days_after(day: Date, days: Int) -> Date { day.plus_days(days) else panic("it's near") }
 
-    if is_held { continue }
-    if @closed.get(record.case) is some(closed) {
-      if record.steps_done == 0 and @today >= closed + 1 { record.steps_done = 1 }
-      if record.steps_done == 1 and @today >= closed + 2 { record.steps_done = 2 }
+pub fn Model.holds_on(self, record: Record) -> List<Hold> {
+  @holds.filter(hold => {
+    hold.scope == "record" and hold.name == record.id
+      or hold.scope == "case" and hold.name == record.case.name
+      or hold.scope == "subject" and hold.name == record.subject.name
+  })
+}
+
+fn Model.is_due(self, timing: Timing, record: Record) -> Bool {
+  happened = match timing.event {
+    :filed => record.filed_on
+    :closed => @closed.get(record.case) else return false
+  }
+
+  @today >= days_after(happened, timing.days)
+}
+
+pub fn Model.sweep(edit self) {
+  @records = @records.map(record => {
+    var swept = copy record
+    if not @holds_on(record).is_empty() { return swept }
+    for (field, level), timing in @form.steps {
+      if @is_due(timing, record) {
+        swept.levels[Int(field)] = max(swept.levels[Int(field)], level)
+      }
     }
 
-    if @today >= record.filed + 6 { record.steps_done = 3 }
-  }
+    swept
+  })
 }
 
-fn Model.pass_day(edit self) {
-  @today += 1
+pub fn Model.pass_day(edit self) {
+  @today = days_after(@today, 1)
   @sweep()
 }
 
-fn Model.hold(edit self, legal: TestClient, scope: Str, name: Str) {
-  @holds.push(ModelHold { id: place_hold(legal, scope, name), scope, name })
-}
+// What's left of a field.
+pub type Remains = blank | numbers(Int, Int) | dates(Date, Date) | text(Text) | start(Text) | erased
 
-fn act(edit model: Model, action: Action, officer: TestClient, legal: TestClient) {
-  match action {
-    :file(case, subject, income) => {
-      id = file_return(
-        officer,
-        case.name,
-        json.object().put("income", income).finish(),
-        subject.name,
-      )
-      model.records.push(ModelRecord { id, case, subject, income, filed: model.today })
-    }
-    :close(case, days_ago) => {
-      model.closed[case] = model.today - days_ago
-      on = Date { year: 2027, month: 3, day: 1 }.plus_days(model.today - days_ago)
-        else panic("it's near")
-      close_case(officer, case.name, "{on}")
-    }
-    :reopen(case) => {
-      expected = if model.closed.swap_remove(case) is none { 404 } else { 204 }
-      expect officer.delete("/cases/{case.name}/events/closed").status() == expected
-    }
-    :hold_case(case) => model.hold(legal, "case", case.name)
-    :hold_subject(subject) => model.hold(legal, "subject", subject.name)
-    :hold_latest_record => if model.records.last() is some(record) {
-      model.hold(legal, "record", record.id)
-    }
-    :release_oldest => if not model.holds.is_empty() {
-      release_hold(legal, model.holds.remove(0).id)
-    }
-    :sweep => {
-      _ = sweep_now(officer)
-      model.sweep()
-    }
-    :next_day => {
-      move_clock(day)
-      wait(5s)
-      model.pass_day()
-    }
-    :two_day_outage => {
-      kill()
-      move_clock(day * 2)
-      start([])
-      for _ in 0..2 { model.pass_day() }
+pub const names: List<Text> = ["income", "costs", "born", "town", "net"]
+
+pub fn Record.remains(self, name: Str) -> Remains {
+  field = Field.from_name(name) else return @net()
+  level = @levels[Int(field)]
+  if level == 4 { return :erased }
+  match field {
+    :income => band_of(@filing.income else return :blank, level)
+    :costs => band_of(@filing.costs else return :blank, level)
+    :born => period_of((@filing.born else return :blank).date(), level)
+    :town => {
+      town = (@filing.town else return :blank).text
+      if level == 0 or town.char_count() < 4 - level { return :text(town) }
+      :start(town.char_list()[..4 - level].map(letter => "{letter}").join(""))
     }
   }
 }
 
-// The least and the most that its income may have been, unless it's erased.
-fn ModelRecord.range(self) -> (Int, Int)? {
-  width = try [1, 10, 100].get(@steps_done)
-  low = @income - @income % width
-  (low, low + width - 1)
+fn band_of(number: Int, level: Int) -> Remains {
+  var low = number
+  while low % width_at(level) != 0 { low -= 1 }
+  :numbers(low, low + width_at(level) - 1)
 }
 
-fn compare(model: Model, officer: TestClient) {
-  found = officer.post("/forms/tax/search", `{"where":{"income":{"from":5,"to":149}}}`)
-  for record in model.records {
-    expected = match record.range() {
-      none => json.object().put("state", "erased").finish()
-      some((low, high)) if low == high =>
-        json.object().put("state", "exact").put("value", low).finish()
-      some((low, high)) =>
-        json.object().put("state", "range").put("from", low).put("to", high).finish()
-    }
+fn period_of(day: Date, level: Int) -> Remains {
+  if level == 0 { return :dates(day, day) }
+  year =
+    Date { year: day.year, month: 1, day: 1 }.through(Date { year: day.year, month: 12, day: 31 })
+  days = year.filter(each => level > 1 or each.month == day.month)
+  :dates(days[0], days[days.size - 1])
+}
 
-    expect remains(officer, record.id, "income") == expected
+fn Record.net(self) -> Remains {
+  (least_in, most_in) = ends(@remains("income")) else return :erased
+  (least_out, most_out) = ends(@remains("costs")) else return :erased
+  :numbers(least_in - most_out, most_in - least_out)
+}
 
-    (low, high) = record.range() else (-1_000, 1_000)
-    matching = List.filled_by(high - low + 1, i => 5 <= low + i <= 149)
-    expect found.json_at("definite").contains(record.id) == not matching.has(false)
-    expect found.json_at("possible").contains(record.id)
-      == (matching.has(false) and matching.has(true))
+fn ends(number: Remains) -> (Int, Int)? {
+  match number {
+    :blank => (0, 0)
+    :numbers(low, high) => (low, high)
+    else => none
   }
 }
 
-test "the server agrees with a model that sweeps every day" (actions: Actions) with scenarios {
-  set_time_limit(5m)
-  with_server(() => {
-    (officer, legal) = (hire(:officer), hire(:legal))
-    expect officer.put("/forms/tax", form).status() == 201
+// As a reply shows it.
+pub fn Remains.json(self) -> Text {
+  shown = match self {
+    :blank => json.object().put("state", "blank")
+    :erased => json.object().put("state", "erased")
+    :text(text) => json.object().put("state", "exact").put("value", text)
+    :start(start) => json.object().put("state", "prefix").put("starts_with", start)
+    :numbers(low, high) if low == high => json.object().put("state", "exact").put("value", low)
+    :numbers(low, high) => json.object().put("state", "range").put("from", low).put("to", high)
+    :dates(first, last) if first == last => json.object().put("state", "exact").put("value", first)
+    :dates(first, last) => json.object().put("state", "range").put("from", first).put("to", last)
+  }
 
-    // So that even a short history has something to lose.
-    opening: List<Action> = [:file(:a, :b, 147), :file(:b, :b, 3), :close(:a, 0)]
-    var model = Model {}
-    for action in opening + actions {
-      act(edit model, action, officer, legal)
-      compare(model, officer)
-    }
-  })
+  shown.finish()
+}
+
+pub type Condition =
+  | income_between(Number, Number)
+  | net_from(Number)
+  | born_until(Birthday)
+  | born_on(Birthday)
+  | town_is(Town)
+  | town_starts(Town)
+
+pub fn Condition.field(self) -> Str {
+  match self {
+    :income_between(_, _) => "income"
+    :net_from(_) => "net"
+    :born_until(_) | :born_on(_) => "born"
+    :town_is(_) | :town_starts(_) => "town"
+  }
+}
+
+pub fn Condition.json(self) -> Text {
+  sent = match self {
+    :income_between(x, y) => json.object().put("from", min(x, y)).put("to", max(x, y))
+    :net_from(least) => json.object().put("from", least)
+    :born_until(day) => json.object().put("to", day.text)
+    :born_on(day) => json.object().put("equals", day.text)
+    :town_is(town) => json.object().put("equals", town.text)
+    :town_starts(town) => json.object().put("starts_with", town.text)
+  }
+
+  "\"{@field()}\":{sent.finish()}"
+}
+
+// Whether the condition holds, for each original that the record may have been filed with.
+fn Record.answers(self, condition: Condition) -> List<Bool> {
+  match (@remains(condition.field()), condition) {
+    (:blank, _) => [false]
+    (:erased, _) => [false, true]
+    (:numbers(low, high), :income_between(x, y)) =>
+      List.filled_by(high - low + 1, i => min(x, y) <= low + i <= max(x, y))
+    (:numbers(low, high), :net_from(least)) => List.filled_by(high - low + 1, i => low + i >= least)
+    (:dates(first, last), :born_until(day)) => first.through(last).map(each => each <= day.date())
+    (:dates(first, last), :born_on(day)) => first.through(last).map(each => each == day.date())
+    (:text(text), :town_is(town)) => [text == town.text]
+    (:text(text), :town_starts(town)) => [text.starts_with(town.text)]
+    (:start(start), :town_is(town)) => towns_from(start).map(each => each == town.text)
+    (:start(start), :town_starts(town)) =>
+      towns_from(start).map(each => each.starts_with(town.text))
+    else => panic("a condition suits its field")
+  }
+}
+
+// Those that the model knows, and one that it doesn't.
+fn towns_from(start: Str) -> List<Text> {
+  Town.all.map(town => "{town.text}").filter(town => town.starts_with(start)) + ["{start}q"]
+}
+
+// The list of a search's reply that the record belongs in, if any.
+pub fn Record.verdict(self, conditions: [Condition]) -> Text? {
+  answers = conditions.map(condition => @answers(condition))
+  if answers.any(each => not each.has(true)) { return none }
+  if answers.any(each => each.has(false)) { "possible" } else { "definite" }
 }

@@ -1,0 +1,156 @@
+// Runs generated histories on the server and on the plain model, and compares them after each
+// action.
+import server/scenarios { TestClient, day, kill, move_clock, start, wait }
+import ./model {
+  Condition, Field, Filing, Form, Hold, Level, Model, Party, Record, Timing, days_after,
+}
+import ./scene { close_case, file_return, hire, place_hold, release_hold, sweep_now, with_server }
+
+with scenarios
+
+type DaysAgo = Int where -1 <= it <= 2
+
+type Action =
+  | file(case: Party, subject: Party, filing: Filing)
+  | close(Party, DaysAgo)
+  | reopen(Party)
+  | hold_case(Party)
+  | hold_subject(Party)
+  | hold_latest_record
+  | release_oldest
+  | sweep
+  | next_day
+  | two_day_outage
+
+// Even if each is an outage, the sessions last.
+type Actions = List<Action> where it.size <= 14
+
+data Staff { officer: TestClient, legal: TestClient }
+
+fn first_form() -> Form {
+  steps: List<((Field, Level), Timing)> = [
+    ((:income, 1), Timing { event: :closed, days: 1 }),
+    ((:income, 3), Timing { event: :closed, days: 2 }),
+    ((:income, 4), Timing { event: :filed, days: 6 }),
+    ((:costs, 2), Timing { event: :filed, days: 2 }),
+    ((:born, 1), Timing { event: :closed, days: 0 }),
+    ((:born, 2), Timing { event: :filed, days: 3 }),
+    ((:town, 1), Timing { event: :filed, days: 1 }),
+    ((:town, 2), Timing { event: :closed, days: 2 }),
+    ((:town, 4), Timing { event: :closed, days: 5 }),
+  ]
+
+  Form { steps: Map.of_pairs(steps) }
+}
+
+// So that even a short history has something to lose.
+const opening: List<Action> = [
+  :file(:a, :b, Filing { income: 147, costs: -7, born: :leap_day, town: :zurich }),
+  :file(:b, :b, Filing { income: 3, costs: none, born: :end_of_may, town: :zu }),
+  :close(:a, 0),
+]
+
+fn hold(edit archive: Model, legal: TestClient, scope: Str, name: Str) {
+  archive.holds.push(Hold { id: place_hold(legal, scope, name), scope, name })
+}
+
+fn act(edit archive: Model, action: Action, staff: Staff) {
+  Staff { officer, legal } = staff
+  match action {
+    :file(case, subject, filing) => {
+      id = file_return(officer, case.name, filing.json(), subject.name)
+      archive.records.push(Record { id, case, subject, filed_on: archive.today, filing })
+    }
+    :close(case, days_ago) => {
+      on = days_after(archive.today, -days_ago)
+      archive.closed[case] = on
+      close_case(officer, case.name, "{on}")
+    }
+    :reopen(case) => {
+      expected = if archive.closed.swap_remove(case) is none { 404 } else { 204 }
+      expect officer.delete("/cases/{case.name}/events/closed").status() == expected
+    }
+    :hold_case(case) => hold(edit archive, legal, "case", case.name)
+    :hold_subject(subject) => hold(edit archive, legal, "subject", subject.name)
+    :hold_latest_record => if archive.records.last() is some(record) {
+      hold(edit archive, legal, "record", record.id)
+    }
+    :release_oldest => if not archive.holds.is_empty() {
+      release_hold(legal, archive.holds.remove(0).id)
+    }
+    :sweep => {
+      _ = sweep_now(officer)
+      archive.sweep()
+    }
+    :next_day => {
+      move_clock(day)
+      wait(5s)
+      archive.pass_day()
+    }
+    :two_day_outage => {
+      kill()
+      move_clock(day * 2)
+      start([])
+      for _ in 0..2 { archive.pass_day() }
+    }
+  }
+}
+
+fn values_json(record: Record) -> Text {
+  "\{" + model.names.map(name => "\"{name}\":{record.remains(name).json()}").join(",") + "}"
+}
+
+fn compare_search(archive: Model, client: TestClient, conditions: [Condition]) {
+  body = `{"where":{` + conditions.map(condition => condition.json()).join(",") + `}}`
+  (found, counts) = (client.post("/forms/tax/search", body), client.post("/forms/tax/count", body))
+  for verdict in ["definite", "possible"] {
+    matches = archive.records
+      .filter(record => record.verdict(conditions) is some(each) and each == verdict)
+      .map(record => "\{\"id\":\"{record.id}\",\"values\":{values_json(record)}}")
+    expect found.json_at(verdict) == "[{matches.sorted().join(",")}]"
+    expect counts.int_at(verdict) == matches.size
+  }
+}
+
+fn compare(archive: Model, staff: Staff, asked: (Condition, Condition)) {
+  for record in archive.records {
+    expect staff.officer.get("/records/{record.id}").json_at("values") == values_json(record)
+  }
+
+  compare_search(archive, staff.officer, [:income_between(5, 149)])
+  compare_search(archive, staff.officer, [asked.0])
+  if asked.0.field() != asked.1.field() {
+    compare_search(archive, staff.officer, [asked.0, asked.1])
+  }
+}
+
+fn run_history(actions: [Action], asked: (Condition, Condition)) {
+  with_server(() => {
+    staff = Staff { officer: hire(:officer), legal: hire(:legal) }
+    var archive = Model { form: first_form() }
+    expect staff.officer.put("/forms/tax", archive.form.json()).status() == 201
+    for action in opening + actions {
+      act(edit archive, action, staff)
+      compare(archive, staff, asked)
+    }
+  })
+}
+
+test "the server agrees with a model that sweeps every day" (
+  actions: Actions,
+  asked: (Condition, Condition),
+) {
+  set_time_limit(5m)
+  run_history(actions, asked)
+}
+
+// Generated histories are mostly too short for this.
+test "it still agrees as records go through every step" {
+  asked: (Condition, Condition) = each(
+    (:net_from(100), :town_starts(:zu)),
+    (:born_until(:first_of_may), :town_is(:zurs)),
+    (:town_is(:zu), :born_on(:end_of_may)),
+  )
+
+  run_history(List.filled(7, Action.next_day), asked)
+}
