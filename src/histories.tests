@@ -13,7 +13,11 @@ type DaysAgo = Int where -1 <= it <= 2
 type Action =
   | file(case: Party, subject: Party, filing: Filing)
   | close(Party, DaysAgo)
+  | close_last_month(Party, DaysAgo)
   | reopen(Party)
+  | set_step(Field, Level, Timing)
+  | drop_step(Field, Level)
+  | change_formula
   | hold_case(Party)
   | hold_subject(Party)
   | hold_latest_record
@@ -50,6 +54,12 @@ const opening: List<Action> = [
   :close(:a, 0),
 ]
 
+fn close(edit archive: Model, officer: TestClient, case: Party, days_ago: Int) {
+  on = days_after(archive.today, -days_ago)
+  archive.closed[case] = on
+  close_case(officer, case.name, "{on}")
+}
+
 fn hold(edit archive: Model, legal: TestClient, scope: Str, name: Str) {
   archive.holds.push(Hold { id: place_hold(legal, scope, name), scope, name })
 }
@@ -61,14 +71,27 @@ fn act(edit archive: Model, action: Action, staff: Staff) {
       id = file_return(officer, case.name, filing.json(), subject.name)
       archive.records.push(Record { id, case, subject, filed_on: archive.today, filing })
     }
-    :close(case, days_ago) => {
-      on = days_after(archive.today, -days_ago)
-      archive.closed[case] = on
-      close_case(officer, case.name, "{on}")
-    }
+    :close(case, days_ago) => close(edit archive, officer, case, days_ago)
+    :close_last_month(case, days_ago) => close(edit archive, officer, case, 29 + days_ago)
     :reopen(case) => {
       expected = if archive.closed.swap_remove(case) is none { 404 } else { 204 }
       expect officer.delete("/cases/{case.name}/events/closed").status() == expected
+    }
+    :set_step(field, level, timing) => {
+      archive.form.steps[(field, level)] = timing
+      expect officer.put("/forms/tax", archive.form.json()).status() == 200
+    }
+    :drop_step(field, level) => {
+      var revised = copy archive.form
+      is_refused = revised.steps.swap_remove((field, level)) is not none
+        and not revised.has_step_like(field, level)
+      expect officer.put("/forms/tax", revised.json()).status()
+        == if is_refused { 409 } else { 200 }
+      if not is_refused { archive.form = revised }
+    }
+    :change_formula => {
+      archive.form.adds_costs = not archive.form.adds_costs
+      expect officer.put("/forms/tax", archive.form.json()).status() == 200
     }
     :hold_case(case) => hold(edit archive, legal, "case", case.name)
     :hold_subject(subject) => hold(edit archive, legal, "subject", subject.name)
@@ -96,8 +119,8 @@ fn act(edit archive: Model, action: Action, staff: Staff) {
   }
 }
 
-fn values_json(record: Record) -> Text {
-  "\{" + model.names.map(name => "\"{name}\":{record.remains(name).json()}").join(",") + "}"
+fn values_json(record: Record, form: Form) -> Text {
+  "\{" + model.names.map(name => "\"{name}\":{record.remains(form, name).json()}").join(",") + "}"
 }
 
 fn compare_search(archive: Model, client: TestClient, conditions: [Condition]) {
@@ -105,8 +128,8 @@ fn compare_search(archive: Model, client: TestClient, conditions: [Condition]) {
   (found, counts) = (client.post("/forms/tax/search", body), client.post("/forms/tax/count", body))
   for verdict in ["definite", "possible"] {
     matches = archive.records
-      .filter(record => record.verdict(conditions) is some(each) and each == verdict)
-      .map(record => "\{\"id\":\"{record.id}\",\"values\":{values_json(record)}}")
+      .filter(record => record.verdict(archive.form, conditions) is some(each) and each == verdict)
+      .map(record => "\{\"id\":\"{record.id}\",\"values\":{values_json(record, archive.form)}}")
     expect found.json_at(verdict) == "[{matches.sorted().join(",")}]"
     expect counts.int_at(verdict) == matches.size
   }
@@ -114,7 +137,8 @@ fn compare_search(archive: Model, client: TestClient, conditions: [Condition]) {
 
 fn compare(archive: Model, staff: Staff, asked: (Condition, Condition)) {
   for record in archive.records {
-    expect staff.officer.get("/records/{record.id}").json_at("values") == values_json(record)
+    expect staff.officer.get("/records/{record.id}").json_at("values")
+      == values_json(record, archive.form)
   }
 
   compare_search(archive, staff.officer, [:income_between(5, 149)])
@@ -144,6 +168,25 @@ test "the server agrees with a model that sweeps every day" (
   run_history(actions, asked)
 }
 
+type Revisions = List<(Field, Level, Timing)> where it.size <= 6
+
+// In a history of any actions, a revised step seldom has the time to fall due.
+test "it still agrees when steps are retimed and added between sweeps" (
+  earlier: Revisions,
+  later: Revisions,
+  closed: DaysAgo,
+  asked: (Condition, Condition),
+) {
+  set_time_limit(5m)
+  var actions: List<Action> = [:close_last_month(:b, closed)]
+  for revisions in [earlier, later] {
+    actions += revisions.map(((field, level, timing)) => Action.set_step(field, level, timing))
+    actions += [:sweep, :next_day, :two_day_outage]
+  }
+
+  run_history(actions, asked)
+}
+
 // Generated histories are mostly too short for this.
 test "it still agrees as records go through every step" {
   asked: (Condition, Condition) = each(
@@ -153,4 +196,25 @@ test "it still agrees as records go through every step" {
   )
 
   run_history(List.filled(7, Action.next_day), asked)
+}
+
+test "and when steps are put off, brought forward or added out of turn" {
+  at_once = Timing { event: :filed, days: 0 }
+  run_history(
+    [
+      :two_day_outage,
+      :set_step(:income, 3, Timing { event: :filed, days: 6 }),  // One record has taken it.
+      :set_step(:income, 2, at_once),
+      :set_step(:costs, 1, at_once),
+      :set_step(:town, 3, Timing { event: :closed, days: 4, waits_a_month: true }),
+      :drop_step(:income, 1),
+      :change_formula,
+      :sweep,
+      :close_last_month(:b, 2),  // That's 31 January, so the town's new step is due on 4 March.
+      :set_step(:town, 4, Timing { event: :filed, days: 6 }),
+      :sweep,
+      :next_day,
+    ],
+    (:net_from(100), :town_is(:z)),
+  )
 }

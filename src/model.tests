@@ -45,7 +45,7 @@ pub table Field | kind: Str {
   town          | "text"
 }
 
-// How much a field has lost. Each level removes more than the one before, and 4 removes it all.
+// How much a field has lost. No level keeps more than the one before, and 4 keeps nothing.
 pub type Level = Int where 1 <= it <= 4
 
 fn width_at(level: Int) -> Int { [1, 10, 50, 100][level] }
@@ -61,25 +61,36 @@ fn keep_json(field: Field, level: Level) -> Text {
 
 pub type Event = closed | filed
 pub type Days = Int where 0 <= it <= 6
-pub data Timing { event: Event, days: Days }
+pub data Timing { event: Event, days: Days, waits_a_month: Bool = false }
 
-// It has one computed field, "net", which is the income less the costs.
-pub data Form { steps: Map<(Field, Level), Timing> }
+// It has one computed field, "net", which is the income less the costs, or else plus them.
+pub data Form { steps: Map<(Field, Level), Timing>, adds_costs: Bool = false }
 
 pub fn Form.json(self) -> Text {
   fields = Field.all.map(field => {
     var steps = List<Text>()
     for level in 1..=4 {
       timing = @steps.get((field, level)) else continue
-      keep = keep_json(field, level)
-      steps.push("\{\"event\":\"{timing.event.name}\",\"days\":{timing.days},\"keep\":{keep}}")
+      months = if timing.waits_a_month { 1 } else { 0 }
+      wait = "\"event\":\"{timing.event.name}\",\"months\":{months},\"days\":{timing.days}"
+      steps.push("\{{wait},\"keep\":{keep_json(field, level)}}")
     }
 
     "\{\"name\":\"{field.name}\",\"kind\":\"{field.kind}\",\"steps\":[{steps.join(",")}]}"
   })
 
-  net = `{"name":"net","add":["income"],"subtract":["costs"]}`
+  net = if @adds_costs {
+    `{"name":"net","add":["income","costs"]}`
+  } else {
+    `{"name":"net","add":["income"],"subtract":["costs"]}`
+  }
+
   "\{\"fields\":[{fields.join(",")}],\"computed\":[{net}]}"
+}
+
+// A date's levels 2 and 3 both keep its year, so either can stand in for the other.
+pub fn Form.has_step_like(self, field: Field, level: Level) -> Bool {
+  @steps.any((step, _) => step.0 == field and keep_json(field, step.1) == keep_json(field, level))
 }
 
 // `levels` has the level that each field has reached, which is 0 while it's whole.
@@ -118,7 +129,15 @@ fn Model.is_due(self, timing: Timing, record: Record) -> Bool {
     :closed => @closed.get(record.case) else return false
   }
 
-  @today >= days_after(happened, timing.days)
+  @today
+    >= days_after(if timing.waits_a_month { month_after(happened) } else { happened }, timing.days)
+}
+
+// The same day of the next month, or that month's last if it's too short.
+fn month_after(day: Date) -> Date {
+  day.through(days_after(day, 31))
+      .last_where(each => each.month == day.month % 12 + 1 and each.day <= day.day)
+    else panic("the next month has begun by then")
 }
 
 pub fn Model.sweep(edit self) {
@@ -145,8 +164,8 @@ pub type Remains = blank | numbers(Int, Int) | dates(Date, Date) | text(Text) | 
 
 pub const names: List<Text> = ["income", "costs", "born", "town", "net"]
 
-pub fn Record.remains(self, name: Str) -> Remains {
-  field = Field.from_name(name) else return @net()
+pub fn Record.remains(self, form: Form, name: Str) -> Remains {
+  field = Field.from_name(name) else return @net(form)
   level = @levels[Int(field)]
   if level == 4 { return :erased }
   match field {
@@ -175,9 +194,10 @@ fn period_of(day: Date, level: Int) -> Remains {
   :dates(days[0], days[days.size - 1])
 }
 
-fn Record.net(self) -> Remains {
-  (least_in, most_in) = ends(@remains("income")) else return :erased
-  (least_out, most_out) = ends(@remains("costs")) else return :erased
+fn Record.net(self, form: Form) -> Remains {
+  (least_in, most_in) = ends(@remains(form, "income")) else return :erased
+  (least_out, most_out) = ends(@remains(form, "costs")) else return :erased
+  if form.adds_costs { return :numbers(least_in + least_out, most_in + most_out) }
   :numbers(least_in - most_out, most_in - least_out)
 }
 
@@ -236,8 +256,8 @@ pub fn Condition.json(self) -> Text {
 }
 
 // Whether the condition holds, for each original that the record may have been filed with.
-fn Record.answers(self, condition: Condition) -> List<Bool> {
-  match (@remains(condition.field()), condition) {
+fn Record.answers(self, form: Form, condition: Condition) -> List<Bool> {
+  match (@remains(form, condition.field()), condition) {
     (:blank, _) => [false]
     (:erased, _) => [false, true]
     (:numbers(low, high), :income_between(x, y)) =>
@@ -260,8 +280,8 @@ fn towns_from(start: Str) -> List<Text> {
 }
 
 // The list of a search's reply that the record belongs in, if any.
-pub fn Record.verdict(self, conditions: [Condition]) -> Text? {
-  answers = conditions.map(condition => @answers(condition))
+pub fn Record.verdict(self, form: Form, conditions: [Condition]) -> Text? {
+  answers = conditions.map(condition => @answers(form, condition))
   if answers.any(each => not each.has(true)) { return none }
   if answers.any(each => each.has(false)) { "possible" } else { "definite" }
 }
