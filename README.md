@@ -120,10 +120,12 @@ use keeps its fields and steps.
 
 - After a sweep, removed detail is in none of the files or the log, even after a crash or a power
   loss. A script also searches the built server's real files.
-- A sweep runs each midnight, and catches up after an outage. Generated
-  histories are compared with a model that sweeps every day.
+- A sweep runs each midnight, and catches up after an outage.
+- Records, searches, counts, previews and sweeps' reports agree with a model that sweeps every day.
+  Its generated histories have numbers, dates, texts, blanks, a computed field, holds, outages, and
+  steps that are retimed or added.
 - A condition on a faded field is only `possible` when the lost detail decides it.
-- A preview matches the sweep, and each role can use just its own routes.
+- Each role can use just its own routes.
 
 With a million records of four fields, it used 250 MB. A search of them all took 0.4 s, and a sweep
 that changed them all took 9 s.

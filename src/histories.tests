@@ -1,6 +1,7 @@
 // Runs generated histories on the server and on the plain model, and compares them after each
 // action.
-import server/scenarios { TestClient, day, kill, move_clock, start, wait }
+import json
+import server/scenarios { Reply, TestClient, day, kill, move_clock, start, wait }
 import ./model {
   Condition, Field, Filing, Form, Hold, Level, Model, Party, Record, Timing, days_after,
 }
@@ -102,7 +103,10 @@ fn act(edit archive: Model, action: Action, staff: Staff) {
       release_hold(legal, archive.holds.remove(0).id)
     }
     :sweep => {
-      _ = sweep_now(officer)
+      held = affected(archive, 0).map(shown => not shown.holds.is_empty())
+      report = sweep_now(officer)
+      expect report.int_at("records_held") == held.count(is_held => is_held)
+      expect report.int_at("records_faded") == held.count(is_held => not is_held)
       archive.sweep()
     }
     :next_day => {
@@ -135,7 +139,55 @@ fn compare_search(archive: Model, client: TestClient, conditions: [Condition]) {
   }
 }
 
+// A record in a preview. `changes` is JSON.
+data Affected { id: Text, case: Party, holds: List<Text>, changes: Text }
+
+fn affected(archive: Model, days_ahead: Int) -> List<Affected> {
+  var listed = List<Affected>()
+  for at, later in archive.unheld_in(days_ahead) {
+    record = archive.records[at]
+    changes = model.names.filter_map(name => {
+      (now, becomes) = (record.remains(archive.form, name), later.remains(archive.form, name))
+      if now == becomes { return none }
+      "\"{name}\":\{\"now\":{now.json()},\"becomes\":{becomes.json()}}"
+    })
+
+    if changes.is_empty() { continue }
+    holds = archive.holds_on(record).map(each => each.id).sorted()
+    listed.push(Affected {
+      id: record.id,
+      case: record.case,
+      holds,
+      changes: "\{{changes.join(",")}}",
+    })
+  }
+
+  listed.sorted_by(shown => shown.id[..])
+}
+
+fn compare_preview(archive: Model, preview: Reply, days_ahead: Int) {
+  expected = affected(archive, days_ahead)
+  expect preview.text_at("on") == "{days_after(archive.today, days_ahead)}"
+  expect preview.int_at("records.size") == expected.size
+  for at, shown in expected {
+    expect preview.text_at("records.{at}.id") == shown.id
+    expect preview.text_at("records.{at}.case") == shown.case.name
+    expect json.decode<List<Text>>(preview.json_at("records.{at}.holds")).sorted() == shown.holds
+    expect preview.json_at("records.{at}.changes") == shown.changes
+  }
+}
+
 fn compare(archive: Model, staff: Staff, asked: (Condition, Condition)) {
+  // These come first, so that the rest would show it if they changed anything.
+  compare_preview(archive, staff.legal.get("/preview"), 0)
+  for ahead in [1, 4] {
+    compare_preview(
+      archive,
+      staff.officer.get("/preview?on={days_after(archive.today, ahead)}"),
+      ahead,
+    )
+  }
+
   for record in archive.records {
     expect staff.officer.get("/records/{record.id}").json_at("values")
       == values_json(record, archive.form)

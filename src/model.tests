@@ -159,6 +159,14 @@ pub fn Model.pass_day(edit self) {
   @sweep()
 }
 
+// The records as they'd be in this many days, if nothing were held and nothing else happened.
+pub fn Model.unheld_in(self, days: Int) -> List<Record> {
+  var later = Model { ..self, holds: [] }
+  later.sweep()
+  for _ in 0..days { later.pass_day() }
+  later.records
+}
+
 // What's left of a field.
 pub type Remains = blank | numbers(Int, Int) | dates(Date, Date) | text(Text) | start(Text) | erased
 

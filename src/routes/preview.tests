@@ -40,3 +40,26 @@ test "a preview looks ahead, and names the holds that stand in the way" {
     expect legal.get("/preview?on=soon").status() == 400
   })
 }
+
+test "a preview's pages list each record that has something due, once" {
+  with_server(() => {
+    officer = open_archive()
+    var due = List<Text>()
+    for _ in 0..5 {
+      due.push(file_return(officer, "old", ann))
+      _ = file_return(officer, "open", ann)
+    }
+
+    close_case(officer, "old", "2020-01-01")
+
+    var listed = List<Text>(), after = ""
+    loop {
+      page = officer.get("/preview?limit=2&after={after}")
+      listed += List.filled_by(page.int_at("records.size"), at => page.text_at("records.{at}.id"))
+      if not page.contains(`"next"`) { break }
+      after = page.text_at("next")
+    }
+
+    expect listed == due.sorted()
+  })
+}
