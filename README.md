@@ -118,8 +118,9 @@ use keeps its fields and steps.
 
 **Only tested:**
 
-- After a sweep, removed detail is in none of the files or the log, even after a crash or a power
-  loss. A script also searches the built server's real files.
+- After a sweep, a text, a number or a date that it removed is in none of the files or the log, even
+  after a crash or a power loss. A script also searches the built server's real files, for those,
+  for an earlier step's band or month, and for a computed total.
 - A sweep runs each midnight, and catches up after an outage.
 - Records, searches, counts, previews and sweeps' reports agree with a model that sweeps every day.
   Its generated histories have numbers, dates, texts, blanks, a computed field, holds, outages, and

@@ -1,6 +1,7 @@
 #!/usr/bin/env python3
 """Checks the built server for what a simulation can't show: the bytes of its real files, and the
 largest forms and records. It starts in an empty folder, with PROGRAM and PORT set."""
+import datetime
 import http.client
 import json
 import os
@@ -63,6 +64,13 @@ def is_number_in_files(n):
     return is_in_files(str(n).encode(), n.to_bytes(8, "little").rstrip(b"\0"))
 
 
+def is_date_in_files(text):
+    """The store writes a date as its days since 1970. Thousands of years on, that's a marker and
+    three bytes, which are enough not to be there by chance."""
+    days = (datetime.date.fromisoformat(text) - datetime.date(1970, 1, 1)).days
+    return is_in_files(text.encode(), b"\x1a" + days.to_bytes(3, "little"))
+
+
 def fade_a_record():
     income, held_income = 918_273_645_546, 564_738_291_928
     call("officer", "PUT", "/forms/tax", {
@@ -87,6 +95,43 @@ def fade_a_record():
     assert not is_number_in_files(income) and not is_in_files(b"Quince")
     assert is_number_in_files(held_income)
     return faded
+
+
+def fade_in_two_steps():
+    """What the first step keeps has to go with the second. A total is never in the files at all."""
+    born, held_born, month = "8765-04-23", "7654-09-12", ["8765-04-01", "8765-04-30"]
+    wage, tips = 827_364_555_463, 1_928_374
+    band = [wage - wage % 1009, wage - wage % 1009 + 1008]
+    call("officer", "PUT", "/forms/staff", {
+        "fields": [
+            {"name": "born", "kind": "date", "steps": [
+                {"event": "left", "keep": "month"}, {"event": "closed", "keep": "year"}]},
+            {"name": "wage", "kind": "number", "steps": [
+                {"event": "left", "keep": {"band": 1009}}, {"event": "closed", "keep": "nothing"}]},
+            {"name": "tips", "kind": "number"},
+        ],
+        "computed": [{"name": "pay", "add": ["wage", "tips"]}],
+    }, 201)
+    record = {"case": "c2", "values": {"born": born, "wage": wage, "tips": tips}}
+    call("officer", "POST", "/forms/staff/records", record, 201, key="k3")
+    record = {"case": "c2", "subject": "s2", "values": {"born": held_born}}
+    call("officer", "POST", "/forms/staff/records", record, 201)
+    call("legal", "POST", "/holds", {"scope": {"subject": "s2"}, "reason": "appeal"}, 201)
+    search = {"where": {"born": {"equals": born}, "pay": {"equals": wage + tips}}}
+    assert call("researcher", "POST", "/forms/staff/search", search, key="k4")["definite"]
+    assert is_date_in_files(born) and is_number_in_files(wage)
+    assert not is_number_in_files(wage + tips)
+
+    call("officer", "PUT", "/cases/c2/events/left", {"on": "2020-01-01"})
+    call("officer", "GET", "/preview")
+    sweep()
+    assert not is_date_in_files(born) and not is_number_in_files(wage)
+    assert all(map(is_date_in_files, month)) and all(map(is_number_in_files, band))
+
+    call("officer", "PUT", "/cases/c2/events/closed", {"on": "2020-01-01"})
+    sweep()
+    assert not any(map(is_date_in_files, month)) and not any(map(is_number_in_files, band))
+    assert is_date_in_files("8765-01-01") and is_date_in_files(held_born)
 
 
 def use_every_route_on(name, form, values, count):
@@ -122,6 +167,7 @@ try:
     for name in ["root", "officer", "legal", "researcher"]:
         log_in(name)
     faded = fade_a_record()
+    fade_in_two_steps()
 
     server.kill()
     server.wait()

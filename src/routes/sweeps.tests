@@ -11,7 +11,15 @@ import /src/scene {
 with scenarios
 
 // The start of this postcode can't turn up in a file by chance, as "SW1" can in a password's hash.
-const marked = ann.replace("SW1", "ŠŴĨ")
+// Nor can this income or this date, and the bytes that the store writes for them are valid text.
+const marked =
+  ann.replace("SW1", "ŠŴĨ").replace("52340", "136745290849918").replace("1980-05-17", "8696-03-22")
+
+const stored_income = "~^|~^|"
+const stored_birthday = "\u{1a}~|%"
+
+// It's old enough for its date to become a year.
+const marked_and_old = `{"case":"c1","filed_on":"2010-01-01","values":` + marked + `}`
 
 test "a sweep applies the steps that are due, and no others" {
   with_server(() => {
@@ -86,21 +94,28 @@ test "removed detail is in no file, and was never logged" {
     officer = open_archive()
     since = checkpoint()
     keyed = officer.with_header("idempotency-key", "k")
-    expect keyed.post("/forms/tax/records", new_record("c1", marked)).status() == 201
+    expect keyed.post("/forms/tax/records", marked_and_old).status() == 201
     expect officer.post("/forms/tax/records", new_record("c1", `{"income":"ŠŴĨA 2AA"}`)).status()
       == 400
+    expect officer.post("/forms/tax/records", new_record("c1", `{"income":"8696-03-22"}`)).status()
+      == 400
     expect count_files_containing("ŠŴĨA 2AA") > 0
+    expect count_files_containing(stored_income) > 0 and count_files_containing(stored_birthday) > 0
 
     close_case(officer, "c1", "2026-01-01")
     _ = sweep_now(officer)
     expect count_files_containing("A 2AA") == 0 and count_files_containing("ŠŴĨ") > 0
+    expect count_files_containing(stored_income) == 0
+      and count_files_containing(stored_birthday) == 0
 
     close_case(officer, "c1", "2020-01-01")
     _ = sweep_now(officer)
     power_loss()
     start([])
-    expect count_files_containing("ŠŴĨ") == 0
-    expect since.places_reached("ŠŴĨ").is_empty()
+    for detail in ["ŠŴĨ", stored_income, stored_birthday, "136745290849918", "8696-03-22"] {
+      expect count_files_containing(detail) == 0
+      expect since.places_reached(detail).is_empty()
+    }
   })
 }
 
@@ -108,7 +123,7 @@ test "whatever fails, a sweep that has begun finishes, erases its detail and spa
   set_time_limit(120s)
   with_server(() => {
     (officer, legal) = (open_archive(), hire(:legal))
-    id = file_return(officer, "c1", marked)
+    id = officer.post("/forms/tax/records", marked_and_old).text_at("id")
     held = file_return(officer, "c1", `{"income":52340}`)
     _ = place_hold(legal, "record", held)
     close_case(officer, "c1", "2020-01-01")
@@ -121,7 +136,11 @@ test "whatever fails, a sweep that has begun finishes, erases its detail and spa
 
     expect becomes_true(5m, () => officer.get("/sweeps?limit=1").contains("finished_at"))
     if begun.end is :status(202) { expect remains(officer, id, "postcode") == erased }
-    expect (remains(officer, id, "postcode") == erased) == (count_files_containing("ŠŴĨ") == 0)
+    has_faded = remains(officer, id, "postcode") == erased
+    for detail in ["ŠŴĨ", stored_income, stored_birthday] {
+      expect has_faded == (count_files_containing(detail) == 0)
+    }
+
     expect remains(officer, held, "income") == exact_income
   })
 }
