@@ -1,0 +1,101 @@
+// Each test plays a scene in two worlds that differ in one secret, and fails if someone who mustn't
+// know it is sent anything different, down to the order of a list, a cursor or a refusal.
+import server/scenarios { Reply, TestClient }
+import server/two_worlds
+import ./scene {
+  ann, close_case, file_return, hire, new_hold, new_record, open_archive, place_hold, sweep_now,
+  with_server,
+}
+
+with scenarios
+
+// two_worlds only tries the GET routes by itself, and a search is a POST.
+fn search_in_every_way(client: TestClient) {
+  for conditions in [
+    `{}`,
+    `{"income":{"equals":52340}}`,
+    `{"taxable":{"to":51140},"born":{"from":"1980-05-17"},"postcode":{"starts_with":"SW1A"}}`,
+    `{"case":{"equals":"c1"}}`,
+    `{"subject":{"equals":"t1"}}`,
+    `{"filed_on":{"from":"2027-01-01"}}`,
+  ] {
+    body = `{"where":` + conditions + `}`
+    _ = client.post("/forms/tax/count", body)
+    _ = client.post("/forms/tax/search", body)
+    var page = client.post("/forms/tax/search?limit=1", body)
+    while page.contains(`"next"`) {
+      page = client.post("/forms/tax/search?limit=1&after={page.text_at("next")}", body)
+    }
+  }
+}
+
+fn file(officer: TestClient, record: Str) -> Reply { officer.post("/forms/tax/records", record) }
+
+test "a researcher can't tell a record's case, its subject or when it was filed" {
+  other = `{"case":"c2","filed_on":"2026-01-01","values":` + ann + `}`
+  two_worlds.run(with_server, worlds => {
+    (officer, researcher) = (open_archive(), hire(:researcher))
+    _ = file_return(officer, "c1", ann, subject: "t1")
+    _ = worlds.secretly_either(
+      owner: officer,
+      outsiders: [researcher],
+      () => file(officer, new_record("c1", ann, subject: "t1")),
+      () => file(officer, other),
+    )
+
+    _ = file_return(officer, "c2", ann, subject: "t2")
+    search_in_every_way(researcher)
+  })
+}
+
+// Once it has kept a step from a record, the researcher can see the detail that it saved.
+test "a researcher can't tell that there's a hold, until it spares something" {
+  two_worlds.run(with_server, worlds => {
+    (officer, legal, researcher) = (open_archive(), hire(:legal), hire(:researcher))
+    id = file_return(officer, "x", ann, subject: "x")
+    _ = worlds.secretly(owner: legal, outsiders: [researcher], () => {
+      for scope in ["case", "subject"] { _ = place_hold(legal, scope, "x") }
+      legal.post("/holds", new_hold("record", id))
+    })
+
+    _ = file_return(officer, "c1", ann)
+    close_case(officer, "c1", "2026-01-01")
+    _ = sweep_now(officer)
+    close_case(officer, "x", "2026-01-01")
+    search_in_every_way(researcher)
+  })
+}
+
+test "a researcher can't tell a case's events, until a sweep acts on them" {
+  two_worlds.run(with_server, worlds => {
+    (officer, researcher) = (open_archive(), hire(:researcher))
+    _ = file_return(officer, "c1", ann)
+    _ = worlds.secretly(
+      owner: officer,
+      outsiders: [researcher],
+      () => officer.put("/cases/c1/events/closed", `{"on":"2020-01-01"}`),
+    )
+
+    search_in_every_way(researcher)
+  })
+}
+
+// Legal staff may read all that anyone may of a record.
+test "after a sweep, no reply depends on the detail that it removed" {
+  alike = `{"income":59999,"deductions":1200,"born":"1980-12-31","postcode":"SW19 5AE, London"}`
+  two_worlds.run(with_server, worlds => {
+    (officer, legal) = (open_archive(), hire(:legal))
+    close_case(officer, "c1", "2026-01-01")
+    start = `{"case":"c1","filed_on":"2010-01-01","values":`
+    filed = worlds.secretly_either(
+      owner: officer,
+      outsiders: [legal],
+      () => file(officer, start + ann + `}`),
+      () => file(officer, start + alike + `}`),
+    )
+
+    _ = officer.get("/records/{filed.text_at("id")}")  // Until the sweep, the worlds do differ.
+    _ = sweep_now(officer)
+    search_in_every_way(legal)
+  })
+}
