@@ -1,5 +1,7 @@
 // Researchers' searches. They read the records themselves, so there's no index for detail to
 // survive in. Conditions come in the body, so that no value is in a URL for a proxy to log.
+part search_privacy
+
 import error
 import json { Json, Tree }
 import time { Date }
@@ -8,7 +10,8 @@ import server/verbs { Verbs }
 import /src/access { Reader }
 import /src/form { Form, Name, invalid }
 import /src/matching { Bounds, Condition, Test, Verdict }
-import /src/state { database }
+import /src/record { Record }
+import /src/state { State, database }
 import /src/value { Amount, Dates, Kind }
 import /src/wire { Known, Paging }
 
@@ -19,7 +22,7 @@ pub fn add_routes(edit router: http.Router<Text>) {
   })
 }
 
-data SentCondition {
+pub data SentCondition {
   equals: Tree? = none,
   from: Tree? = none,
   to: Tree? = none,
@@ -27,7 +30,7 @@ data SentCondition {
 }
 
 // A record has to meet the condition on each field that's named.
-data Search { conditions: Map<Text, SentCondition> = Map() }
+pub data Search { conditions: Map<Text, SentCondition> = Map() }
 Search is Json { conditions as "where" }
 
 // It leaves out the case and the subject, which would let a researcher fill in what one record has
@@ -36,43 +39,50 @@ data Match { id: Text, values: Map<Text, Known> }
 
 data Matches is Json { definite: List<Match>, possible: List<Match>, next: Text? }
 
+// Each handler only passes on its inputs, so that search_privacy.stet covers all that it sends.
 fn search(_: Reader, request: Request, name: Name, paging: Paging, sent: Search) -> Matches {
-  database.read(request, state => {
-    form = error.found(state.forms.get(name))
-    tests = read_tests(sent, form)
-    rows = state.records.all_with_key(it => it.form, name)
-    page = rows.page<(Verdict, Match)>(paging.after, paging.limit, (id, record) => {
-      verdict = matching.judge(record.values, tests)
-      if verdict is :no { return none }
-      (verdict, Match { id, values: wire.known_values(record.values, form) })
-    })
+  database.read(request, state => matches_in(state, name, paging, sent))
+}
 
-    var matches = Matches { definite: [], possible: [], next: page.next }
-    for (verdict, found) in page.items {
-      if verdict is :definite { matches.definite.push(found) } else { matches.possible.push(found) }
-    }
+fn matches_in(state: State, name: Name, paging: Paging, sent: Search) -> Matches {
+  form = error.found(state.forms.get(name))
+  tests = read_tests(sent, form)
+  rows = state.records.all_with_key(it => it.form, name)
+  page = rows.page(paging.after, paging.limit, (id, record) => match_for(id, record, form, tests))
 
-    matches
-  })
+  var matches = Matches { definite: [], possible: [], next: page.next }
+  for (verdict, found) in page.items {
+    if verdict is :definite { matches.definite.push(found) } else { matches.possible.push(found) }
+  }
+
+  matches
+}
+
+fn match_for(id: Str, record: Record, form: Form, tests: [Test]) -> (Verdict, Match)? {
+  verdict = matching.judge(record.values, tests)
+  if verdict is :no { return none }
+  (verdict, Match { id, values: wire.known_values(record.values, form) })
 }
 
 // The true count is from `definite` to `definite` plus `possible`.
 data Counts is Json { definite: Int = 0, possible: Int = 0 }
 
 fn count(_: Reader, request: Request, name: Name, sent: Search) -> Counts {
-  database.read(request, state => {
-    tests = read_tests(sent, error.found(state.forms.get(name)))
-    var counts = Counts {}
-    for row in state.records.all_with_key(it => it.form, name) {
-      match matching.judge(row.value().values, tests) {
-        :definite => counts.definite += 1
-        :possible => counts.possible += 1
-        :no => {}
-      }
-    }
+  database.read(request, state => counts_in(state, name, sent))
+}
 
-    counts
-  })
+fn counts_in(state: State, name: Name, sent: Search) -> Counts {
+  tests = read_tests(sent, error.found(state.forms.get(name)))
+  var counts = Counts {}
+  for row in state.records.all_with_key(it => it.form, name) {
+    match matching.judge(row.value().values, tests) {
+      :definite => counts.definite += 1
+      :possible => counts.possible += 1
+      :no => {}
+    }
+  }
+
+  counts
 }
 
 fn read_tests(sent: Search, form: Form) -> List<Test> {
