@@ -13,6 +13,13 @@
   name or a tax number belongs in a field.
 - **Should a record go once all of its fields are erased?** We keep it, since a search that left it
   out would claim to know that it didn't match.
+- **Should a record's `filed_on` fade?** We take it that it shouldn't, since steps are timed from it,
+  as they are from a case's events. Officers and legal staff can always see those dates, so a date
+  field that repeats one can't really fade. Researchers see neither.
+- **Should records that have time-based ids get new ones?** Ids are now random. An earlier one begins
+  with the moment when its record was entered, to the microsecond, and that never fades. Researchers
+  see ids, so can tell which of those records were entered together, and guess that one which is
+  overdue is held. We keep those ids, since holds and clients name them.
 - **Do backups count as the service's files?** We take it that they don't. A sweep can't reach a
   copy of the data folder, or disk blocks that the files no longer use, so expire backups and
   encrypt the disk. Restoring a backup also loses the holds that were placed since, and the service
@@ -28,6 +35,8 @@
 5. A definite match really matches, and a search never leaves out a record that might.
 6. A preview changes nothing, and shows what a sweep on that day would do.
 7. Only legal staff place and release holds, and only records officers decide what fades.
+8. Searches don't show a record's case, subject, holds or age, which could link it to a fuller
+   record.
 
 ## Other rules
 
@@ -56,7 +65,9 @@
   field and its inputs that couldn't all hold together.
 - Nothing fades a hold's reason, or a field that repeats what another has lost, such as the tax on
   an income. Give such a field steps of its own.
-- Searches don't show a record's case, subject or holds, which could link it to a fuller record.
+- A record's id is random, and lists of records go by id, so they aren't in the order of filing.
+- A researcher does see what a hold has spared. One who repeats a search also sees when a record
+  arrives, and which records fade on the same day, and may guess at holds and cases from that.
 - An account has one role, and an admin can't see records. But an admin can add an account in any
   role, so has to be trusted.
 - A filing that's repeated with an idempotency key gets 409 `already_done`, and not the record's id,

@@ -1,6 +1,6 @@
 // Each test plays a scene in two worlds that differ in one secret, and fails if someone who mustn't
 // know it is sent anything different, down to the order of a list, a cursor or a refusal.
-import server/scenarios { Reply, TestClient }
+import server/scenarios { Reply, TestClient, wait }
 import server/two_worlds
 import ./scene {
   ann, close_case, file_return, hire, new_hold, new_record, open_archive, place_hold, sweep_now,
@@ -31,7 +31,13 @@ fn search_in_every_way(client: TestClient) {
 
 fn file(officer: TestClient, record: Str) -> Reply { officer.post("/forms/tax/records", record) }
 
-test "a researcher can't tell a record's case, its subject or when it was filed" {
+// Both worlds have to wait, since they only draw the same random ids if they take the same steps.
+fn file_after(delay: Duration, officer: TestClient, record: Str) -> Reply {
+  wait(delay)
+  file(officer, record)
+}
+
+test "a researcher can't tell a record's case, its subject, or when it was filed or entered" {
   other = `{"case":"c2","filed_on":"2026-01-01","values":` + ann + `}`
   two_worlds.run(with_server, worlds => {
     (officer, researcher) = (open_archive(), hire(:researcher))
@@ -39,12 +45,23 @@ test "a researcher can't tell a record's case, its subject or when it was filed"
     _ = worlds.secretly_either(
       owner: officer,
       outsiders: [researcher],
-      () => file(officer, new_record("c1", ann, subject: "t1")),
-      () => file(officer, other),
+      () => file_after(1m, officer, new_record("c1", ann, subject: "t1")),
+      () => file_after(1s, officer, other),
     )
 
     _ = file_return(officer, "c2", ann, subject: "t2")
     search_in_every_way(researcher)
+  })
+}
+
+test "nor in which order records were entered" {
+  with_server(() => {
+    officer = open_archive()
+    ids = List.filled_by(20, _ => file_return(officer, "c1", ann))
+    found = hire(:researcher).post("/forms/tax/search", `{}`)
+    shown = List.filled_by(20, at => found.text_at("definite.{at}.id"))
+    expect shown == ids.sorted() and shown != ids and shown != ids.reversed()
+    expect Set.of(ids.map(id => "{id[..8]}")).size == 20
   })
 }
 

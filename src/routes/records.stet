@@ -1,4 +1,5 @@
 // Filing records, and looking them up.
+import codec
 import error
 import json { Json }
 import time { Date }
@@ -34,11 +35,16 @@ data NewRecord is Json {
 
 data Filed is Json { id: Text }
 
+// Researchers see ids, and get matches in their order. One from `tx.new_id()` would tell them for
+// good when a record was entered, and so which were entered together, and which are overdue and
+// held.
+fn new_id() -> Text { codec.hex(Random.bytes(16)) }
+
 fn file(officer: Officer, request: Request, name: Name, new: NewRecord) -> Response {
   database.write(request, officer.caller, (state, tx) => {
     values = wire.read_values(new.values, error.found(state.forms.get(name)))
     filed_on = new.filed_on else time.date(tx.now)
-    id = tx.new_id()
+    id = new_id()
     state.records.insert(id, Record {
       form: name,
       case: new.case,

@@ -42,14 +42,14 @@ test "values have to fit the form" {
 test "records are listed by case and by subject, in pages" {
   with_server(() => {
     officer = open_archive()
-    first = file_return(officer, "c1", ann, subject: "t1")
-    second = file_return(officer, "c1", ann, subject: "t2")
+    ids = ["t1", "t2"].map(subject => file_return(officer, "c1", ann, subject))
+    in_order = ids.sorted()
     page = officer.get("/cases/c1/records?limit=1")
-    expect page.int_at("records.size") == 1 and page.text_at("records.0.id") == first
+    expect page.int_at("records.size") == 1 and page.text_at("records.0.id") == in_order[0]
     rest = officer.get("/cases/c1/records?after={page.text_at("next")}")
-    expect rest.int_at("records.size") == 1 and rest.text_at("records.0.id") == second
+    expect rest.int_at("records.size") == 1 and rest.text_at("records.0.id") == in_order[1]
     of_subject = officer.get("/subjects/t2/records")
-    expect of_subject.int_at("records.size") == 1 and of_subject.text_at("records.0.id") == second
+    expect of_subject.int_at("records.size") == 1 and of_subject.text_at("records.0.id") == ids[1]
   })
 }
 

@@ -1,4 +1,4 @@
-import server/scenarios { TestClient }
+import server/scenarios { Reply, TestClient }
 import /src/scene {
   ann, close_case, file_return, hire, open_archive, sweep_now, tax_return, with_server,
 }
@@ -62,6 +62,10 @@ test "a search says which matches are definite, and which are only possible" {
   })
 }
 
+fn ids_in(page: Reply, list: Str) -> List<Text> {
+  List.filled_by(page.int_at("{list}.size"), at => page.text_at("{list}.{at}.id"))
+}
+
 test "a search shows one form's values, in pages, and not whom they're about" {
   with_server(() => {
     (officer, researcher) = (open_archive(), hire(:researcher))
@@ -71,11 +75,19 @@ test "a search shows one form's values, in pages, and not whom they're about" {
 
     body = `{"where":{"income":{"from":0}}}`
     first = researcher.post("/forms/tax/search?limit=2", body)
-    expect first.int_at("definite.size") == 2 and first.int_at("possible.size") == 0
-    expect first.int_at("definite.1.values.income.from") == 50_000
-    expect not first.contains("case") and not first.contains("subject")
     rest = researcher.post("/forms/tax/search?after={first.text_at("next")}", body)
-    expect rest.int_at("definite.size") == 0 and rest.text_at("possible.0.id") == ids[2]
+    expect not first.contains("case") and not first.contains("subject")
+    expect not rest.contains(`"next"`)
+
+    // The pages go by id, whatever each record's verdict is.
+    in_order = ids.sorted()
+    for (page, on_it) in [(first, in_order[..2]), (rest, in_order[2..])] {
+      expect ids_in(page, "definite") == on_it.filter(id => id != ids[2])
+      expect ids_in(page, "possible") == on_it.filter(id => id == ids[2])
+      if ids_in(page, "definite").find(ids[1]) is some(at) {
+        expect page.int_at("definite.{at}.values.income.from") == 50_000
+      }
+    }
   })
 }
 
