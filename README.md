@@ -92,6 +92,8 @@ A value's `state` is `exact` (with `value`), `range` (`from`, `to`), `prefix` (`
 
 - No route or job changes or removes a record while any hold on it, its case or its subject is in
   force.
+- Nor does any remove a record, a form or a hold, change a record but by the steps that are due,
+  take a field or a step's detail from a form in use, or change a hold but by releasing it.
 - For the same form and event dates, one late sweep gives a record exactly the values that sweeps
   on any earlier days would have led to.
 - Each batch of a sweep applies what's due to every record that it passes and that isn't held, and
@@ -112,9 +114,8 @@ A value's `state` is `exact` (with `value`), `range` (`from`, `to`), `prefix` (`
   and a record that meets them is never judged not to. A condition on a stored field that has lost
   nothing is always decided. Reading conditions and formulas, and paging, are only tested.
 
-**Checked on every change to the data:** a record only changes by the steps that are due, only
-officers change forms, file records and date events, only legal staff change holds, and a form in
-use keeps its fields and steps.
+**Checked on every change to the data:** only officers change forms, file records and date events,
+and only legal staff change holds.
 
 **Only tested:**
 

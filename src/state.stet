@@ -96,13 +96,18 @@ pub State is saved_state.Stored {
       new == Record { ..record, values: before.due_values(record, time.date(tx.now)) }
     })
 
-    tx.guard_rule("a record only changes by the steps that are due", only_fading)
+    kept_only_fading = tx.keeps_rule("a record only changes by the steps that are due", only_fading)
+    proved require kept_only_fading
 
     forms_stay = forms.all_changes(before.forms, (name, _, new) => {
       new is some(form) and before.can_define(name, form)
     })
 
-    tx.guard_rule("a form is never removed, and keeps its fields and steps once in use", forms_stay)
+    kept_forms_stay = tx.keeps_rule(
+      "a form is never removed, and keeps its fields and steps once in use",
+      forms_stay,
+    )
+    proved require kept_forms_stay
 
     records_fit = records.all_changes(before.records, (_, _, new) => {
       new is some(record)
@@ -110,7 +115,8 @@ pub State is saved_state.Stored {
         and schedule.fits(record.values, form)
     })
 
-    tx.guard_rule("a record is never removed, and fits its form", records_fit)
+    kept_records_fit = tx.keeps_rule("a record is never removed, and fits its form", records_fit)
+    proved require kept_records_fit
 
     is_officer = tx.role == Role.officer.code
     forms_by_officer = forms.all_changes(before.forms, (_, _, _) => is_officer)
@@ -131,6 +137,7 @@ pub State is saved_state.Stored {
       new is some(hold) and Hold { ..hold, released: none } == placed
     })
 
-    tx.guard_rule("the only change to a hold is its release", only_released)
+    kept_only_released = tx.keeps_rule("the only change to a hold is its release", only_released)
+    proved require kept_only_released
   }
 }

@@ -81,3 +81,14 @@ test "the only change to a hold is its release" {
   expect broken(:legal, state => state.holds.put("h", hold_on(:case("c")))).contains("its release")
   expect broken(:legal, state => state.holds.remove("h")).contains("its release")
 }
+
+test "a release can't be undone or signed again" {
+  signature = Signature { by: "lee", at: Moment.epoch() }
+  var before = State {}
+  before.holds.put("h", Hold { ..hold_on(:case("c")), released: signature })
+  var after = copy before, tx = saved_state.fake_tx("kim", Moment.epoch(), Role.legal.code)
+  released: Signature? = each(none, Signature { ..signature, by: "kim" })
+  after.holds.put("h", Hold { ..hold_on(:case("c")), released })
+  saved_state.run_rules(before, after, edit tx)
+  expect tx.broken_rule is some(rule) and "{rule.text()}".contains("its release")
+}
