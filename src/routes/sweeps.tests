@@ -5,7 +5,7 @@ import server/scenarios {
 }
 import /src/scene {
   ann, banded_income, close_case, erased, exact_income, file_return, hire, new_hold, new_record,
-  open_archive, place_hold, release_hold, remains, sweep_now, with_server,
+  open_archive, place_hold, release_hold, remains, signed_in, sweep_now, with_server,
 }
 
 with scenarios
@@ -180,6 +180,43 @@ test "an outage leaves the same values as daily sweeps, even if a hold follows i
     _ = place_hold(legal, "case", "c1")
     expect remains(officer, id, "income") == banded_income
     expect becomes_true(1m, () => count_files_containing("A 2AA") == 0)
+  })
+}
+
+test "if the disk fails while it catches up, it serves anyway, and sweeps once it can" {
+  with_server(() => {
+    officer = open_archive()
+    id = file_return(officer, "c1", ann)
+    close_case(officer, "c1", "2026-03-03")
+    kill()
+    move_clock(day * 4)
+    since = checkpoint()
+    set_disk_fault(:full)
+    start([])
+    expect since.was_logged("couldn't catch up")
+    expect remains(officer, id, "income") == exact_income
+
+    set_disk_fault(:ok)
+    expect becomes_true(5m, () => count_files_containing("A 2AA") == 0)
+    expect remains(officer, id, "income") == banded_income
+  })
+}
+
+test "the midnight sweeps go on after a clock that was ahead is put right" {
+  with_server(() => {
+    _ = open_archive()
+    move_clock(day * 20)
+    wait(1m)
+    move_clock(day * -20)
+    wait(1m)
+
+    officer = signed_in("officer")
+    id = file_return(officer, "c1", ann)
+    close_case(officer, "c1", "2026-03-02")
+    wait(14h)
+    expect remains(officer, id, "income") == exact_income
+    wait(1h)
+    expect remains(officer, id, "income") == banded_income
   })
 }
 
