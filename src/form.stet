@@ -81,6 +81,17 @@ pub fn Form.formulas(self) -> Map<Text, List<Term>> {
 // dropped, so all that were ever applied to a field follow one another. Otherwise bands of 25 could
 // replace bands of 10, and turn 20 to 29 into 0 to 49, which no other band becomes.
 pub fn Form.can_become(self, revised: Form) -> Bool {
+  // No stored value comes to mean something else, and no step that it may have taken is forgotten.
+  claim if result {
+    revised.fields.size == @fields.size and every at, field in @fields {
+      revised.fields[at].name == field.name
+        and revised.fields[at].kind == field.kind
+        and every step in field.steps {
+          any kept in revised.fields[at].steps { kept.keep == step.keep }
+        }
+    }
+  }
+
   @fields.size == revised.fields.size
     and every at, field in @fields { field.can_become(revised.fields[at]) }
 }

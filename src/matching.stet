@@ -80,6 +80,7 @@ spec fn passes(originals: [Original], test: Test) -> Bool {
 }
 
 fn judge_test(values: [Value], test: Test) -> Verdict {
+  claim if test is :field(at, condition) { result == judge_value(values[at], condition) }
   claim every originals: List<Original> {
     if may_all_be(values, originals) { is_honest(result, passes(originals, test)) }
   }

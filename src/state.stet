@@ -61,6 +61,9 @@ pub fn State.events_of(self, record: Record) -> Events {
 
 // The values that a record's steps leave it by `today`, if it isn't held.
 pub fn State.due_values(self, record: Record, today: Date) -> List<Value> {
+  claim @forms.row(record.form) is some(form)
+    and result == schedule.faded(record.values, form, @events_of(record), today)
+
   schedule.faded(record.values, @form_of(record), @events_of(record), today)
 }
 
@@ -70,6 +73,11 @@ pub fn State.sweep(self, id: Str) -> Sweep {
 
 // Whether `form` can take this name without changing what any stored value means.
 pub fn State.can_define(self, name: Str, form: Form) -> Bool {
+  claim result
+    == (if @forms.row(name) is some(current) {
+      current.can_become(form) or every id: Text { @records.row(id)?.form != name }
+    })
+
   current = @forms.get(name) else return true
   current.can_become(form) or @records.count_by(it => it.form, name) == 0
 }
