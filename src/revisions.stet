@@ -116,6 +116,8 @@ proof fn after_a_step(filed_as: Originals, now: Values, field: Field, due: Size)
     steps_combine(whole.0, field.kind, earlier, later)
     steps_combine(whole.1, field.kind, earlier, later)
     finer_step_is_done(whole.0, field.kind, earlier, later)
+
+    // The prover can do without this one, but the reason is the same for both records.
     finer_step_is_done(whole.1, field.kind, earlier, later)
   }
 }

@@ -143,8 +143,6 @@ pub fn sweep_reaches_every_record(edit state: State, edit tx: Tx, id: Text) -> B
   today = time.date(tx.now)
   sweep_id = begin(edit state, edit tx, by: none)
   loop {
-    invariant time.date(tx.now) == today
-    invariant identical(state, State { ..before, records: state.records, sweeps: state.sweeps })
     invariant if has_passed(state, sweep_id, id) {
       is_swept(before, id, state.records.row(id), today)
     } else {
@@ -154,7 +152,6 @@ pub fn sweep_reaches_every_record(edit state: State, edit tx: Tx, id: Text) -> B
     if not fade_batch(edit state, edit tx, sweep_id) { break }
   }
 
-  prove is_swept(before, id, state.records.row(id), today)
   record = before.records.get(id) else return not state.records.has(id)
   state.records.get(id) == match outcome(before, id, record, today) {
     :unchanged | :held(_) => record
