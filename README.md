@@ -92,27 +92,31 @@ A value's `state` is `exact` (with `value`), `range` (`from`, `to`), `prefix` (`
 
 - No route or job changes or removes a record while any hold on it, its case or its subject is in
   force.
-- Nor does any remove a record, a form or a hold, change a record but by the steps that are due,
-  take a field or a step's detail from a form in use, or change a hold but by releasing it.
+- Nor does any remove a record, a form or a hold, or change a record except by the steps that are
+  due, or a hold except by releasing it. A form in use keeps its fields, and what each step keeps.
+- A step is due on exactly the day that NOTES.md gives, counted from its case's event or its
+  record's `filed_on`.
+- A field only changes by a step that's due, no step that's due is left undone, and what remains is
+  true of the original.
 - For the same form and event dates, one late sweep gives a record exactly the values that sweeps
   on any earlier days would have led to.
 - Each batch of a sweep applies what's due to every record that it passes and that isn't held, and
-  touches no other. Together the batches pass over nothing, and the job only rewrites the files once
-  they have run. That the job runs them to the end, and again after a crash, is only tested.
-- For the same data and day, a preview lists a record just when it has something due, and names
-  exactly the holds on it. A sweep then changes the listed records that have none, and no others.
-  Writing out the values, and paging, are only tested.
-- A field only changes by a step that's due, no step that's due is left undone, and what remains is
-  true of the original.
-- A step is due on exactly the day that NOTES.md gives, counted from its case's event or its
-  record's `filed_on`.
+  changes no other. Run to their end, the batches pass over no record. That the job does run them
+  to the end, even after a crash, is only tested.
+- For the same data and day, a preview picks a record just when it has something due, and names
+  exactly the holds on it. A sweep changes the picked records that have none, and no others. Writing
+  out the values, and paging, are only tested.
 - Two originals become the same value exactly when they differ only in what a step removes.
-- That step still leaves no trace after any earlier sweeps, changes of date and revisions that a
-  form in use is allowed. A value is always whole, or what one of its form's steps keeps of the
-  original.
+- A step leaves no more of a trace after earlier sweeps, redated events and any revisions that a form
+  in use is allowed. A value is always whole, or just what one of its form's steps keeps of the
+  original. That's about the stored value, and the files are only tested.
 - A computed field's range contains the true total. A definite match really meets the conditions,
   and a record that meets them is never judged not to. A condition on a stored field that has lost
-  nothing is always decided. Reading conditions and formulas, and paging, are only tested.
+  nothing is always decided. Reading conditions and formulas, counting and paging are only tested.
+- For the same forms and records, a search or a count gives the same reply or refusal whatever the
+  holds and the cases' events are. Whether a search matches a record, and what it shows of it, don't
+  depend on its case, subject or `filed_on`. That counts, order and ids don't either is only tested,
+  and nothing checks how long a reply takes.
 
 **Checked on every change to the data:** only officers change forms, file records and date events,
 and only legal staff change holds.
@@ -122,10 +126,13 @@ and only legal staff change holds.
 - After a sweep, a text, a number or a date that it removed is in none of the files or the log, even
   after a crash or a power loss. A script also searches the built server's real files, for those,
   for an earlier step's band or month, and for a computed total.
-- A sweep runs each midnight, and catches up after an outage.
+- A sweep runs each midnight, and catches up after an outage, or later if the disk is full.
 - Records, searches, counts, previews and sweeps' reports agree with a model that sweeps every day.
   Its generated histories have numbers, dates, texts, blanks, a computed field, holds, outages, and
   steps that are retimed or added.
+- A researcher is sent the same bytes by two archives that differ in a record's case, subject or
+  time of filing, or in a hold or an event that hasn't yet changed what fades. So are legal staff,
+  by two that differed only in detail that has been swept.
 - A condition on a faded field is only `possible` when the lost detail decides it.
 - Each role can use just its own routes.
 

@@ -43,6 +43,8 @@ fn affected(state: State, id: Str, record: Record, on: Date) -> Affected? {
     :fades(_) => result is some(shown) and shown.id == id and shown.holds.is_empty()
   }
 
+  claim if result is some(shown) { shown.holds == hold.holds_on(state.holds, id, record) }
+
   values = match sweep.outcome(state, id, record, on) {
     :unchanged => return none
     :held(values) | :fades(values) => values
