@@ -13,13 +13,13 @@
   name or a tax number belongs in a field.
 - **Should a record go once all of its fields are erased?** We keep it, since a search that left it
   out would claim to know that it didn't match.
-- **Should a record's `filed_on` fade?** We take it that it shouldn't, since steps are timed from it,
-  as they are from a case's events. Officers and legal staff can always see those dates, so a date
-  field that repeats one can't really fade. Researchers see neither.
-- **Should records that have time-based ids get new ones?** Ids are now random. An earlier one begins
-  with the moment when its record was entered, to the microsecond, and that never fades. Researchers
-  see ids, so can tell which of those records were entered together, and guess that one which is
-  overdue is held. We keep those ids, since holds and clients name them.
+- **Should a record's `filed_on` fade?** We take it that it shouldn't, since steps are timed from
+  it, as they are from a case's events. Officers and legal staff can always see those dates, so a
+  date field that repeats one can't really fade. Researchers see neither.
+- **Should records that have time-based ids get new ones?** Ids are now random. An earlier one
+  begins with the moment when its record was entered, to the microsecond, and that never fades.
+  Researchers see ids, so can tell which of those records were entered together, and guess that one
+  which is overdue is held. We keep those ids, since holds and clients name them.
 - **Do backups count as the service's files?** We take it that they don't. A sweep can't reach a
   copy of the data folder, or disk blocks that the files no longer use, so expire backups and
   encrypt the disk. Restoring a backup also loses the holds that were placed since, and the service

@@ -107,8 +107,8 @@ A value's `state` is `exact` (with `value`), `range` (`from`, `to`), `prefix` (`
   exactly the holds on it. A sweep changes the picked records that have none, and no others. Writing
   out the values, and paging, are only tested.
 - Two originals become the same value exactly when they differ only in what a step removes.
-- A step leaves no more of a trace after earlier sweeps, redated events and any revisions that a form
-  in use is allowed. A value is always whole, or just what one of its form's steps keeps of the
+- A step leaves no more of a trace after earlier sweeps, redated events and any revisions that a
+  form in use is allowed. A value is always whole, or just what one of its form's steps keeps of the
   original. That's about the stored value, and the files are only tested.
 - A computed field's range contains the true total. A definite match really meets the conditions,
   and a record that meets them is never judged not to. A condition on a stored field that has lost

@@ -119,8 +119,8 @@ test "removed detail is in no file, and was never logged" {
   })
 }
 
-test "whatever fails, a sweep that has begun finishes, erases its detail and spares held records" {
-  set_time_limit(120s)
+// `detail` is how one of the record's values looks in the files.
+fn sweep_through_faults(detail: Str) {
   with_server(() => {
     (officer, legal) = (open_archive(), hire(:legal))
     id = officer.post("/forms/tax/records", marked_and_old).text_at("id")
@@ -136,13 +136,20 @@ test "whatever fails, a sweep that has begun finishes, erases its detail and spa
 
     expect becomes_true(5m, () => officer.get("/sweeps?limit=1").contains("finished_at"))
     if begun.end is :status(202) { expect remains(officer, id, "postcode") == erased }
-    has_faded = remains(officer, id, "postcode") == erased
-    for detail in ["ŠŴĨ", stored_income, stored_birthday] {
-      expect has_faded == (count_files_containing(detail) == 0)
-    }
-
+    expect (remains(officer, id, "postcode") == erased) == (count_files_containing(detail) == 0)
     expect remains(officer, held, "income") == exact_income
   })
+}
+
+test "whatever fails, a sweep that has begun finishes, erases its detail and spares held records" {
+  set_time_limit(120s)
+  sweep_through_faults("ŠŴĨ")
+}
+
+// Searching the files is slow, so one test that looked for all three would try fewer faults.
+test "whatever fails, it erases a number and a date too" {
+  set_time_limit(120s)
+  sweep_through_faults(each(stored_income, stored_birthday))
 }
 
 test "the service sweeps by itself each midnight, and not at a restart on the same day" {
