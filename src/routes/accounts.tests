@@ -17,6 +17,16 @@ test "an admin adds people with a role, and can shut them out" {
   })
 }
 
+test "an admin can shut out another admin" {
+  with_server(() => {
+    (root, other) = (signed_in("root"), hire(:admin))
+    expect root.delete("/users/{root.get("/users").text_at("users.1.id")}").status() == 204
+
+    accomplice = `{"name":"accomplice","password":"a long password","role":"legal"}`
+    expect other.post("/users", accomplice).status() == 401
+  })
+}
+
 test "someone can replace the password that the admin gave them" {
   with_server(() => {
     change = `{"old_password":"legal password","new_password":"only I know this"}`
