@@ -1,5 +1,6 @@
-import server/scenarios { anonymous }
-import /src/scene { hire, signed_in, with_server }
+import tasks
+import server/scenarios { anonymous, served_routes }
+import /src/scene { hire, hire_named, signed_in, with_server }
 
 with scenarios
 
@@ -24,6 +25,43 @@ test "an admin can shut out another admin" {
 
     accomplice = `{"name":"accomplice","password":"a long password","role":"legal"}`
     expect other.post("/users", accomplice).status() == 401
+  })
+}
+
+test "every account can be shut out of every route, even the first admin's" {
+  with_server(() => {
+    admin = hire_named("keeper", :admin)
+    for role in Role.all { _ = hire(role) }
+    users = admin.get("/users")
+    for at in 0..users.int_at("users.size") {
+      name = users.text_at("users.{at}.name")
+      if name == "keeper" { continue }
+
+      leaver = signed_in(name)
+      expect admin.delete("/users/{users.text_at("users.{at}.id")}").status() == 204
+      expect anonymous().post("/login", "name={name}&password={name}+password", :form).status()
+        == 403
+      for (method, pattern) in served_routes() {
+        if pattern == "/login" or pattern == "/healthz" { continue }
+        body = if method == "GET" { "" } else { `{}` }
+        expect leaver.call(method, pattern.replace(":", ""), body).status() == 401
+      }
+    }
+  })
+}
+
+test "when two admins shut each other out at once, one of them is left" {
+  with_server(() => {
+    admins = [signed_in("root"), hire(:admin)]
+    users = admins[0].get("/users")
+    _ = simulate(
+      only: [],
+      () => tasks.map_index(
+        2,
+        at => admins[at].delete("/users/{users.text_at("users.{1 - at}.id")}"),
+      ),
+    )
+    expect admins.map(admin => admin.get("/users").status()).sorted() == [200, 401]
   })
 }
 
