@@ -70,6 +70,8 @@
   arrives, and which records fade on the same day, and may guess at holds and cases from that.
 - An account has one role, and an admin can't see records. But an admin can add an account in any
   role, so has to be trusted.
+- An admin can disable any account but their own, for good. If no admin can be trusted, start the
+  service with a new `ADMIN_NAME`, and have that one disable the rest.
 - A filing that's repeated with an idempotency key gets 409 `already_done`, and not the record's id,
   since no hash of the request is kept.
 - Names of forms, fields, events, cases and subjects are 1 to 64 of a-z, 0-9, _ and -. Numbers are

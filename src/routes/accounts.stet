@@ -58,7 +58,13 @@ fn add(admin: Staff<Text>, request: Request, new: NewUser) -> Response {
 fn disable(admin: Staff<Text>, request: Request, id: Str) -> Response {
   database.write(request, admin, (_, tx) => {
     _ = error.found(tx.members.get(id))
-    members.disable(edit tx, id, members.as_staff(admin), database)
+
+    // `as_staff` wouldn't reach another admin. Sparing the caller means that one is always left.
+    if id == tx.user_id {
+      fail error.forbidden("you can't disable yourself", code: "not_allowed")
+    }
+
+    members.disable(edit tx, id, members.allowed_by_app(), database)
     http.empty(204)
   })
 }
