@@ -227,6 +227,21 @@ test "the midnight sweeps go on after a clock that was ahead is put right" {
   })
 }
 
+test "midnight isn't skipped after the clock was briefly on the next day" {
+  with_server(() => {
+    officer = open_archive()
+    move_clock(16h)
+    wait(2m)
+    move_clock(-16h)
+    wait(2m)
+
+    id = file_return(officer, "c1", ann)
+    close_case(officer, "c1", "2026-03-02")
+    wait(15h)
+    expect remains(officer, id, "income") == banded_income
+  })
+}
+
 test "a sweep reaches the records of every batch" {
   with_server(() => {
     officer = open_archive()
