@@ -242,6 +242,33 @@ test "midnight isn't skipped after the clock was briefly on the next day" {
   })
 }
 
+test "however wrong the clock was, each later midnight sweeps what's due, and nothing sooner" {
+  set_time_limit(120s)
+  off_by = each(day * -400, day * -1, -10h, -5m, 5m, 14h + 58m, day, day * 2, day * 20)
+  with_server(() => {
+    _ = open_archive()
+    move_clock(off_by)
+    if each(false, true) { start([]) }
+    wait(3m)
+    move_clock(-off_by)
+    wait(3m)
+
+    officer = signed_in("officer")
+    ids = ["2026-03-02", "2026-03-03"].map(closed => {
+      close_case(officer, closed, closed)
+      file_return(officer, closed, ann)
+    })
+
+    wait(14h)
+    for id in ids {
+      expect remains(officer, id, "income") == exact_income
+      wait(1h)
+      expect remains(officer, id, "income") == banded_income
+      wait(23h)
+    }
+  })
+}
+
 test "a sweep reaches the records of every batch" {
   with_server(() => {
     officer = open_archive()
