@@ -41,7 +41,7 @@
 ## Other rules
 
 - Days are in UTC, by the machine's clock. A clock that's set far ahead fades records early, for
-  good.
+  good. A sweep begins whenever the clock's date changes, even if it's put back.
 - A step is due on its day. Years and months are added before days, and stop at a short month's end,
   so a year after 29 February is 28 February.
 - A field takes its last step that's due, even if an earlier one is still waiting for its event.

@@ -191,8 +191,9 @@ pub fn run_queue() {
   })
 }
 
-// Begins a sweep at each midnight UTC, until the server stops.
-pub fn run_daily() { jobs.every(database, "daily sweep", 24h, begin_daily) }
+// Begins a sweep whenever the date changes, until the server stops. It looks each minute and not
+// just at midnight, so as to notice when a clock that had run into tomorrow is put back.
+pub fn run_daily() { jobs.every(database, "daily sweep", 1m, begin_daily) }
 
 // Applies what fell due while the server was stopped. Call this before it takes requests, or a new
 // hold, date or step could reach a record first, and leave it other values than daily sweeps would
