@@ -269,6 +269,20 @@ test "however wrong the clock was, each later midnight sweeps what's due, and no
   })
 }
 
+test "a restart isn't held up by each sweep that was asked for" {
+  with_server(() => {
+    officer = open_archive()
+    _ = file_return(officer, "c1", ann)
+    set_disk_fault(:slow(100ms))
+    _ = tasks.map_index(50, _ => officer.post("/sweeps", ""))
+    kill()
+
+    killed_at = Clock.now()
+    start([])
+    expect Clock.now() - killed_at < 3s
+  })
+}
+
 test "a sweep reaches the records of every batch" {
   with_server(() => {
     officer = open_archive()
