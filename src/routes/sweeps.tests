@@ -283,6 +283,34 @@ test "a restart isn't held up by each sweep that was asked for" {
   })
 }
 
+type Pause = Int where 0 <= it <= 700
+type Pauses = List<Pause> where it.size <= 8
+
+// A sweep takes several syncs, so these pauses put a request at every stage of the one before.
+test "however often sweeps are asked for, at most one waits, and each does what was due by then" (
+  pauses: Pauses,
+) {
+  set_time_limit(120s)
+  with_server(() => {
+    officer = open_archive()
+    close_case(officer, "c1", "2020-01-01")
+    set_disk_fault(:slow(100ms))
+    for pause in pauses + [0] {
+      _ = file_return(officer, "c1", ann)
+      wait(Duration.from_ms(pause))
+      _ = tasks.map_index(3, _ => officer.post("/sweeps", ""))
+      listed = officer.get("/sweeps")
+      expect listed.int_at("sweeps.size") - listed.body.count("finished_at") <= 2
+    }
+
+    _ = file_return(officer, "c1", ann)
+    _ = sweep_now(officer)
+    expect officer.post("/forms/tax/count", `{"where":{"income":{"from":0}}}`).int_at("definite")
+      == 0
+    expect count_files_containing("A 2AA") == 0
+  })
+}
+
 test "a sweep reaches the records of every batch" {
   with_server(() => {
     officer = open_archive()
