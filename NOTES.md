@@ -48,6 +48,8 @@
 - Values only change in a sweep. A record that's filed or dated as already overdue stays whole until
   the next one, which leaves time to preview it or hold it.
 - An event may be dated in the future, redated or withdrawn. That never brings detail back.
+- Asking for a sweep while one of today's is still waiting to start returns that one, whose `by`
+  stays whoever asked first.
 - Removed detail may be in the files until its sweep has `finished_at`.
 - If catching up fails at the start, as on a full disk, the service logs that and serves anyway, so
   that holds can be placed. The sweep is retried until it's done.

@@ -35,9 +35,17 @@ pub fn outcome(state: State, id: Str, record: Record, today: Date) -> Outcome {
 data Sweeps {}
 Sweeps is jobs.Queue { name = "sweeps" }
 
-// Returns the new sweep's id. `by` is the officer who asked for it.
+// Returns the id of a sweep that has every record ahead of it. If today's latest still has, it's
+// that one, so that sweeps don't pile up. `by` is the officer who asked for it.
 pub fn begin(edit state: State, edit tx: Tx, by: Text?) -> Text {
   tx.allow_when_full()
+  for id in state.sweeps.all().reversed().limit(1).keys() {
+    latest = state.sweep(id)
+    if latest.stage == :fading("") and time.date(latest.started_at) == time.date(tx.now) {
+      return id
+    }
+  }
+
   id = tx.new_id()
   state.sweeps.insert(id, Sweep { by, started_at: tx.now })
   Sweeps {}.add(edit tx, "archive", id)
