@@ -1,11 +1,11 @@
 import tasks
 import server/scenarios {
-  becomes_true, checkpoint, count_files_containing, day, kill, move_clock, power_loss,
+  TestClient, becomes_true, checkpoint, count_files_containing, day, kill, move_clock, power_loss,
   set_disk_fault, start, wait,
 }
 import /src/scene {
   ann, banded_income, close_case, erased, exact_income, file_return, hire, new_hold, new_record,
-  open_archive, place_hold, release_hold, remains, signed_in, sweep_now, with_server,
+  open_archive, place_hold, release_hold, remains, signed_in, sweep_now, tax_return, with_server,
 }
 
 with scenarios
@@ -206,6 +206,59 @@ test "if the disk fails while it catches up, it serves anyway, and sweeps once i
     set_disk_fault(:ok)
     expect becomes_true(5m, () => count_files_containing("A 2AA") == 0)
     expect remains(officer, id, "income") == banded_income
+  })
+}
+
+type Delay = disk_full | disk_full_at_restart | machine_paused
+
+// Four days go by without a sweep, and the next is yet to run when this returns.
+fn miss_sweeps(delay: Delay) {
+  match delay {
+    :disk_full => {
+      set_disk_fault(:full)
+      wait(day * 4)
+    }
+    :disk_full_at_restart => {
+      kill()
+      move_clock(day * 4)
+      set_disk_fault(:full)
+      start([])
+      wait(1h)
+    }
+    :machine_paused => move_clock(day * 4)
+  }
+
+  set_disk_fault(:ok)
+}
+
+type Postponement = withdraw | redate | retime
+
+// Returns the reply's status.
+fn postpone(officer: TestClient, how: Postponement) -> Int {
+  reply = match how {
+    :withdraw => officer.delete("/cases/c1/events/closed")
+    :redate => officer.put("/cases/c1/events/closed", `{"on":"2027-01-01"}`)
+    :retime => officer.put("/forms/tax", tax_return.replace(`"years": 1,`, `"years": 2,`))
+  }
+
+  reply.status()
+}
+
+test "a late sweep leaves the same values as daily ones, even if a step is put off just before it" {
+  set_time_limit(120s)
+  with_server(() => {
+    officer = open_archive()
+    id = file_return(officer, "c1", ann)
+    close_case(officer, "c1", "2026-03-03")
+    miss_sweeps(each(Delay.all))
+    how = each(Postponement.all)
+    status = postpone(officer, how)
+    wait(3m)
+    expect remains(officer, id, "income") == banded_income
+
+    // It was told to try again, and now can.
+    expect status == 503
+    expect postpone(officer, how) == if how is :withdraw { 204 } else { 200 }
   })
 }
 
