@@ -71,6 +71,17 @@ pub fn State.sweep(self, id: Str) -> Sweep {
   @sweeps.get(id) else panic("a sweep is never removed")
 }
 
+// Whether a whole day has gone by since the start of the last sweep that reached every record.
+pub fn State.has_missed_a_sweep(self, today: Date) -> Bool {
+  for row in @sweeps.all().reversed() {
+    sweep = row.value()
+    if sweep.stage is :fading(_) { continue }
+    return sweep.started_at < today.start_of_day() - 24h
+  }
+
+  true
+}
+
 // Whether `form` can take this name without changing what any stored value means.
 pub fn State.can_define(self, name: Str, form: Form) -> Bool {
   claim result
@@ -125,6 +136,15 @@ pub State is saved_state.Stored {
 
     kept_records_fit = tx.keeps_rule("a record is never removed, and fits its form", records_fit)
     proved require kept_records_fit
+
+    // Otherwise a step could be put off after the day when a daily sweep would have applied it.
+    is_on_time = not before.has_missed_a_sweep(time.date(tx.now))
+    timing_waits = forms.all_changes(before.forms, (_, _, _) => is_on_time)
+      and cases.all_changes(before.cases, (_, _, _) => is_on_time)
+
+    kept_timing_waits =
+      tx.keeps_rule("no form or event changes while a sweep is late", timing_waits)
+    proved require kept_timing_waits
 
     is_officer = tx.role == Role.officer.code
     forms_by_officer = forms.all_changes(before.forms, (_, _, _) => is_officer)

@@ -23,10 +23,20 @@ fn hold_on(take scope: Scope) -> Hold {
   Hold { scope, reason: "appeal", placed: Signature { by: "lee", at: Moment.epoch() } }
 }
 
-// Returns the rule that this edit breaks in 1970, or "". The record "due" is due to be erased, and
-// "new" isn't. There's one hold, "h".
-fn broken(role: Role, make_edit: fn(edit State), held: Scope = :case("other")) -> Text {
+fn sweep_begun(ago: Duration, take stage: Stage = :erasing) -> Sweep {
+  Sweep { by: none, started_at: Moment.epoch() - ago, stage }
+}
+
+// Returns the rule that this edit breaks as 1970 begins, or "". The record "due" is due to be
+// erased, and "new" isn't. There's one hold, "h".
+fn broken(
+  role: Role,
+  make_edit: fn(edit State),
+  held: Scope = :case("other"),
+  sweeps: List<Sweep> = [sweep_begun(0s)],
+) -> Text {
   var before = State {}
+  for at, sweep in sweeps { before.sweeps.put("{at}", sweep) }
   before.forms.put("f", form_with("a"))
   before.records.put("due", record_of(1960, :text("x")))
   before.records.put("new", record_of(1970, :text("x")))
@@ -59,6 +69,23 @@ test "records and forms keep fitting each other" {
   expect broken(:officer, state => state.forms.put("f", form_with("b")))
     .contains("keeps its fields")
   expect broken(:officer, state => state.forms.remove("f")).contains("never removed")
+}
+
+test "forms and events wait once a whole day has had no sweep, and holds don't" {
+  (sweeps, is_late): (List<Sweep>, Bool) = each(
+    ([], true),
+    ([sweep_begun(24h)], false),
+    ([sweep_begun(24h + 1s)], true),
+    ([sweep_begun(48h), sweep_begun(24h, :finished(Moment.epoch()))], false),
+    ([sweep_begun(48h, :finished(Moment.epoch()))], true),
+    ([sweep_begun(24h), sweep_begun(0s, :fading("due"))], false),
+    ([sweep_begun(48h), sweep_begun(0s, :fading("due"))], true),
+  )
+
+  expected = if is_late { "no form or event changes while a sweep is late" } else { "" }
+  expect broken(:officer, state => state.forms.put("g", form_with("a")), sweeps: sweeps) == expected
+  expect broken(:officer, state => state.cases.put("c", Case {}), sweeps: sweeps) == expected
+  expect broken(:legal, state => state.holds.put("i", hold_on(:case("c"))), sweeps: sweeps) == ""
 }
 
 test "each table is only changed by its role" {
