@@ -53,6 +53,8 @@
 - Removed detail may be in the files until its sweep has `finished_at`.
 - If catching up fails at the start, as on a full disk, the service logs that and serves anyway, so
   that holds can be placed. The sweep is retried until it's done.
+- Once a whole day has had no sweep, changes to forms and events get 503 `sweep_late` until one has
+  reached every record. Holds and filings don't wait.
 - Once a form has records, it keeps its fields' names, kinds and order, and what each step keeps.
   Steps can be retimed or added, and computed fields changed, for old records too. To switch a step
   off, time it from an event that never happens.

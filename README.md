@@ -99,7 +99,8 @@ A value's `state` is `exact` (with `value`), `range` (`from`, `to`), `prefix` (`
 - A field only changes by a step that's due, no step that's due is left undone, and what remains is
   true of the original.
 - For the same form and event dates, one late sweep gives a record exactly the values that sweeps
-  on any earlier days would have led to.
+  on any earlier days would have led to. No route or job changes a form or an event while a sweep
+  is a day late. Telling when one is late is only tested.
 - Each batch of a sweep applies what's due to every record that it passes and that isn't held, and
   changes no other. Run to their end, the batches pass over no record. That the job does run them
   to the end, even after a crash, is only tested.

@@ -1,5 +1,6 @@
 // A sweep applies every step that's due, a batch of records at a time, and then has the store
 // rewrite its files. Its row and its job are saved together, so a crash can only delay it.
+import error
 import tasks
 import time { Date }
 import server/jobs
@@ -203,9 +204,22 @@ pub fn run_queue() {
 // just at midnight, so as to notice when a clock that had run into tomorrow is put back.
 pub fn run_daily() { jobs.every(database, "daily sweep", 1m, begin_daily) }
 
+// Call this in a change to a form or an event, which mustn't get ahead of a sweep that's late.
+pub fn refuse_if_late(state: State, now: Moment) {
+  claim succeeds == not state.has_missed_a_sweep(time.date(now))
+
+  if state.has_missed_a_sweep(time.date(now)) {
+    late = error.unavailable("a sweep is late", code: "sweep_late")
+    fail error.with_retry_after(
+      error.with_client_message(late, "a late sweep has to run first"),
+      1m,
+    )
+  }
+}
+
 // Applies what fell due while the server was stopped. Call this before it takes requests, or a new
-// hold, date or step could reach a record first, and leave it other values than daily sweeps would
-// have. The queue then does the erasing.
+// hold could reach a record first, and leave it other values than daily sweeps would have. The
+// queue then does the erasing.
 pub fn catch_up() {
   database.change(rules.no_caller(), (state, tx) => begin_daily(edit state, edit tx))
   for (id, sweep) in database.state().sweeps.all().to_list() {

@@ -8,6 +8,7 @@ import /src/access { Custodian, Officer }
 import /src/form { Name }
 import /src/schedule { Events }
 import /src/state { Case, database }
+import /src/sweep
 
 const max_events = 200
 
@@ -27,7 +28,8 @@ data EventDate is Json { on: Date }
 
 fn set(officer: Officer, request: Request, name: Name, event: Name, date: EventDate) -> Response {
   error.check(event != schedule.filed, "that event is each record's own filed_on", code: "invalid")
-  database.write(request, officer.caller, (state, _) => {
+  database.write(request, officer.caller, (state, tx) => {
+    sweep.refuse_if_late(state, tx.now)
     var case = state.case(name)
     case.events[event] = date.on
     if case.events.size > max_events {
@@ -41,7 +43,8 @@ fn set(officer: Officer, request: Request, name: Name, event: Name, date: EventD
 
 // As when a case is reopened. The steps that haven't been applied wait for the event again.
 fn withdraw(officer: Officer, request: Request, name: Name, event: Name) -> Response {
-  database.write(request, officer.caller, (state, _) => {
+  database.write(request, officer.caller, (state, tx) => {
+    sweep.refuse_if_late(state, tx.now)
     var case = state.case(name)
     _ = error.found(case.events.swap_remove(event))
     state.cases.put(name, case)

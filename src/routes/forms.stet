@@ -6,6 +6,7 @@ import server/verbs { Verbs }
 import /src/access { Officer, Reader }
 import /src/form { Form, Name }
 import /src/state { database }
+import /src/sweep
 
 pub fn add_routes(edit router: http.Router<Text>) {
   // There's room for a form that's at all of its limits.
@@ -20,7 +21,8 @@ pub fn add_routes(edit router: http.Router<Text>) {
 
 fn define(officer: Officer, request: Request, name: Name, form: Form) -> Response {
   form.validate()
-  database.write(request, officer.caller, (state, _) => {
+  database.write(request, officer.caller, (state, tx) => {
+    sweep.refuse_if_late(state, tx.now)
     if not state.can_define(name, form) {
       fail error.conflict(
         "a form that has records has to keep its fields, and can only retime or add steps",
