@@ -1,19 +1,21 @@
 #!/usr/bin/env python3
-"""Checks the built server for what a simulation can't show: the bytes of its real files, and the
-largest forms and records. It starts in an empty folder, with PROGRAM and PORT set."""
+"""Checks the built server for what a simulation can't show: the bytes of its real files, the
+largest forms and records, and a full memory. It starts in an empty folder, with PROGRAM and PORT
+set."""
 import datetime
 import http.client
 import json
 import os
 import pathlib
 import subprocess
+import tempfile
 import time
 
 tokens = {}
 
 
-def start():
-    settings = {"ADMIN_NAME": "root", "ADMIN_PASSWORD": "root password", "DATA": "data"}
+def start(**more):
+    settings = {"ADMIN_NAME": "root", "ADMIN_PASSWORD": "root password", "DATA": "data"} | more
     with open("server.log", "a") as log:
         server = subprocess.Popen(
             [os.environ["PROGRAM"]], env=os.environ | settings, stdout=subprocess.PIPE, stderr=log
@@ -22,7 +24,7 @@ def start():
     return server
 
 
-def call(who, method, path, body=None, status=200, key=None):
+def send(who, method, path, body=None, key=None):
     headers = {"content-type": "application/json"}
     if who:
         headers["authorization"] = f"Bearer {tokens[who]}"
@@ -33,7 +35,12 @@ def call(who, method, path, body=None, status=200, key=None):
     reply = connection.getresponse()
     text = reply.read()
     connection.close()
-    assert reply.status == status, (method, path, reply.status, text[:300])
+    return reply.status, text
+
+
+def call(who, method, path, body=None, status=200, key=None):
+    got, text = send(who, method, path, body, key)
+    assert got == status, (method, path, got, text[:300])
     return json.loads(text)
 
 
@@ -161,6 +168,30 @@ def use_the_largest_inputs():
     fields = [{"name": "a", "kind": "text", "steps": [{"event": "e", "keep": {"prefix": 130_000}}]}]
     use_every_route_on("longest-text", {"fields": fields}, {"a": "x" * 131_000}, 300)
 
+
+def sweep_when_memory_is_full(fields, values):
+    """Files these values, and a secret that's due to be erased, until the server has no room."""
+    secret = {"name": "secret", "kind": "text", "steps": [{"event": "filed", "keep": "nothing"}]}
+    record = {"case": "c1", "values": values | {"secret": "Medlar Road"}}
+    with tempfile.TemporaryDirectory(dir=".") as folder:
+        server = start(DATA=folder, STET_MEMORY="200M")
+        try:
+            for name in ["root", "officer"]:
+                log_in(name)
+            call("officer", "PUT", "/forms/f", {"fields": fields + [secret]}, 201)
+            count = 0
+            while (status := send("officer", "POST", "/forms/f/records", record)[0]) == 201:
+                count += 1
+            assert status in (503, 507) and is_in_files(b"Medlar Road")
+
+            assert sweep()["records_faded"] == count
+            assert not is_in_files(b"Medlar Road")
+        finally:
+            server.kill()
+            server.wait()
+
+
+sweep_when_memory_is_full([{"name": "notes", "kind": "text"}], {"notes": "x" * 20_000})
 
 server = start()
 try:
