@@ -191,7 +191,20 @@ def sweep_when_memory_is_full(fields, values):
             server.wait()
 
 
-sweep_when_memory_is_full([{"name": "notes", "kind": "text"}], {"notes": "x" * 20_000})
+def sweep_every_shape_when_memory_is_full():
+    """A record may be large by one text, by many, or by numbers, and may stay large as it fades."""
+    for texts, size, numbers in [(1, 20_000, 0), (1, 130_000, 0), (199, 600, 0), (1, 8_000, 198)]:
+        fields, values = [], {}
+        for n in range(texts + numbers):
+            kind, keep, value = "number", {"band": 1000}, 10**15 - 1
+            if n < texts:
+                kind, keep, value = "text", {"prefix": size - 1}, "x" * size
+            fields.append({"name": f"f{n}", "kind": kind, "steps": [{"event": "filed", "keep": keep}]})
+            values[f"f{n}"] = value
+        sweep_when_memory_is_full(fields, values)
+
+
+sweep_every_shape_when_memory_is_full()
 
 server = start()
 try:
