@@ -11,8 +11,9 @@ import ./record { Record }
 import ./state { State, Sweep, database }
 import ./value { Value }
 
-// This many of the largest records fit in one change.
-const batch_size = 250
+// A batch has to fit in the little memory that's left when the store is full.
+const max_batch_size = 250
+const batch_bytes = 500_000
 
 // What a sweep does with a record. `held` has the values that it would have had without its holds.
 pub type Outcome = unchanged | held(List<Value>) | fades(List<Value>)
@@ -72,6 +73,28 @@ spec fn is_swept(before: State, id: Str, now: Record?, today: Date) -> Bool {
   now == Record { ..record, values: before.due_values(record, today) }
 }
 
+// How many of the records after `last_id` to sweep in one change.
+fn batch_size(state: State, last_id: Str) -> Int {
+  claim result >= 1
+
+  var size = 0, bytes = 0
+  for row in state.records.all().after(last_id).limit(max_batch_size) {
+    bytes += row.value().values.sum(bytes_in_memory)
+    if bytes > batch_bytes { break }
+    size += 1
+  }
+
+  max(size, 1)
+}
+
+// It's only an estimate.
+fn bytes_in_memory(value: Value) -> Int {
+  match value {
+    :text(text) | :prefix(text) => 32 + text.size
+    else => 32
+  }
+}
+
 // Sweeps the next batch, and returns whether any records may be left. Holds are checked in the same
 // change as the edits, so one that's placed during a sweep counts from that moment.
 fn fade_batch(edit state: State, edit tx: Tx, sweep_id: Str) -> Bool {
@@ -103,7 +126,7 @@ fn fade_batch(edit state: State, edit tx: Tx, sweep_id: Str) -> Bool {
   :fading(last_id) = copy sweep.stage else return false
   tx.allow_when_full()
   today = time.date(tx.now)
-  ids = state.records.all().after(last_id).limit(batch_size).keys()
+  ids = state.records.all().after(last_id).limit(batch_size(state, last_id)).keys()
   prove every i in 0..ids.size {
     last_id < ids[i] and every j in 0..i { ids[j] < ids[i] }
   }
