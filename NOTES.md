@@ -76,6 +76,7 @@
   role, so has to be trusted.
 - An admin can disable any account but their own, for good. If no admin can be trusted, start the
   service with a new `ADMIN_NAME`, and have that one disable the rest.
+- A page of a preview may take up to an hour, and one of a search, or a count, up to 30 s.
 - A filing that's repeated with an idempotency key gets 409 `already_done`, and not the record's id,
   since no hash of the request is kept.
 - Names of forms, fields, events, cases and subjects are 1 to 64 of a-z, 0-9, _ and -. Numbers are

@@ -11,8 +11,8 @@ import /src/sweep
 import /src/wire { Known, Paging }
 
 pub fn add_routes(edit router: http.Router<Text>) {
-  // It may read every record.
-  router.with(http.Options { slow: :finish }, group => group.read("GET /preview", preview))
+  // One page may have to work out every record's steps, which takes about as long as a sweep.
+  router.with(http.Options { time_limit: 1h }, group => group.read("GET /preview", preview))
 }
 
 data Change { now: Known, becomes: Known }
