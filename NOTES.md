@@ -4,13 +4,22 @@
 
 - **What if a hold arrives after a step fell due, but before a sweep applied it?** "A held record
   loses nothing" and "a late sweep equals daily sweeps" then disagree. The hold wins, since a loss
-  can't be undone, and the values agree again at the first sweep after its release. To keep this
-  rare, the service sweeps every midnight, and catches up after an outage before it takes a request.
+  can't be undone. The values agree again at the first sweep after its release, unless the step was
+  put off meanwhile. To keep this rare, the service sweeps every midnight, and catches up after an
+  outage before it takes a request.
+- **Should an overdue record get a grace period?** It gets none. One that's filed or dated as
+  overdue, as by a mistyped year, fades at the next midnight, or within seconds if a sweep is
+  running. Nor is a sweep tied to the preview before it. The alternative is to spare whatever
+  changed in the last day.
+- **Should a hold also freeze a case's events and a form's computed fields?** It only freezes the
+  stored values. An officer can still withdraw a held case's event, of which no history is kept, or
+  drop a computed field, which held records then no longer show.
 - **Does a hold stop the clock?** We take it that it doesn't. Steps that fell due under a hold are
   applied by the first sweep after the last hold is released.
 - **Which records are "related"?** Those of one case, or of one subject (a taxpayer). A hold names a
-  record, a case or a subject. These references never fade, so they should be opaque numbers, and a
-  name or a tax number belongs in a field.
+  record, a case or a subject. One on a subject misses a record of that subject's case that was
+  filed without a `subject`, which can't be added later. These references never fade, so they should
+  be opaque numbers, and a name or a tax number belongs in a field.
 - **Should a record go once all of its fields are erased?** We keep it, since a search that left it
   out would claim to know that it didn't match.
 - **Should a record's `filed_on` fade?** We take it that it shouldn't, since steps are timed from
@@ -46,13 +55,16 @@
   so a year after 29 February is 28 February.
 - A field takes its last step that's due, even if an earlier one is still waiting for its event.
 - Values only change in a sweep. A record that's filed or dated as already overdue stays whole until
-  the next one, which leaves time to preview it or hold it.
-- An event may be dated in the future, redated or withdrawn. That never brings detail back.
+  a sweep reaches it.
+- An event may be dated in the future, redated or withdrawn. That never brings detail back, but it
+  does put off a step that today's sweep has yet to apply.
 - Asking for a sweep while one of today's is still waiting to start returns that one, whose `by`
   stays whoever asked first.
 - Removed detail may be in the files until its sweep has `finished_at`.
-- If catching up fails at the start, as on a full disk, the service logs that and serves anyway, so
-  that holds can be placed. The sweep is retried until it's done.
+- If catching up fails at the start, as on a full disk, the service logs that and serves anyway. The
+  sweep is retried until it's done. A full disk can refuse a hold too, with 507, and once there's
+  room the sweep may get there first.
+- When memory is full, sweeps and holds go on, but filings and new event dates are refused.
 - Once a whole day has had no sweep, changes to forms and events get 503 `sweep_late` until one has
   reached every record. Holds and filings don't wait.
 - Once a form has records, it keeps its fields' names, kinds and order, and what each step keeps.
@@ -78,7 +90,9 @@
   service with a new `ADMIN_NAME`, and have that one disable the rest.
 - A page of a preview may take up to an hour, and one of a search, or a count, up to 30 s.
 - A filing that's repeated with an idempotency key gets 409 `already_done`, and not the record's id,
-  since no hash of the request is kept.
+  since no hash of the request is kept. So does a different filing under that key, which isn't
+  saved.
 - Names of forms, fields, events, cases and subjects are 1 to 64 of a-z, 0-9, _ and -. Numbers are
-  within 10^15 of 0. A form has up to 200 fields of 20 steps, and 50 computed fields. A case has up
-  to 200 events, and a record is sent in up to 128 KiB.
+  within 10^15 of 0, in a search too, though a computed total can be larger. A form has up to 200
+  fields of 20 steps, and 50 computed fields. A case has up to 200 events, and a record is sent in
+  up to 128 KiB.

@@ -67,7 +67,7 @@ too.
 | `POST /sweeps` | officer | Begins a sweep now. One also begins each midnight UTC |
 | `GET /sweeps`, `/sweeps/:id` | officer, legal | Reports on sweeps. One is done when it has `finished_at` |
 | `POST /forms/:name/search`, `/count` | officer, legal, researcher | Returns or counts the matches |
-| `POST`, `GET /users`, `DELETE /users/:id` | admin | Adds, lists or disables accounts |
+| `POST`, `GET /users`, `DELETE /users/:id` | admin | Adds or lists accounts, or disables someone else's |
 | `POST /login`, `/logout`, `PUT /me/password` | everyone | The last takes `{old_password, new_password}` |
 
 Lists of records, matches, holds and sweeps come in pages. Pass `?limit=` (up to 1,000), and a
@@ -88,10 +88,11 @@ A value's `state` is `exact` (with `value`), `range` (`from`, `to`), `prefix` (`
 
 ## What's proved, and what's tested
 
-**Proved,** taking the store's word for its tables and indexes:
+**Proved,** taking the store's word for its tables and indexes. These are about stored values, and
+reading them from a request or writing them into a reply is only tested.
 
 - No route or job changes or removes a record while any hold on it, its case or its subject is in
-  force.
+  force. Its case's events and its form's computed fields can still change.
 - Nor does any remove a record, a form or a hold, or change a record except by the steps that are
   due, or a hold except by releasing it. A form in use keeps its fields, and what each step keeps.
 - A step is due on exactly the day that NOTES.md gives, counted from its case's event or its
@@ -105,15 +106,16 @@ A value's `state` is `exact` (with `value`), `range` (`from`, `to`), `prefix` (`
   changes no other. Run to their end, the batches pass over no record. That the job does run them
   to the end, even after a crash, is only tested.
 - For the same data and day, a preview picks a record just when it has something due, and names
-  exactly the holds on it. A sweep changes the picked records that have none, and no others. Writing
-  out the values, and paging, are only tested.
+  exactly the holds on it. A sweep changes the picked records that have none, and no others. The
+  changes that it lists, and paging, are only tested.
 - Two originals become the same value exactly when they differ only in what a step removes.
 - A step leaves no more of a trace after earlier sweeps, redated events and any revisions that a
   form in use is allowed. A value is always whole, or just what one of its form's steps keeps of the
   original. That's about the stored value, and the files are only tested.
 - A computed field's range contains the true total. A definite match really meets the conditions,
   and a record that meets them is never judged not to. A condition on a stored field that has lost
-  nothing is always decided. Reading conditions and formulas, counting and paging are only tested.
+  nothing is always decided. Reading conditions and formulas, and listing, counting and paging the
+  matches, are only tested.
 - For the same forms and records, a search or a count gives the same reply or refusal whatever the
   holds and the cases' events are. Whether a search matches a record, and what it shows of it, don't
   depend on its case, subject or `filed_on`. That counts, order and ids don't either is only tested,
@@ -127,7 +129,8 @@ and only legal staff change holds.
 - After a sweep, a text, a number or a date that it removed is in none of the files or the log, even
   after a crash or a power loss. A script also searches the built server's real files, for those,
   for an earlier step's band or month, and for a computed total.
-- A sweep runs each midnight, and catches up after an outage, or later if the disk is full.
+- A sweep runs each midnight, even after the clock was wrong, and catches up after an outage, or
+  later if the disk is full. It finishes when memory is full, and requests for one don't pile up.
 - Records, searches, counts, previews and sweeps' reports agree with a model that sweeps every day.
   Its generated histories have numbers, dates, texts, blanks, a computed field, holds, outages, and
   steps that are retimed or added.
@@ -135,7 +138,7 @@ and only legal staff change holds.
   time of filing, or in a hold or an event that hasn't yet changed what fades. So are legal staff,
   by two that differed only in detail that has been swept.
 - A condition on a faded field is only `possible` when the lost detail decides it.
-- Each role can use just its own routes.
+- Each role can use just its own routes, and a disabled account can use none.
 
 With a million records of four fields, it used 250 MB. A search of them all took 0.4 s, and a sweep
 that changed them all took 9 s.
