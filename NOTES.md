@@ -2,75 +2,88 @@
 
 ## Open questions
 
-- **What if a hold arrives after a step fell due, but before a sweep applied it?** "A held record
-  loses nothing" and "a late sweep equals daily sweeps" then disagree. The hold wins, since a loss
-  can't be undone. The values agree again at the first sweep after its release, unless the step was
-  put off meanwhile. To keep this rare, the service sweeps every midnight, and catches up after an
-  outage before it takes a request.
-- **Should an overdue record get a grace period?** It gets none. One that's filed or dated as
-  overdue, as by a mistyped year, fades at the next midnight, or within seconds if a sweep is
-  running. Nor is a sweep tied to the preview before it. The alternative is to spare whatever
-  changed in the last day.
-- **Should a hold also freeze a case's events and a form's computed fields?** It only freezes the
-  stored values. An officer can still withdraw a held case's event, of which no history is kept, or
-  drop a computed field, which held records then no longer show.
-- **Does a hold stop the clock?** We take it that it doesn't. Steps that fell due under a hold are
-  applied by the first sweep after the last hold is released.
-- **Which records are "related"?** Those of one case, or of one subject (a taxpayer). A hold names a
-  record, a case or a subject. One on a subject misses a record of that subject's case that was
-  filed without a `subject`, which can't be added later. These references never fade, so they should
-  be opaque numbers, and a name or a tax number belongs in a field.
-- **Should a record go once all of its fields are erased?** We keep it, since a search that left it
-  out would claim to know that it didn't match.
-- **Should a record's `filed_on` fade?** We take it that it shouldn't, since steps are timed from
-  it, as they are from a case's events. Officers and legal staff can always see those dates, so a
-  date field that repeats one can't really fade. Researchers see neither.
-- **Should records that have time-based ids get new ones?** Ids are now random. An earlier one
-  begins with the moment when its record was entered, to the microsecond, and that never fades.
-  Researchers see ids, so can tell which of those records were entered together, and guess that one
-  which is overdue is held. We keep those ids, since holds and clients name them.
-- **Do backups count as the service's files?** We take it that they don't. A sweep can't reach a
-  copy of the data folder, or disk blocks that the files no longer use, so expire backups and
-  encrypt the disk. Restoring a backup also loses the holds that were placed since, and the service
-  sweeps as it starts.
+None.
 
 ## What must always hold
 
-1. A record under any hold loses nothing.
-2. Detail that a sweep has removed survives in none of the service's files, indexes or computed
-   fields.
+1. A record under any hold loses nothing, in any version.
+2. Detail that a sweep has removed survives in no version, and in none of the service's files,
+   indexes or computed fields.
 3. One late sweep leaves exactly the same values as sweeping every day would have.
-4. No detail is lost before its step is due, and what remains is always true of the original.
-5. A definite match really matches, and a search never leaves out a record that might.
+4. No stored detail is lost before its step is due, and what remains is always true of the original.
+5. A definite match really matches, and a search never leaves out a record that might, unless it's
+   withdrawn.
 6. A preview changes nothing, and shows what a sweep on that day would do.
 7. Only legal staff place and release holds, and only records officers decide what fades.
 8. Searches don't show a record's case, subject, holds or age, which could link it to a fuller
-   record.
+   record. Nor do they show that it has earlier versions.
+9. A correction only adds a version. Earlier ones change only by steps that are due.
+10. No correction gives a field finer detail than its ranges or prefixes show.
+11. No correction frees a record from a hold.
 
 ## Other rules
 
+- A hold wins over a step that fell due before it but that no sweep has applied, since a loss can't
+  be undone. The values agree with daily sweeps again at the first sweep after its release, unless
+  the step was put off meanwhile. To keep this rare, the service catches up after an outage before
+  it takes a request.
+- A hold doesn't stop the clock. Steps that fell due under it are applied by the first sweep after
+  the last hold is released.
+- A hold doesn't freeze events or computed fields. An officer can still withdraw a held case's
+  event, of which no history is kept, or drop a computed field, which held records then no longer
+  show.
+- A hold on a subject misses a record of that subject's case that has no `subject`, until a
+  correction adds it.
+- There's no grace period. A record that's filed, dated or corrected as overdue, as by a mistyped
+  year, stays whole only until a sweep reaches it. That's the next midnight, or within seconds if a
+  sweep is running. Nor is a sweep tied to the preview before it.
+- Cases and subjects never fade, in any version, so they should be opaque numbers. A name or a tax
+  number belongs in a field.
+- Nor does `filed_on`. Officers and legal staff can always see it and a case's events, so a date
+  field that repeats one can't really fade. Researchers see neither.
+- A record stays when all of its fields are erased, since a search that left it out would claim to
+  know that it didn't match.
+- Backups aren't among the service's files. A sweep can't reach a copy of the data folder, or disk
+  blocks that the files no longer use, so expire backups and encrypt the disk. Restoring a backup
+  also loses the holds that were placed since, and the service sweeps as it starts.
 - Days are in UTC, by the machine's clock. A clock that's set far ahead fades records early, for
   good. A sweep begins whenever the clock's date changes, even if it's put back.
 - A step is due on its day. Years and months are added before days, and stop at a short month's end,
   so a year after 29 February is 28 February.
 - A field takes its last step that's due, even if an earlier one is still waiting for its event.
-- Values only change in a sweep. A record that's filed or dated as already overdue stays whole until
-  a sweep reaches it.
 - An event may be dated in the future, redated or withdrawn. That never brings detail back, but it
-  does put off a step that today's sweep has yet to apply.
+  does put off a step that today's sweep has yet to apply. So can correcting a case or a `filed_on`.
 - Asking for a sweep while one of today's is still waiting to start returns that one, whose `by`
   stays whoever asked first.
 - Removed detail may be in the files until its sweep has `finished_at`.
 - If catching up fails at the start, as on a full disk, the service logs that and serves anyway. The
   sweep is retried until it's done. A full disk can refuse a hold too, with 507, and once there's
   room the sweep may get there first.
-- When memory is full, sweeps and holds go on, but filings and new event dates are refused.
-- Once a whole day has had no sweep, changes to forms and events get 503 `sweep_late` until one has
-  reached every record. Holds and filings don't wait.
+- When memory is full, sweeps and holds go on, but filings, corrections and new event dates are
+  refused.
+- Once a whole day has had no sweep, corrections and changes to forms and events get 503
+  `sweep_late` until one has reached every record. Holds and filings don't wait.
 - Once a form has records, it keeps its fields' names, kinds and order, and what each step keeps.
   Steps can be retimed or added, and computed fields changed, for old records too. To switch a step
   off, time it from an event that never happens.
-- A record can't be edited or deleted, and a released hold stays on file.
+- A record can't be deleted, and a released hold stays on file.
+- All of a record's versions fade together, timed from its present case and `filed_on`. Holds and
+  lists go by its present case and subject, and a sweep's report counts it once.
+- Each accepted correction adds a version, even if it repeats the present values. Nothing but the
+  versions' values records which fields it touched.
+- If a field shows a range or a prefix in any version, a new value for it is cut to that detail
+  before it's saved, even under a hold or in a case where nothing is due. Otherwise it stays whole.
+  A band that stops short at 10^15 or -10^15 may fit several steps, and then the finest counts.
+- A well-formed correction gets 409 with the first of these that applies. `stale`: its `version`
+  isn't the present one. `held`: it would withdraw a held record, or take the record out of any hold
+  in force, even if another would still cover it. `erased`: it names an erased field, even to blank
+  it. `too_large`: the record would have over 20 versions, or the new one over 128 KiB of text in
+  its fields, counted in UTF-8 after any cutting.
+- `held` goes by the holds on the record before the correction. One that's already withdrawn may be
+  corrected under a hold, and stay withdrawn.
+- In a correction, `null` blanks a field or removes the subject. Anywhere else it gets 400.
+- Searches and counts use the present version alone, and leave out a withdrawn record. That record
+  is still shown, listed, held, previewed and faded, and can be corrected or reinstated.
 - A hold on a case or a subject covers records that are filed later, and may be placed before there
   are any. Held records are searched with all the detail that they still have.
 - Bands begin at multiples of their width. A text that's shorter than a prefix stays whole. Texts
@@ -82,17 +95,21 @@
 - Nothing fades a hold's reason, or a field that repeats what another has lost, such as the tax on
   an income. Give such a field steps of its own.
 - A record's id is random, and lists of records go by id, so they aren't in the order of filing.
+- Records that have time-based ids keep them, since holds and clients name them. Such an id begins
+  with the moment when its record was entered. So researchers can tell which of those records were
+  entered together, and guess that one which is overdue is held.
 - A researcher does see what a hold has spared. One who repeats a search also sees when a record
-  arrives, and which records fade on the same day, and may guess at holds and cases from that.
+  arrives, changes or is withdrawn, and which records fade on the same day, and may guess at holds
+  and cases from that.
 - An account has one role, and an admin can't see records. But an admin can add an account in any
   role, so has to be trusted.
 - An admin can disable any account but their own, for good. If no admin can be trusted, start the
   service with a new `ADMIN_NAME`, and have that one disable the rest.
 - A page of a preview may take up to an hour, and one of a search, or a count, up to 30 s.
-- A filing that's repeated with an idempotency key gets 409 `already_done`, and not the record's id,
-  since no hash of the request is kept. So does a different filing under that key, which isn't
-  saved.
+- A filing or a correction that's repeated with an idempotency key gets 409 `already_done`, and not
+  the first reply, since neither that nor a hash of the request is kept. So does a different one
+  under that key, which isn't saved.
 - Names of forms, fields, events, cases and subjects are 1 to 64 of a-z, 0-9, _ and -. Numbers are
   within 10^15 of 0, in a search too, though a computed total can be larger. A form has up to 200
-  fields of 20 steps, and 50 computed fields. A case has up to 200 events, and a record is sent in
-  up to 128 KiB.
+  fields of 20 steps, and 50 computed fields. A case has up to 200 events, and a record or a
+  correction is sent in up to 128 KiB.
