@@ -1,11 +1,38 @@
 // A filed form, and what relates it to others.
+import json { Json }
 import time { Date }
 import server/store
 import ./form { Name }
 import ./value { Value }
 
-// `values` are in the order of the form's fields. They're the only copy that the service has.
-pub data Record { form: Name, case: Name, subject: Name?, filed_on: Date, values: List<Value> }
+pub type Reason = mistake | amended
+pub Reason is Json
+
+// Why a version was replaced, by which user, and when. It doesn't say what changed, since that
+// would outlast the detail: two values that have become the same band mustn't be known to differ.
+pub data Correction { reason: Reason, by: Text, at: Moment }
+
+// All that a record said before a correction.
+pub data Earlier {
+  case: Name,
+  subject: Name?,
+  filed_on: Date,
+  values: List<Value>,
+  is_withdrawn: Bool,
+  replaced_by: Correction,
+}
+
+// `values` are in the order of the form's fields. With those in `earlier`, which has the oldest
+// version first, they're the only copy that the service has.
+pub data Record {
+  form: Name,
+  case: Name,
+  subject: Name?,
+  filed_on: Date,
+  values: List<Value>,
+  is_withdrawn: Bool = false,
+  earlier: List<Earlier> = [],
+}
 
 // No index may use a record's values. Searches read the records themselves.
 pub data RecordIndexes {

@@ -8,7 +8,6 @@ import ./form { Form }
 import ./hold { Hold, Holds }
 import ./record { Record, RecordIndexes }
 import ./schedule { Events }
-import ./value { Value }
 
 pub data Case { events: Events = Map() }
 
@@ -59,12 +58,12 @@ pub fn State.events_of(self, record: Record) -> Events {
   events
 }
 
-// The values that a record's steps leave it by `today`, if it isn't held.
-pub fn State.due_values(self, record: Record, today: Date) -> List<Value> {
+// What a record's steps leave of it by `today`, if it isn't held.
+pub fn State.faded(self, record: Record, today: Date) -> Record {
   claim @forms.row(record.form) is some(form)
-    and result == schedule.faded(record.values, form, @events_of(record), today)
+    and result == schedule.faded_record(record, form, @events_of(record), today)
 
-  schedule.faded(record.values, @form_of(record), @events_of(record), today)
+  schedule.faded_record(record, @form_of(record), @events_of(record), today)
 }
 
 pub fn State.sweep(self, id: Str) -> Sweep {
@@ -112,7 +111,7 @@ pub State is saved_state.Stored {
 
     only_fading = records.all_changes(before.records, (_, was, new) => {
       record = was else return true
-      new == Record { ..record, values: before.due_values(record, time.date(tx.now)) }
+      new == before.faded(record, time.date(tx.now))
     })
 
     kept_only_fading = tx.keeps_rule("a record only changes by the steps that are due", only_fading)
@@ -131,7 +130,7 @@ pub State is saved_state.Stored {
     records_fit = records.all_changes(before.records, (_, _, new) => {
       new is some(record)
         and forms.get(record.form) is some(form)
-        and schedule.fits(record.values, form)
+        and schedule.every_version_fits(record, form)
     })
 
     kept_records_fit = tx.keeps_rule("a record is never removed, and fits its form", records_fit)

@@ -2,6 +2,8 @@
 // would notice if a rule were weakened or removed.
 import ./form { Field, Step }
 import ./hold { Scope, Signature }
+import ./record { Correction, Earlier }
+import ./value { Value }
 
 const erase = Step { event: "filed", years: 1, keep: :nothing }
 
@@ -19,6 +21,18 @@ fn record_of(year: time.Year, take value: Value) -> Record {
   }
 }
 
+// A version that was filed in this year, and in another case than the record is in now.
+fn version_of(year: time.Year, take value: Value) -> Earlier {
+  Earlier {
+    case: "first",
+    subject: none,
+    filed_on: Date { year, month: 1, day: 1 },
+    values: [value],
+    is_withdrawn: false,
+    replaced_by: Correction { reason: :mistake, by: "someone", at: Moment.epoch() },
+  }
+}
+
 fn hold_on(take scope: Scope) -> Hold {
   Hold { scope, reason: "appeal", placed: Signature { by: "lee", at: Moment.epoch() } }
 }
@@ -28,18 +42,19 @@ fn sweep_begun(ago: Duration, take stage: Stage = :erasing) -> Sweep {
 }
 
 // Returns the rule that this edit breaks as 1970 begins, or "". The record "due" is due to be
-// erased, and "new" isn't. There's one hold, "h".
+// erased, and "new" isn't. Both have the versions `earlier`. There's one hold, "h".
 fn broken(
   role: Role,
   make_edit: fn(edit State),
   held: Scope = :case("other"),
   sweeps: List<Sweep> = [sweep_begun(0s)],
+  earlier: List<Earlier> = [],
 ) -> Text {
   var before = State {}
   for at, sweep in sweeps { before.sweeps.put("{at}", sweep) }
   before.forms.put("f", form_with("a"))
-  before.records.put("due", record_of(1960, :text("x")))
-  before.records.put("new", record_of(1970, :text("x")))
+  before.records.put("due", Record { ..record_of(1960, :text("x")), earlier })
+  before.records.put("new", Record { ..record_of(1970, :text("x")), earlier })
   before.holds.put("h", hold_on(held))
   var after = copy before, tx = saved_state.fake_tx("someone", Moment.epoch(), role.code)
   make_edit(edit after)
@@ -63,9 +78,32 @@ test "a record only changes by the steps that are due" {
   expect broken(:officer, state => state.records.remove("due")) != ""
 }
 
+test "earlier versions fade with the present one, and are timed from it" {
+  year: time.Year = each(1960, 1970)
+  (whole, gone) = (version_of(year, :text("w")), version_of(year, :erased))
+  (id, record, earlier, is_allowed): (Text, Record, List<Earlier>, Bool) = each(
+    ("due", record_of(1960, :erased), [gone], true),
+    ("due", record_of(1960, :erased), [whole], false),
+    ("due", record_of(1960, :erased), [], false),
+    ("due", record_of(1960, :text("x")), [gone], false),
+    ("new", record_of(1970, :text("x")), [gone], false),
+  )
+
+  rule =
+    broken(:officer, state => state.records.put(id, Record { ..record, earlier }), earlier: [whole])
+  expect if is_allowed { rule == "" } else { rule.contains("due") }
+}
+
 test "records and forms keep fitting each other" {
   misfit = Record { ..record_of(1970, :blank), values: [] }
   expect broken(:officer, state => state.records.put("third", misfit)).contains("fits its form")
+  once_a_misfit = Record {
+    ..record_of(1970, :blank),
+    earlier: [Earlier { ..version_of(1970, :blank), values: [] }],
+  }
+
+  expect broken(:officer, state => state.records.put("third", once_a_misfit))
+    .contains("fits its form")
   expect broken(:officer, state => state.forms.put("f", form_with("b")))
     .contains("keeps its fields")
   expect broken(:officer, state => state.forms.remove("f")).contains("never removed")

@@ -9,28 +9,26 @@ import server/saved_state { Tx }
 import ./hold
 import ./record { Record }
 import ./state { State, Sweep, database }
-import ./value { Value }
+import ./value { Value, text_bytes }
 
 // A batch has to fit in the little memory that's left when the store is full.
 const max_batch_size = 250
 const batch_bytes = 500_000
 
-// What a sweep does with a record. `held` has the values that it would have had without its holds.
-pub type Outcome = unchanged | held(List<Value>) | fades(List<Value>)
+// What a sweep does with a record. `held` has what it would have become without its holds.
+pub type Outcome = unchanged | held(Record) | fades(Record)
 
 pub fn outcome(state: State, id: Str, record: Record, today: Date) -> Outcome {
-  spec due = state.due_values(record, today)
+  spec due = state.faded(record, today)
   claim match result {
-    :unchanged => due == record.values
-    :held(values) =>
-      values == due and due != record.values and hold.is_held(state.holds, id, record)
-    :fades(values) =>
-      values == due and due != record.values and not hold.is_held(state.holds, id, record)
+    :unchanged => due == record
+    :held(faded) => faded == due and due != record and hold.is_held(state.holds, id, record)
+    :fades(faded) => faded == due and due != record and not hold.is_held(state.holds, id, record)
   }
 
-  values = state.due_values(record, today)
-  if values == record.values { return :unchanged }
-  if hold.is_held(state.holds, id, record) { :held(values) } else { :fades(values) }
+  faded = state.faded(record, today)
+  if faded == record { return :unchanged }
+  if hold.is_held(state.holds, id, record) { :held(faded) } else { :fades(faded) }
 }
 
 // Its jobs are the ids of sweeps.
@@ -70,7 +68,7 @@ spec fn has_passed(state: State, sweep_id: Str, id: Text) -> Bool {
 spec fn is_swept(before: State, id: Str, now: Record?, today: Date) -> Bool {
   record = before.records.row(id) else return now is none
   if hold.is_held(before.holds, id, record) { return now == record }
-  now == Record { ..record, values: before.due_values(record, today) }
+  now == before.faded(record, today)
 }
 
 // How many of the records after `last_id` to sweep in one change.
@@ -79,7 +77,9 @@ fn batch_size(state: State, last_id: Str) -> Int {
 
   var size = 0, bytes = 0
   for row in state.records.all().after(last_id).limit(max_batch_size) {
-    bytes += row.value().values.sum(bytes_in_memory)
+    record = row.value()
+    bytes += bytes_in_memory(record.values)
+      + record.earlier.sum(version => bytes_in_memory(version.values))
     if bytes > batch_bytes { break }
     size += 1
   }
@@ -88,12 +88,7 @@ fn batch_size(state: State, last_id: Str) -> Int {
 }
 
 // It's only an estimate.
-fn bytes_in_memory(value: Value) -> Int {
-  match value {
-    :text(text) | :prefix(text) => 32 + text.size
-    else => 32
-  }
-}
+fn bytes_in_memory(values: [Value]) -> Int { 32 * values.size + text_bytes(values) }
 
 // Sweeps the next batch, and returns whether any records may be left. Holds are checked in the same
 // change as the edits, so one that's placed during a sweep counts from that moment.
@@ -153,8 +148,8 @@ fn fade_batch(edit state: State, edit tx: Tx, sweep_id: Str) -> Bool {
     match outcome(state, id, record, today) {
       :unchanged => {}
       :held(_) => sweep.records_held += 1
-      :fades(values) => {
-        state.records.put(id, Record { ..record, values })
+      :fades(faded) => {
+        state.records.put(id, faded)
         sweep.records_faded += 1
       }
     }
@@ -187,7 +182,7 @@ pub fn sweep_reaches_every_record(edit state: State, edit tx: Tx, id: Text) -> B
   record = before.records.get(id) else return not state.records.has(id)
   state.records.get(id) == match outcome(before, id, record, today) {
     :unchanged | :held(_) => record
-    :fades(values) => Record { ..record, values }
+    :fades(faded) => faded
   }
 }
 

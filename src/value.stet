@@ -22,6 +22,13 @@ pub type Value =
   | prefix(Text)
   | erased  // It may have been anything, even blank.
 
+pub fn text_bytes(values: [Value]) -> Int {
+  values.sum(value => match value {
+    :text(text) | :prefix(text) => text.size
+    else => 0
+  })
+}
+
 // A field as it was filed.
 pub type Original = blank | number(Amount) | date(Date) | text(Text)
 

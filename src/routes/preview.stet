@@ -45,13 +45,13 @@ fn affected(state: State, id: Str, record: Record, on: Date) -> Affected? {
 
   claim if result is some(shown) { shown.holds == hold.holds_on(state.holds, id, record) }
 
-  values = match sweep.outcome(state, id, record, on) {
+  faded = match sweep.outcome(state, id, record, on) {
     :unchanged => return none
-    :held(values) | :fades(values) => values
+    :held(faded) | :fades(faded) => faded
   }
 
   form = state.form_of(record)
-  after = wire.known_values(values, form)
+  after = wire.known_values(faded.values, form)
   var changes = Map<Text, Change>()
   for name, now in wire.known_values(record.values, form) {
     becomes = after.get(name) else panic("both have the form's fields")
