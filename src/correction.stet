@@ -1,6 +1,73 @@
 // Correcting a record, which adds a version and leaves the others as they are.
-import ./form { Field }
-import ./value { Original, Value, coarsened, exact, is_of }
+import time { Date }
+import ./form { Field, Form, Name }
+import ./hold { Holds }
+import ./record { Correction, Earlier, Record }
+import ./schedule { every_version_fits }
+import ./value { Original, Value, coarsened, exact, is_of, text_bytes }
+
+const max_versions = 20
+const max_text_bytes = 128 * 1024
+
+// What an officer asks of the record at `version`. Whatever is none stays as it is. `values` are in
+// the order of the form's fields.
+pub data Changes {
+  version: Int,
+  values: List<Value?>,
+  case: Name?,
+  subject: Name??,
+  filed_on: Date?,
+}
+
+pub type Refusal = stale | held | erased | too_large
+
+// The first reason that there is not to make `changes`, which would turn `record` into `new`.
+pub fn refusal(holds: Holds, id: Str, record: Record, changes: Changes, new: Record) -> Refusal? {
+  if changes.version != record.version() { return :stale }
+  if hold.is_freed(holds, id, record, new) { return :held }
+  for at, value in changes.values {
+    if value is not none and record.values[at] is :erased { return :erased }
+  }
+
+  if new.version() > max_versions or text_bytes(new.values) > max_text_bytes { return :too_large }
+  none
+}
+
+pub fn corrected(record: Record, form: Form, changes: Changes, take why: Correction) -> Record {
+  require every_version_fits(record, form), changes.values.size == form.fields.size
+
+  values = List.filled_by(form.fields.size, at => {
+    new = changes.values[at] else return record.values[at]
+    cut(new, form.fields[at], record.values_at(at))
+  })
+
+  replaced = Earlier {
+    case: record.case,
+    subject: record.subject,
+    filed_on: record.filed_on,
+    values: record.values,
+    is_withdrawn: record.is_withdrawn,
+    replaced_by: why,
+  }
+
+  Record {
+    ..record,
+    case: changes.case else record.case,
+    subject: changes.subject else record.subject,
+    filed_on: changes.filed_on else record.filed_on,
+    values,
+    earlier: record.earlier + [replaced],
+  }
+}
+
+// Whether each value that's different in `new` has no detail that `record` shows to be gone.
+pub fn restores_nothing(record: Record, new: Record, form: Form) -> Bool {
+  require every_version_fits(record, form), every_version_fits(new, form)
+
+  every at, value in new.values {
+    value == record.values[at] or value == cut(value, form.fields[at], record.values_at(at))
+  }
+}
 
 // One of the originals that a value may have come from, or none if it has lost nothing.
 fn stand_in(value: Value) -> Original? {
@@ -24,7 +91,7 @@ fn step_shown(value: Value, field: Field) -> Size? {
 }
 
 // Cuts a field's new value to the least detail that it shows in any of the record's versions.
-pub fn cut(new: Value, field: Field, versions: [Value]) -> Value {
+fn cut(new: Value, field: Field, versions: [Value]) -> Value {
   require is_of(new, field.kind), versions.all(value => is_of(value, field.kind))
 
   last = versions.filter_map(value => step_shown(value, field)).max() else return new

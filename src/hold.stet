@@ -68,3 +68,13 @@ pub fn holds_on(holds: Holds, id: Str, record: Record) -> List<Text> {
   if record.subject is some(subject) { ids += holds.all_with_key(it => it.subject, subject).keys() }
   ids
 }
+
+// Whether some hold that's in force on `record` wouldn't be on `new`, whatever others would.
+pub fn is_freed(holds: Holds, id: Str, record: Record, new: Record) -> Bool {
+  claim result == any hold_id: Text {
+    holds.row(hold_id) is some(hold) and covers(hold, id, record) and not covers(hold, id, new)
+  }
+
+  kept = Set.of(holds_on(holds, id, new))
+  holds_on(holds, id, record).any(hold_id => not kept.has(hold_id))
+}

@@ -3,8 +3,8 @@ import server/access_test { Customer }
 import server/request_search
 import server/scenarios { anonymous, served_routes }
 import ./scene {
-  ann, close_case, file_return, hire, hire_named, place_hold, release_hold, signed_in, tax_return,
-  with_server,
+  ann, close_case, correct, file_return, hire, hire_named, place_hold, release_hold, signed_in,
+  tax_return, with_server,
 }
 
 with scenarios
@@ -18,6 +18,7 @@ const allowed: List<(Text, List<Role>)> = [
   ("GET /forms/:name", [:researcher, :officer, :legal]),
   ("GET /forms", [:researcher, :officer, :legal]),
   ("POST /forms/:name/records", [:officer]),
+  ("POST /records/:id/corrections", [:officer]),
   ("GET /records/:id", [:officer, :legal]),
   ("GET /cases/:name/records", [:officer, :legal]),
   ("GET /subjects/:name/records", [:officer, :legal]),
@@ -62,6 +63,7 @@ fn set_up(name: Str) -> Customer {
   (officer, legal) = (hire_named("{name}-officer", :officer), hire_named("{name}-legal", :legal))
   _ = officer.put("/forms/tax", tax_return)
   id = file_return(officer, name, ann)
+  _ = correct(officer, id, 1, `"values":{"income":61777,"postcode":null},"subject":"t2"`)
   close_case(officer, name, "2026-01-01")
   release_hold(legal, place_hold(legal, "record", id))
   _ = place_hold(legal, "case", name)

@@ -34,6 +34,26 @@ pub data Record {
   earlier: List<Earlier> = [],
 }
 
+pub fn Record.version(self) -> Int { @earlier.size + 1 }
+
+// What the field at this position holds in each version.
+pub fn Record.values_at(self, at: Size) -> List<Value> {
+  @earlier.map(version => version.values[at]) + [@values[at]]
+}
+
+// Whether this is `was` with one more version, and all that `was` said is still in it.
+pub fn Record.adds_a_version_to(self, was: Record) -> Bool {
+  @form == was.form
+    and @earlier.size == was.earlier.size + 1
+    and @earlier[..was.earlier.size] == was.earlier
+    and @earlier.last() is some(last)
+    and last.case == was.case
+    and last.subject == was.subject
+    and last.filed_on == was.filed_on
+    and last.values == was.values
+    and last.is_withdrawn == was.is_withdrawn
+}
+
 // No index may use a record's values. Searches read the records themselves.
 pub data RecordIndexes {
   form: store.Index<Text>,

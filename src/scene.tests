@@ -55,6 +55,14 @@ pub fn file_return(officer: TestClient, case: Str, values: Str, subject: Str = "
   officer.post("/forms/tax/records", new_record(case, values, subject)).text_at("id")
 }
 
+// `changes` has the body's other members, without braces around them.
+pub fn correct(officer: TestClient, id: Str, version: Int, changes: Str) -> Reply {
+  officer.post(
+    "/records/{id}/corrections",
+    "\{\"version\":{version},\"reason\":\"mistake\",{changes}}",
+  )
+}
+
 pub fn close_case(officer: TestClient, case: Str, on: Str) {
   date = json.object().put("on", on).finish()
   expect officer.put("/cases/{case}/events/closed", date).status() == 200

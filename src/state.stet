@@ -4,6 +4,7 @@ import time { Date }
 import server/saved_state { Tx }
 import server/store
 import ./access { Role }
+import ./correction
 import ./form { Form }
 import ./hold { Hold, Holds }
 import ./record { Record, RecordIndexes }
@@ -92,6 +93,10 @@ pub fn State.can_define(self, name: Str, form: Form) -> Bool {
   current.can_become(form) or @records.count_by(it => it.form, name) == 0
 }
 
+fn is_correction(was: Record?, new: Record?) -> Bool {
+  was is some(record) and new is some(now) and now.adds_a_version_to(record)
+}
+
 pub State is saved_state.Stored {
   keeps_members = true
   keeps_jobs = true
@@ -102,8 +107,9 @@ pub State is saved_state.Stored {
     // A new table won't compile until it's listed here.
     State { forms, records, cases, holds, sweeps: _, last_daily_sweep: _ } = after
 
-    held_stay = records.all_changes(before.records, (id, was, _) => {
+    held_stay = records.all_changes(before.records, (id, was, new) => {
       not (was is some(record) and hold.is_held(before.holds, id, record))
+        or is_correction(was, new)
     })
 
     kept_held_stay = tx.keeps_rule("a record under any hold loses nothing", held_stay)
@@ -111,10 +117,13 @@ pub State is saved_state.Stored {
 
     only_fading = records.all_changes(before.records, (_, was, new) => {
       record = was else return true
-      new == before.faded(record, time.date(tx.now))
+      is_correction(was, new) or new == before.faded(record, time.date(tx.now))
     })
 
-    kept_only_fading = tx.keeps_rule("a record only changes by the steps that are due", only_fading)
+    kept_only_fading = tx.keeps_rule(
+      "a record only changes by the steps that are due, or by gaining a version",
+      only_fading,
+    )
     proved require kept_only_fading
 
     forms_stay = forms.all_changes(before.forms, (name, _, new) => {
@@ -136,6 +145,25 @@ pub State is saved_state.Stored {
     kept_records_fit = tx.keeps_rule("a record is never removed, and fits its form", records_fit)
     proved require kept_records_fit
 
+    holds_stay_on = records.all_changes(before.records, (id, was, new) => {
+      not (was is some(record)
+        and new is some(now)
+        and hold.is_freed(before.holds, id, record, now))
+    })
+
+    kept_holds_stay_on = tx.keeps_rule("no correction frees a record from a hold", holds_stay_on)
+    proved require kept_holds_stay_on
+
+    detail_stays_gone = records.all_changes(before.records, (_, was, new) => {
+      (some(record), some(now)) = (was, new) else return true
+      not now.adds_a_version_to(record)
+        or correction.restores_nothing(record, now, before.form_of(record))
+    })
+
+    kept_detail_stays_gone =
+      tx.keeps_rule("no correction gives a field finer detail than it shows", detail_stays_gone)
+    proved require kept_detail_stays_gone
+
     // Otherwise a step could be put off after the day when a daily sweep would have applied it.
     is_on_time = not before.has_missed_a_sweep(time.date(tx.now))
     timing_waits = forms.all_changes(before.forms, (_, _, _) => is_on_time)
@@ -145,6 +173,15 @@ pub State is saved_state.Stored {
       tx.keeps_rule("no form or event changes while a sweep is late", timing_waits)
     proved require kept_timing_waits
 
+    corrections_wait = records.all_changes(
+      before.records,
+      (_, was, new) => is_on_time or not is_correction(was, new),
+    )
+
+    kept_corrections_wait =
+      tx.keeps_rule("no record is corrected while a sweep is late", corrections_wait)
+    proved require kept_corrections_wait
+
     is_officer = tx.role == Role.officer.code
     forms_by_officer = forms.all_changes(before.forms, (_, _, _) => is_officer)
     tx.guard_rule("only an officer defines a form", forms_by_officer)
@@ -152,6 +189,12 @@ pub State is saved_state.Stored {
     filed_by_officer =
       records.all_changes(before.records, (_, was, _) => was is not none or is_officer)
     tx.guard_rule("only an officer files a record", filed_by_officer)
+
+    corrected_by_officer = records.all_changes(
+      before.records,
+      (_, was, new) => is_officer or not is_correction(was, new),
+    )
+    tx.guard_rule("only an officer corrects a record", corrected_by_officer)
 
     events_by_officer = cases.all_changes(before.cases, (_, _, _) => is_officer)
     tx.guard_rule("only an officer records an event", events_by_officer)

@@ -1,6 +1,6 @@
 // These tests break each rule in `State.rules` on purpose. The routes never do, so nothing else
 // would notice if a rule were weakened or removed.
-import ./form { Field, Step }
+import ./form { Field, Name, Step }
 import ./hold { Scope, Signature }
 import ./record { Correction, Earlier }
 import ./value { Value }
@@ -94,6 +94,62 @@ test "earlier versions fade with the present one, and are timed from it" {
   expect if is_allowed { rule == "" } else { rule.contains("due") }
 }
 
+// The record "due", with one more version.
+fn corrected(state: State, take value: Value) -> Record {
+  was = state.records.get("due") else panic("it's there")
+  replaced = Earlier { ..version_of(1960, :text("x")), case: "c", subject: "s" }
+  Record { ..was, values: [value], earlier: was.earlier + [replaced] }
+}
+
+fn correct_due(edit state: State) { state.records.put("due", corrected(state, :text("y"))) }
+
+test "a correction only adds a version, whether or not the record is held" {
+  held: Scope = each(:case("other"), :record("due"))
+  earlier = [version_of(1950, :text("w"))]
+  expect broken(:officer, correct_due, held: held, earlier: earlier) == ""
+
+  (slip, at) = (each(0..7), each(0..2))
+  rule = broken(:officer, state => {
+    var new = corrected(state, :text("y"))
+    match slip {
+      0 => new.earlier[at].values = [:erased]
+      1 => new.earlier[at].case = "third"
+      2 => new.earlier[at].subject = "third"
+      3 => new.earlier[at].filed_on = Date { year: 1940, month: 1, day: 1 }
+      4 => new.earlier[at].is_withdrawn = true
+      5 => _ = new.earlier.remove(at)
+      else => new.earlier.insert(at, version_of(1950, :blank))
+    }
+
+    state.records.put("due", new)
+  }, held: held, earlier: earlier)
+
+  expect rule.contains(if held is :record(_) { "under any hold" } else { "gaining a version" })
+}
+
+test "no correction frees a record from a hold" {
+  (held, case, subject, is_freed): (Scope, Name, Name?, Bool) = each(
+    (:case("c"), "d", "s", true),
+    (:case("c"), "c", none, false),
+    (:subject("s"), "c", none, true),
+    (:subject("s"), "c", "t", true),
+    (:subject("s"), "d", "s", false),
+    (:record("due"), "d", none, false),
+  )
+
+  rule = broken(
+    :officer,
+    state => state.records.put("due", Record { ..corrected(state, :blank), case, subject }),
+    held: held,
+  )
+  expect rule == if is_freed { "no correction frees a record from a hold" } else { "" }
+}
+
+test "no correction brings back detail that any version has lost" {
+  expect broken(:officer, correct_due, earlier: [version_of(1950, :erased)])
+    .contains("finer detail")
+}
+
 test "records and forms keep fitting each other" {
   misfit = Record { ..record_of(1970, :blank), values: [] }
   expect broken(:officer, state => state.records.put("third", misfit)).contains("fits its form")
@@ -109,7 +165,7 @@ test "records and forms keep fitting each other" {
   expect broken(:officer, state => state.forms.remove("f")).contains("never removed")
 }
 
-test "forms and events wait once a whole day has had no sweep, and holds don't" {
+test "forms, events and corrections wait once a whole day has had no sweep, and holds don't" {
   (sweeps, is_late): (List<Sweep>, Bool) = each(
     ([], true),
     ([sweep_begun(24h)], false),
@@ -124,6 +180,8 @@ test "forms and events wait once a whole day has had no sweep, and holds don't" 
   expect broken(:officer, state => state.forms.put("g", form_with("a")), sweeps: sweeps) == expected
   expect broken(:officer, state => state.cases.put("c", Case {}), sweeps: sweeps) == expected
   expect broken(:legal, state => state.holds.put("i", hold_on(:case("c"))), sweeps: sweeps) == ""
+  expect broken(:officer, correct_due, sweeps: sweeps)
+    == if is_late { "no record is corrected while a sweep is late" } else { "" }
 }
 
 test "each table is only changed by its role" {
@@ -131,6 +189,7 @@ test "each table is only changed by its role" {
   expect (broken(role, state => state.forms.put("g", form_with("a"))) == "") == (role == :officer)
   expect (broken(role, state => state.records.put("third", record_of(1970, :blank))) == "")
     == (role == :officer)
+  expect (broken(role, correct_due) == "") == (role == :officer)
   expect (broken(role, state => state.cases.put("c", Case {})) == "") == (role == :officer)
   expect (broken(role, state => state.holds.put("i", hold_on(:case("c")))) == "")
     == (role == :legal)

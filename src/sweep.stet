@@ -222,7 +222,8 @@ pub fn run_queue() {
 // just at midnight, so as to notice when a clock that had run into tomorrow is put back.
 pub fn run_daily() { jobs.every(database, "daily sweep", 1m, begin_daily) }
 
-// Call this in a change to a form or an event, which mustn't get ahead of a sweep that's late.
+// Call this in a correction, or a change to a form or an event, which mustn't get ahead of a sweep
+// that's late.
 pub fn refuse_if_late(state: State, now: Moment) {
   claim succeeds == not state.has_missed_a_sweep(time.date(now))
 

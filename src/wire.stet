@@ -28,6 +28,11 @@ pub fn read_text(sent: Tree, path: Str) -> Text {
 
 // Reads a new record's values. A field that's left out or null is blank.
 pub fn read_values(sent: Map<Text, Tree>, form: Form) -> List<Value> {
+  read_named_values(sent, form).map(value => value else exact(:blank))
+}
+
+// The same, but a field that's left out is none.
+pub fn read_named_values(sent: Map<Text, Tree>, form: Form) -> List<Value?> {
   for name, _ in sent {
     if not form.fields.any(field => field.name == name) {
       fail invalid("values.{name}", "isn't a field that can be filled in")
@@ -36,7 +41,7 @@ pub fn read_values(sent: Map<Text, Tree>, form: Form) -> List<Value> {
 
   form.fields.map(field => {
     path = "values.{field.name}"
-    given = sent.get(field.name) else return exact(:blank)
+    given = try sent.get(field.name)
     if given is :null { return exact(:blank) }
     original: Original = match field.kind {
       :number => :number(read_amount(given, path))

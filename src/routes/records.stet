@@ -1,4 +1,4 @@
-// Filing records, and looking them up.
+// Filing records, correcting them, and looking them up.
 import codec
 import error
 import json { Json }
@@ -6,21 +6,24 @@ import time { Date }
 import server/http { Request, Response }
 import server/verbs { Verbs }
 import /src/access { Custodian, Officer }
+import /src/correction { Changes, Refusal }
 import /src/form { Name }
 import /src/hold
-import /src/record { Record }
+import /src/record { Correction, Reason, Record }
 import /src/schedule
 import /src/state { State, database }
+import /src/sweep
 import /src/value { Detail }
 import /src/wire { Known, Paging }
 
 pub fn add_routes(edit router: http.Router<Text>) {
   // Without `sensitive`, an idempotency key would save a hash of the request, from which an exact
-  // value could be guessed long after it had faded.
-  router.with(
-    http.Options { sensitive: true },
-    group => group.write("POST /forms/:name/records", file),
-  )
+  // value could be guessed long after it had faded, and a correction's reply, values and all.
+  router.with(http.Options { sensitive: true }, group => {
+    group.write("POST /forms/:name/records", file)
+    group.write("POST /records/:id/corrections", correct)
+  })
+
   router.read("GET /records/:id", show)
   router.read("GET /cases/:name/records", list_for_case)
   router.read("GET /subjects/:name/records", list_for_subject)
@@ -57,12 +60,65 @@ fn file(officer: Officer, request: Request, name: Name, new: NewRecord) -> Respo
   })
 }
 
+// A `subject` that's null is `some(none)`.
+data NewVersion {
+  version: Int,
+  reason: Reason,
+  values: Map<Text, json.Tree> = Map(),
+  case: Name? = none,
+  subject: Name?? = none,
+  filed_on: Date? = none,
+}
+
+NewVersion is Json { null_is_none = false }
+
+fn NewVersion.names_a_change(self) -> Bool {
+  not @values.is_empty() or @case is not none or @subject is not none or @filed_on is not none
+}
+
+fn conflict_for(refusal: Refusal) -> error.Error {
+  match refusal {
+    :stale => error.conflict("that isn't the record's present version", code: "stale")
+    :held => error.conflict("a hold on the record doesn't allow this", code: "held")
+    :erased => error.conflict("a field that's erased can't be corrected", code: "erased")
+    :too_large =>
+      error.conflict("it would have too many versions or too much text", code: "too_large")
+  }
+}
+
+fn correct(officer: Officer, request: Request, id: Str, sent: NewVersion) -> Response {
+  error.check(sent.names_a_change(), "a correction has to name something", code: "invalid")
+  database.write(request, officer.caller, (state, tx) => {
+    sweep.refuse_if_late(state, tx.now)
+    record = error.found(state.records.get(id))
+    form = state.form_of(record)
+    changes = Changes {
+      version: sent.version,
+      values: wire.read_named_values(sent.values, form),
+      case: sent.case,
+      subject: sent.subject,
+      filed_on: sent.filed_on,
+    }
+
+    why = Correction { reason: sent.reason, by: tx.user_id, at: tx.now }
+    new = correction.corrected(record, form, changes, why)
+    if correction.refusal(state.holds, id, record, changes, new) is some(refusal) {
+      fail conflict_for(refusal)
+    }
+
+    reply = reply_for(state, id, new)
+    state.records.put(id, new)
+    http.json_of(200, reply)
+  })
+}
+
 // `due_on` is left out while the step waits for its event.
 data TimedStep { field: Text, event: Text, keep: Detail, due_on: Date? }
 
 data RecordReply is Json {
   id: Text,
   form: Text,
+  version: Int,
   case: Text,
   subject: Text?,
   filed_on: Date,
@@ -84,6 +140,7 @@ fn reply_for(state: State, id: Str, record: Record) -> RecordReply {
   RecordReply {
     id,
     form: record.form,
+    version: record.version(),
     case: record.case,
     subject: record.subject,
     filed_on: record.filed_on,

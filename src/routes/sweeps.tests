@@ -4,8 +4,9 @@ import server/scenarios {
   set_disk_fault, start, wait,
 }
 import /src/scene {
-  ann, banded_income, close_case, erased, exact_income, file_return, hire, new_hold, new_record,
-  open_archive, place_hold, release_hold, remains, signed_in, sweep_now, tax_return, with_server,
+  ann, banded_income, close_case, correct, erased, exact_income, file_return, hire, new_hold,
+  new_record, open_archive, place_hold, release_hold, remains, signed_in, sweep_now, tax_return,
+  with_server,
 }
 
 with scenarios
@@ -231,14 +232,15 @@ fn miss_sweeps(delay: Delay) {
   set_disk_fault(:ok)
 }
 
-type Postponement = withdraw | redate | retime
+type Postponement = withdraw | redate | retime | move
 
 // Returns the reply's status.
-fn postpone(officer: TestClient, how: Postponement) -> Int {
+fn postpone(officer: TestClient, id: Str, how: Postponement) -> Int {
   reply = match how {
     :withdraw => officer.delete("/cases/c1/events/closed")
     :redate => officer.put("/cases/c1/events/closed", `{"on":"2027-01-01"}`)
     :retime => officer.put("/forms/tax", tax_return.replace(`"years": 1,`, `"years": 2,`))
+    :move => correct(officer, id, 1, `"case":"open"`)
   }
 
   reply.status()
@@ -252,13 +254,13 @@ test "a late sweep leaves the same values as daily ones, even if a step is put o
     close_case(officer, "c1", "2026-03-03")
     miss_sweeps(each(Delay.all))
     how = each(Postponement.all)
-    status = postpone(officer, how)
+    status = postpone(officer, id, how)
     wait(3m)
     expect remains(officer, id, "income") == banded_income
 
     // It was told to try again, and now can.
     expect status == 503
-    expect postpone(officer, how) == if how is :withdraw { 204 } else { 200 }
+    expect postpone(officer, id, how) == if how is :withdraw { 204 } else { 200 }
   })
 }
 

@@ -1,0 +1,155 @@
+// Tests of corrections, which touch most routes. The numbered ones are the owner's cases.
+import json
+import tasks
+import server/scenarios { Reply, TestClient, checkpoint, count_files_containing }
+import ./scene {
+  banded_income, close_case, correct, erased, exact_income, file_return, hire, place_hold, remains,
+  sweep_now, with_server,
+}
+
+with scenarios
+
+const tax = """
+  \{"fields": [
+    \{"name": "income", "kind": "number", "steps": [
+      \{"event": "closed", "years": 2, "keep": \{"band": 10000}},
+      \{"event": "closed", "years": 10, "keep": "nothing"}]},
+    \{"name": "address", "kind": "text", "steps": [
+      \{"event": "closed", "years": 2, "keep": \{"prefix": 3}}]},
+    \{"name": "deductions", "kind": "number"}],
+   "computed": [\{"name": "taxable", "add": ["income"], "subtract": ["deductions"]}]}
+  """
+
+// The case "open" has no events, "old" closed three years ago, and "ancient" eleven.
+fn with_archive(scene: fn(TestClient)) {
+  with_server(() => {
+    officer = hire(:officer)
+    expect officer.put("/forms/tax", tax).status() == 201
+    close_case(officer, "old", "2024-03-01")
+    close_case(officer, "ancient", "2016-03-01")
+    scene(officer)
+  })
+}
+
+fn range(from: Int, to: Int) -> Text {
+  json.object().put("state", "range").put("from", from).put("to", to).finish()
+}
+
+// The code of a 409.
+fn conflict(reply: Reply) -> Text {
+  expect reply.status() == 409
+  reply.text_at("error")
+}
+
+test "4: an erased field can't be corrected, but the others can" {
+  with_archive(officer => {
+    id = file_return(officer, "ancient", `{"income":52340,"deductions":1200}`)
+    _ = sweep_now(officer)
+    before = officer.get("/records/{id}")
+    for values in [`{"income":52340,"deductions":900}`, `{"income":null}`] {
+      expect conflict(correct(officer, id, 1, `"values":` + values)) == "erased"
+    }
+
+    expect officer.get("/records/{id}").body == before.body
+    expect before.int_at("version") == 1 and before.int_at("values.deductions.value") == 1200
+
+    reply = correct(officer, id, 1, `"values":{"deductions":900}`)
+    expect reply.int_at("values.deductions.value") == 900
+    expect reply.json_at("values.taxable") == erased
+  })
+}
+
+test "8: a correction has to be well formed, and a record has at most 20 versions" {
+  with_archive(officer => {
+    id = file_return(officer, "open", `{"income":52340}`)
+    for body in [
+      `{"version":1,"reason":"mistake"}`,
+      `{"version":1,"reason":"mistake","values":{}}`,
+      `{"version":1,"reason":"mistake","values":{"taxable":5}}`,
+      `{"version":1,"reason":"typo","values":{"income":5}}`,
+      `{"version":1,"values":{"income":5}}`,
+      `{"reason":"mistake","values":{"income":5}}`,
+      `{"version":7,"reason":"mistake","values":{"income":"5"}}`,
+      `{"version":1,"reason":"mistake","case":"Open"}`,
+      `{"version":1,"reason":"mistake","subject":""}`,
+      `{"version":1,"reason":"mistake","filed_on":"2027-02-29"}`,
+      `{"version":1,"reason":"mistake","subject":"t2","case":null}`,
+      `{"version":1,"reason":"mistake","subject":"t2","filed_on":null}`,
+      `{"version":1,"reason":"mistake","subject":"t2","values":null}`,
+      `{"version":1,"reason":"mistake","subject":"t2","form":"other"}`,
+    ] {
+      expect officer.post("/records/{id}/corrections", body).status() == 400
+    }
+
+    five = `"values":{"deductions":5}`
+    expect correct(officer, "other", 1, five).status() == 404
+    for version in 1..=19 {
+      expect correct(officer, id, version, five).int_at("version") == version + 1
+    }
+
+    expect conflict(correct(officer, id, 20, five)) == "too_large"
+  })
+}
+
+test "a version has at most 128 KiB of text, counting the fields that stay" {
+  with_server(() => {
+    officer = hire(:officer)
+    form = `{"fields":[{"name":"a","kind":"text"},{"name":"b","kind":"text"}]}`
+    expect officer.put("/forms/tax", form).status() == 201
+    half = "é".repeat(32_768)
+    id = file_return(officer, "open", json.object().put("a", half).finish())
+    expect conflict(correct(officer, id, 1, `"values":{"b":"x` + half + `"}`)) == "too_large"
+    expect correct(officer, id, 1, `"values":{"b":"` + half + `"}`).status() == 200
+  })
+}
+
+test "a refusal gives the first reason that applies" {
+  with_archive(officer => {
+    id = file_return(officer, "ancient", `{"income":52340}`)
+    _ = sweep_now(officer)
+    for version in 1..=19 { _ = correct(officer, id, version, `"subject":"t1"`) }
+    _ = place_hold(hire(:legal), "case", "ancient")
+
+    wrong = `"case":"open","values":{"income":5}`
+    for version in [-1, 0, 19, 21] {
+      expect conflict(correct(officer, id, version, wrong)) == "stale"
+    }
+
+    expect conflict(correct(officer, id, 20, wrong)) == "held"
+    expect conflict(correct(officer, id, 20, `"values":{"income":5}`)) == "erased"
+    expect conflict(correct(officer, id, 20, `"case":"ancient"`)) == "too_large"
+  })
+}
+
+test "of several corrections to one version at once, only one is made" {
+  with_archive(officer => {
+    id = file_return(officer, "open", `{"income":52340}`)
+    replies = simulate(
+      only: [],
+      () => tasks.map_index(3, n => correct(officer, id, 1, "\"values\":\{\"income\":{n}}")),
+    )
+
+    (made, refused) = (
+      replies.filter(reply => reply.status() == 200),
+      replies.filter(reply => reply.status() != 200),
+    )
+    expect refused.map(conflict) == ["stale", "stale"]
+    expect officer.get("/records/{id}").body == made[0].body
+  })
+}
+
+test "a correction's values are in no log or stored reply, even under an idempotency key" {
+  with_archive(officer => {
+    id = file_return(officer, "old", `{}`)
+    (keyed, since) = (officer.with_header("idempotency-key", "k"), checkpoint())
+    moved = `"values":{"address":"98 Medlar Road"}`
+    expect correct(keyed, id, 1, moved).contains("Medlar")
+    expect conflict(correct(keyed, id, 1, moved)) == "already_done"
+    expect conflict(correct(keyed, id, 2, `"values":{"address":"a guess"}`)) == "already_done"
+    expect conflict(correct(officer, id, 1, moved)) == "stale"
+    expect count_files_containing("Medlar") > 0 and not since.was_logged("address")
+
+    _ = sweep_now(officer)
+    expect count_files_containing("Medlar") == 0 and since.places_reached("Medlar").is_empty()
+  })
+}
