@@ -1,10 +1,12 @@
 // Tests of corrections, which touch most routes. The numbered ones are the owner's cases.
 import json
 import tasks
-import server/scenarios { Reply, TestClient, checkpoint, count_files_containing }
+import server/scenarios {
+  Reply, TestClient, checkpoint, count_files_containing, power_loss, start, wait,
+}
 import ./scene {
-  banded_income, close_case, correct, erased, exact_income, file_return, hire, place_hold, remains,
-  sweep_now, with_server,
+  banded_income, close_case, correct, erased, exact_income, file_return, hire, hire_named,
+  place_hold, remains, signed_in, sweep_now, with_server,
 }
 
 with scenarios
@@ -31,6 +33,10 @@ fn with_archive(scene: fn(TestClient)) {
   })
 }
 
+fn exact(number: Int) -> Text {
+  json.object().put("state", "exact").put("value", number).finish()
+}
+
 fn range(from: Int, to: Int) -> Text {
   json.object().put("state", "range").put("from", from).put("to", to).finish()
 }
@@ -39,6 +45,70 @@ fn range(from: Int, to: Int) -> Text {
 fn conflict(reply: Reply) -> Text {
   expect reply.status() == 409
   reply.text_at("error")
+}
+
+// What remains of one field in each version, as JSON.
+fn history(client: TestClient, id: Str, field: Str) -> List<Text> {
+  reply = client.get("/records/{id}/versions")
+  List.filled_by(reply.int_at("versions.size"), at => reply.json_at("versions.{at}.values.{field}"))
+}
+
+// `conditions` is JSON. Returns how many matches are definite, and how many are possible.
+fn count(client: TestClient, conditions: Str) -> (Int, Int) {
+  reply = client.post("/forms/tax/count", `{"where":` + conditions + `}`)
+  (reply.int_at("definite"), reply.int_at("possible"))
+}
+
+const mistyped = `{"income":523400,"deductions":1200,"address":"12 Quince Lane"}`
+const retyped = `"values":{"income":52340}`
+
+test "1: a correction takes the place of what was filed, which stays in the history" {
+  with_archive(officer => {
+    (legal, researcher) = (hire(:legal), hire(:researcher))
+    id = file_return(officer, "open", mistyped)
+    reply = correct(officer, id, 1, retyped)
+    expect reply.status() == 200 and reply.text_at("id") == id and reply.int_at("version") == 2
+    expect reply.text_at("values.address.value") == "12 Quince Lane"
+    expect reply.json_at("values.taxable") == exact(51_140)
+    expect history(legal, id, "taxable") == [exact(522_200), exact(51_140)]
+    expect count(researcher, `{"income":{"from":500000}}`) == (0, 0)
+
+    expect conflict(correct(officer, id, 1, retyped)) == "stale"
+    expect correct(legal, id, 1, retyped).status() == 403
+    expect researcher.get("/records/{id}/versions").status() == 403
+  })
+}
+
+test "the history has all that each version said, and who made it, even after a crash" {
+  with_server(() => {
+    (officer, other) = (hire(:officer), hire_named("other", :officer))
+    expect officer.put("/forms/tax", `{"fields":[{"name":"a","kind":"number"}]}`).status() == 201
+    id = file_return(officer, "c1", `{"a":1}`)
+    expect correct(officer, id, 1, `"subject":null,"filed_on":"2020-01-02"`).status() == 200
+    wait(1h)
+    amended = `{"version":2,"reason":"amended","case":"c2","values":{"a":null}}`
+    expect other.post("/records/{id}/corrections", amended).status() == 200
+
+    power_loss()
+    start([])
+    (shown, users) = (officer.get("/records/{id}/versions"), signed_in("root").get("/users"))
+    (first_at, second_at) = (shown.text_at("versions.1.at"), shown.text_at("versions.2.at"))
+    expect first_at.starts_with("2027-03-01T09:") and second_at.starts_with("2027-03-01T10:")
+
+    versions = shown.json_at("versions")
+      .replace(users.text_at("users.1.id"), "officer")
+      .replace(users.text_at("users.2.id"), "other")
+      .replace(first_at, "9")
+      .replace(second_at, "10")
+    expect versions
+      == `[{"version":1,"case":"c1","subject":"t1","filed_on":"2027-03-01",`
+        + `"values":{"a":{"state":"exact","value":1}}},`
+        + `{"version":2,"case":"c1","filed_on":"2020-01-02",`
+        + `"values":{"a":{"state":"exact","value":1}},"reason":"mistake","by":"officer","at":"9"},`
+        + `{"version":3,"case":"c2","filed_on":"2020-01-02",`
+        + `"values":{"a":{"state":"blank"}},"reason":"amended","by":"other","at":"10"}]`
+    expect officer.get("/records/other/versions").status() == 404
+  })
 }
 
 test "4: an erased field can't be corrected, but the others can" {

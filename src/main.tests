@@ -20,6 +20,7 @@ const allowed: List<(Text, List<Role>)> = [
   ("POST /forms/:name/records", [:officer]),
   ("POST /records/:id/corrections", [:officer]),
   ("GET /records/:id", [:officer, :legal]),
+  ("GET /records/:id/versions", [:officer, :legal]),
   ("GET /cases/:name/records", [:officer, :legal]),
   ("GET /subjects/:name/records", [:officer, :legal]),
   ("GET /cases/:name/events", [:officer, :legal]),

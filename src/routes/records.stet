@@ -7,7 +7,7 @@ import server/http { Request, Response }
 import server/verbs { Verbs }
 import /src/access { Custodian, Officer }
 import /src/correction { Changes, Refusal }
-import /src/form { Name }
+import /src/form { Form, Name }
 import /src/hold
 import /src/record { Correction, Reason, Record }
 import /src/schedule
@@ -25,6 +25,7 @@ pub fn add_routes(edit router: http.Router<Text>) {
   })
 
   router.read("GET /records/:id", show)
+  router.read("GET /records/:id/versions", list_versions)
   router.read("GET /cases/:name/records", list_for_case)
   router.read("GET /subjects/:name/records", list_for_subject)
 }
@@ -152,6 +153,54 @@ fn reply_for(state: State, id: Str, record: Record) -> RecordReply {
 
 fn show(_: Custodian, request: Request, id: Str) -> RecordReply {
   database.read(request, state => reply_for(state, id, error.found(state.records.get(id))))
+}
+
+// The first version has no `reason`, `by` or `at`.
+data VersionReply {
+  version: Int = 1,
+  case: Text,
+  subject: Text?,
+  filed_on: Date,
+  values: Map<Text, Known>,
+  reason: Reason? = none,
+  by: Text? = none,
+  at: Moment? = none,
+}
+
+data Versions is Json { versions: List<VersionReply> }
+
+fn versions_of(record: Record, form: Form) -> List<VersionReply> {
+  var versions = record.earlier.map(said => VersionReply {
+    case: said.case,
+    subject: said.subject,
+    filed_on: said.filed_on,
+    values: wire.known_values(said.values, form),
+  })
+
+  versions.push(VersionReply {
+    case: record.case,
+    subject: record.subject,
+    filed_on: record.filed_on,
+    values: wire.known_values(record.values, form),
+  })
+
+  // The correction that replaced one version is the one that made the next.
+  for at, said in record.earlier {
+    edit next = versions[at + 1]
+    next.version = at + 2
+    next.reason = said.replaced_by.reason
+    next.by = said.replaced_by.by
+    next.at = said.replaced_by.at
+  }
+
+  versions
+}
+
+fn list_versions(_: Custodian, request: Request, id: Str) -> Versions {
+  database.read(request, state => {
+    record = error.found(state.records.get(id))
+    Versions { versions: versions_of(record, state.form_of(record)) }
+  })
 }
 
 data Records is Json { records: List<RecordReply>, next: Text? }
