@@ -61,6 +61,7 @@ fn count(client: TestClient, conditions: Str) -> (Int, Int) {
 
 const mistyped = `{"income":523400,"deductions":1200,"address":"12 Quince Lane"}`
 const retyped = `"values":{"income":52340}`
+const blank = `{"state":"blank"}`
 
 test "1: a correction takes the place of what was filed, which stays in the history" {
   with_archive(officer => {
@@ -76,6 +77,45 @@ test "1: a correction takes the place of what was filed, which stays in the hist
     expect conflict(correct(officer, id, 1, retyped)) == "stale"
     expect correct(legal, id, 1, retyped).status() == 403
     expect researcher.get("/records/{id}/versions").status() == 403
+  })
+}
+
+// The store writes a number's significant bytes, lowest first, and these incomes' aren't valid
+// text, so test/run.py looks for them in the real files.
+test "2 and 3: all versions fade together, and a new value is then cut before it's saved" {
+  with_archive(officer => {
+    id = file_return(officer, "open", mistyped)
+    _ = correct(officer, id, 1, retyped)
+    expect correct(officer, id, 2, `"case":"old"`).int_at("version") == 3
+    expect officer.get("/cases/old/records").text_at("records.0.id") == id
+    expect officer.get("/cases/open/records").int_at("records.size") == 0
+
+    preview = officer.get("/preview")
+    expect preview.int_at("records.size") == 1 and preview.int_at("records.0.earlier.size") == 2
+    expect preview.json_at("records.0.changes.income.becomes") == banded_income
+    expect preview.int_at("records.0.earlier.0.version") == 1
+    expect preview.json_at("records.0.earlier.0.changes.income.becomes") == range(520_000, 529_999)
+    expect preview.int_at("records.0.earlier.1.version") == 2
+
+    expect count_files_containing("Quince") > 0
+    expect sweep_now(officer).int_at("records_faded") == 1
+    expect history(officer, id, "income") == [range(520_000, 529_999), banded_income, banded_income]
+    expect history(officer, id, "address")
+      .all(shown => shown == `{"state":"prefix","starts_with":"12 "}`)
+    expect count_files_containing("Quince") == 0
+
+    since = checkpoint()
+    moved = correct(officer, id, 3, `"values":{"income":61777,"address":"98 Medlar Road"}`)
+    expect moved.int_at("version") == 4 and moved.json_at("values.income") == range(60_000, 69_999)
+    expect moved.json_at("values.taxable") == range(58_800, 68_799)
+    expect moved.text_at("values.address.starts_with") == "98 "
+    expect count_files_containing("Medlar") == 0 and since.places_reached("Medlar").is_empty()
+
+    expect correct(officer, id, 4, `"values":{"income":null},"case":"open"`)
+        .json_at("values.income")
+      == blank
+    expect correct(officer, id, 5, `"values":{"income":61777}`).json_at("values.income")
+      == range(60_000, 69_999)
   })
 }
 
@@ -126,6 +166,32 @@ test "4: an erased field can't be corrected, but the others can" {
     reply = correct(officer, id, 1, `"values":{"deductions":900}`)
     expect reply.int_at("values.deductions.value") == 900
     expect reply.json_at("values.taxable") == erased
+  })
+}
+
+test "5: a record fades even if only an earlier version has anything to lose" {
+  with_archive(officer => {
+    id = file_return(officer, "old", `{"income":52340}`)
+    _ = correct(officer, id, 1, `"values":{"income":null}`)
+    preview = officer.get("/preview")
+    expect preview.json_at("records.0.changes") == `{}`
+    expect preview.int_at("records.0.earlier.size") == 1
+    expect preview.int_at("records.0.earlier.0.version") == 1
+
+    expect sweep_now(officer).int_at("records_faded") == 1
+    expect history(officer, id, "income") == [banded_income, blank]
+  })
+}
+
+test "a value stays whole until a sweep if no version has a range, and only it is previewed" {
+  with_archive(officer => {
+    id = file_return(officer, "old", `{}`)
+    _ = sweep_now(officer)
+    expect correct(officer, id, 1, retyped).json_at("values.income") == exact_income
+
+    preview = officer.get("/preview")
+    expect preview.json_at("records.0.changes.income.becomes") == banded_income
+    expect preview.json_at("records.0.earlier") == "[]"
   })
 }
 

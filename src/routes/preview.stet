@@ -4,10 +4,12 @@ import time { Date }
 import server/http { Request }
 import server/verbs { Verbs }
 import /src/access { Custodian }
+import /src/form { Form }
 import /src/hold
 import /src/record { Record }
 import /src/state { State, database }
 import /src/sweep
+import /src/value { Value }
 import /src/wire { Known, Paging }
 
 pub fn add_routes(edit router: http.Router<Text>) {
@@ -17,8 +19,18 @@ pub fn add_routes(edit router: http.Router<Text>) {
 
 data Change { now: Known, becomes: Known }
 
-// If it has any `holds`, its changes are what those prevent.
-data Affected { id: Text, form: Text, case: Text, holds: List<Text>, changes: Map<Text, Change> }
+data AffectedVersion { version: Int, changes: Map<Text, Change> }
+
+// If it has any `holds`, its changes are what those prevent. `changes` is about its present
+// version, and `earlier` has the others that would change.
+data Affected {
+  id: Text,
+  form: Text,
+  case: Text,
+  holds: List<Text>,
+  changes: Map<Text, Change>,
+  earlier: List<AffectedVersion>,
+}
 
 data Preview is Json { on: Date, records: List<Affected>, next: Text? }
 
@@ -51,13 +63,29 @@ fn affected(state: State, id: Str, record: Record, on: Date) -> Affected? {
   }
 
   form = state.form_of(record)
-  after = wire.known_values(faded.values, form)
+  var earlier = List<AffectedVersion>()
+  for at, said in record.earlier {
+    changes = changes_between(said.values, faded.earlier[at].values, form)
+    if not changes.is_empty() { earlier.push(AffectedVersion { version: at + 1, changes }) }
+  }
+
+  Affected {
+    id,
+    form: record.form,
+    case: record.case,
+    holds: hold.holds_on(state.holds, id, record),
+    changes: changes_between(record.values, faded.values, form),
+    earlier,
+  }
+}
+
+fn changes_between(values: [Value], faded: [Value], form: Form) -> Map<Text, Change> {
+  after = wire.known_values(faded, form)
   var changes = Map<Text, Change>()
-  for name, now in wire.known_values(record.values, form) {
+  for name, now in wire.known_values(values, form) {
     becomes = after.get(name) else panic("both have the form's fields")
     if becomes != now { changes[name] = Change { now, becomes } }
   }
 
-  holds = hold.holds_on(state.holds, id, record)
-  Affected { id, form: record.form, case: record.case, holds, changes }
+  changes
 }
