@@ -17,6 +17,7 @@ pub data Changes {
   case: Name?,
   subject: Name??,
   filed_on: Date?,
+  is_withdrawn: Bool?,
 }
 
 pub type Refusal = stale | held | erased | too_large
@@ -24,7 +25,10 @@ pub type Refusal = stale | held | erased | too_large
 // The first reason that there is not to make `changes`, which would turn `record` into `new`.
 pub fn refusal(holds: Holds, id: Str, record: Record, changes: Changes, new: Record) -> Refusal? {
   if changes.version != record.version() { return :stale }
-  if hold.is_freed(holds, id, record, new) { return :held }
+  if hold.is_freed(holds, id, record, new) or hold.withdraws_held(holds, id, record, new) {
+    return :held
+  }
+
   for at, value in changes.values {
     if value is not none and record.values[at] is :erased { return :erased }
   }
@@ -56,6 +60,7 @@ pub fn corrected(record: Record, form: Form, changes: Changes, take why: Correct
     subject: changes.subject else record.subject,
     filed_on: changes.filed_on else record.filed_on,
     values,
+    is_withdrawn: changes.is_withdrawn else record.is_withdrawn,
     earlier: record.earlier + [replaced],
   }
 }

@@ -6,7 +6,7 @@ import server/scenarios {
 }
 import ./scene {
   banded_income, close_case, correct, erased, exact_income, file_return, hire, hire_named,
-  place_hold, remains, signed_in, sweep_now, with_server,
+  place_hold, release_hold, remains, signed_in, sweep_now, with_server,
 }
 
 with scenarios
@@ -124,7 +124,9 @@ test "the history has all that each version said, and who made it, even after a 
     (officer, other) = (hire(:officer), hire_named("other", :officer))
     expect officer.put("/forms/tax", `{"fields":[{"name":"a","kind":"number"}]}`).status() == 201
     id = file_return(officer, "c1", `{"a":1}`)
-    expect correct(officer, id, 1, `"subject":null,"filed_on":"2020-01-02"`).status() == 200
+    expect correct(officer, id, 1, `"subject":null,"filed_on":"2020-01-02","withdrawn":true`)
+        .status()
+      == 200
     wait(1h)
     amended = `{"version":2,"reason":"amended","case":"c2","values":{"a":null}}`
     expect other.post("/records/{id}/corrections", amended).status() == 200
@@ -141,11 +143,11 @@ test "the history has all that each version said, and who made it, even after a 
       .replace(first_at, "9")
       .replace(second_at, "10")
     expect versions
-      == `[{"version":1,"case":"c1","subject":"t1","filed_on":"2027-03-01",`
+      == `[{"version":1,"case":"c1","subject":"t1","filed_on":"2027-03-01","withdrawn":false,`
         + `"values":{"a":{"state":"exact","value":1}}},`
-        + `{"version":2,"case":"c1","filed_on":"2020-01-02",`
+        + `{"version":2,"case":"c1","filed_on":"2020-01-02","withdrawn":true,`
         + `"values":{"a":{"state":"exact","value":1}},"reason":"mistake","by":"officer","at":"9"},`
-        + `{"version":3,"case":"c2","filed_on":"2020-01-02",`
+        + `{"version":3,"case":"c2","filed_on":"2020-01-02","withdrawn":true,`
         + `"values":{"a":{"state":"blank"}},"reason":"amended","by":"other","at":"10"}]`
     expect officer.get("/records/other/versions").status() == 404
   })
@@ -183,6 +185,67 @@ test "5: a record fades even if only an earlier version has anything to lose" {
   })
 }
 
+test "6: a held record can be corrected, but not withdrawn or taken out of any hold" {
+  with_archive(officer => {
+    legal = hire(:legal)
+    id = officer.post("/forms/tax/records", `{"case":"old","values":{"income":52340}}`)
+      .text_at("id")
+    on_subject = place_hold(legal, "subject", "t1")
+    expect correct(officer, id, 1, `"subject":"t1"`).json_at("holds") == json.encode([on_subject])
+    expect correct(officer, id, 2, `"values":{"income":48000}`).status() == 200
+    expect conflict(correct(officer, id, 3, `"withdrawn":true`)) == "held"
+
+    on_case = place_hold(legal, "case", "old")
+    for changes in [`"subject":null`, `"subject":"t2"`, `"case":"open"`] {
+      expect conflict(correct(officer, id, 3, changes)) == "held"
+    }
+
+    report = sweep_now(officer)
+    expect report.int_at("records_faded") == 0 and report.int_at("records_held") == 1
+    expect history(legal, id, "income") == [exact_income, exact_income, exact(48_000)]
+
+    for hold in [on_subject, on_case] { release_hold(legal, hold) }
+    _ = sweep_now(officer)
+    expect history(legal, id, "income") == [banded_income, banded_income, range(40_000, 49_999)]
+  })
+}
+
+test "7: a withdrawn record is only left out of searches and counts, and can be reinstated" {
+  with_archive(officer => {
+    researcher = hire(:researcher)
+    (kept, duplicate) = (
+      file_return(officer, "old", `{"income":52340}`),
+      file_return(officer, "old", `{"income":52340}`),
+    )
+    expect correct(officer, duplicate, 1, `"withdrawn":true`).json_at("withdrawn") == "true"
+    expect officer.get("/records/{kept}").json_at("withdrawn") == "false"
+    expect count(researcher, `{}`) == (1, 0)
+    found = researcher.post("/forms/tax/search?limit=1", `{}`)
+    expect found.text_at("definite.0.id") == kept and not found.contains(`"next"`)
+    expect officer.get("/cases/old/records").int_at("records.size") == 2
+    expect sweep_now(officer).int_at("records_faded") == 2
+
+    _ = correct(officer, duplicate, 2, `"withdrawn":false`)
+    expect count(researcher, `{"income":{"from":52000}}`) == (0, 2)
+    both = researcher.post("/forms/tax/search", `{}`)
+    expect both.json_at("definite.0").replace(min(kept, duplicate), max(kept, duplicate))
+      == both.json_at("definite.1")
+  })
+}
+
+test "a withdrawn record keeps its form in use, and can be held and corrected" {
+  with_archive(officer => {
+    id = file_return(officer, "old", `{"income":52340}`)
+    _ = correct(officer, id, 1, `"withdrawn":true`)
+    expect conflict(officer.put("/forms/tax", tax.replace("address", "street"))) == "form_in_use"
+
+    _ = place_hold(hire(:legal), "record", id)
+    expect correct(officer, id, 2, `"withdrawn":true,"case":"ancient"`).status() == 200
+    expect sweep_now(officer).int_at("records_held") == 1
+    expect correct(officer, id, 3, `"withdrawn":false`).json_at("values.income") == exact_income
+  })
+}
+
 test "a value stays whole until a sweep if no version has a range, and only it is previewed" {
   with_archive(officer => {
     id = file_return(officer, "old", `{}`)
@@ -212,6 +275,7 @@ test "8: a correction has to be well formed, and a record has at most 20 version
       `{"version":1,"reason":"mistake","subject":"t2","case":null}`,
       `{"version":1,"reason":"mistake","subject":"t2","filed_on":null}`,
       `{"version":1,"reason":"mistake","subject":"t2","values":null}`,
+      `{"version":1,"reason":"mistake","subject":"t2","withdrawn":null}`,
       `{"version":1,"reason":"mistake","subject":"t2","form":"other"}`,
     ] {
       expect officer.post("/records/{id}/corrections", body).status() == 400

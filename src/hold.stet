@@ -78,3 +78,7 @@ pub fn is_freed(holds: Holds, id: Str, record: Record, new: Record) -> Bool {
   kept = Set.of(holds_on(holds, id, new))
   holds_on(holds, id, record).any(hold_id => not kept.has(hold_id))
 }
+
+pub fn withdraws_held(holds: Holds, id: Str, record: Record, new: Record) -> Bool {
+  new.is_withdrawn and not record.is_withdrawn and is_held(holds, id, record)
+}

@@ -3,8 +3,8 @@
 import server/scenarios { Reply, TestClient, wait }
 import server/two_worlds
 import ./scene {
-  ann, close_case, file_return, hire, new_hold, new_record, open_archive, place_hold, sweep_now,
-  with_server,
+  ann, close_case, correct, file_return, hire, new_hold, new_record, open_archive, place_hold,
+  sweep_now, with_server,
 }
 
 with scenarios
@@ -97,6 +97,33 @@ test "a researcher can't tell a case's events, until a sweep acts on them" {
   })
 }
 
+test "a researcher can't tell that a record was corrected, or what it said before" {
+  two_worlds.run(with_server, worlds => {
+    (officer, researcher) = (open_archive(), hire(:researcher))
+    id = file_return(officer, "c1", ann)
+    _ = worlds.secretly(owner: officer, outsiders: [researcher], () => {
+      _ = correct(officer, id, 1, `"values":{"income":523400},"case":"c2","withdrawn":true`)
+      correct(officer, id, 2, `"values":{"income":52340},"withdrawn":false`)
+    })
+
+    search_in_every_way(researcher)
+  })
+}
+
+test "a researcher can't tell that there's a withdrawn record" {
+  two_worlds.run(with_server, worlds => {
+    (officer, researcher) = (open_archive(), hire(:researcher))
+    for _ in 0..2 { _ = file_return(officer, "c1", ann) }
+    _ = worlds.secretly(
+      owner: officer,
+      outsiders: [researcher],
+      () => correct(officer, file_return(officer, "c1", ann), 1, `"withdrawn":true`),
+    )
+
+    search_in_every_way(researcher)
+  })
+}
+
 // Legal staff may read all that anyone may of a record.
 test "after a sweep, no reply depends on the detail that it removed" {
   alike = `{"income":59999,"deductions":1200,"born":"1980-12-31","postcode":"SW19 5AE, London"}`
@@ -113,6 +140,25 @@ test "after a sweep, no reply depends on the detail that it removed" {
 
     _ = officer.get("/records/{filed.text_at("id")}")  // Until the sweep, the worlds do differ.
     _ = sweep_now(officer)
+    search_in_every_way(legal)
+  })
+}
+
+test "nor on which fields a correction touched, once the values are alike" {
+  two_worlds.run(with_server, worlds => {
+    (officer, legal) = (open_archive(), hire(:legal))
+    close_case(officer, "c1", "2026-01-01")
+    id = file_return(officer, "c1", ann)
+    _ = worlds.secretly_either(
+      owner: officer,
+      outsiders: [legal],
+      () => correct(officer, id, 1, `"values":{"income":59999}`),
+      () => correct(officer, id, 1, `"values":{"postcode":"SW19 5AE, London"}`),
+    )
+
+    _ = officer.get("/records/{id}")
+    _ = sweep_now(officer)
+    _ = legal.get("/records/{id}/versions")
     search_in_every_way(legal)
   })
 }

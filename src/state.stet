@@ -146,13 +146,20 @@ pub State is saved_state.Stored {
     proved require kept_records_fit
 
     holds_stay_on = records.all_changes(before.records, (id, was, new) => {
-      not (was is some(record)
-        and new is some(now)
-        and hold.is_freed(before.holds, id, record, now))
+      (some(record), some(now)) = (was, new) else return true
+      not hold.is_freed(before.holds, id, record, now)
     })
 
     kept_holds_stay_on = tx.keeps_rule("no correction frees a record from a hold", holds_stay_on)
     proved require kept_holds_stay_on
+
+    held_stay_found = records.all_changes(before.records, (id, was, new) => {
+      (some(record), some(now)) = (was, new) else return true
+      not hold.withdraws_held(before.holds, id, record, now)
+    })
+
+    kept_held_stay_found = tx.keeps_rule("no held record is withdrawn", held_stay_found)
+    proved require kept_held_stay_found
 
     detail_stays_gone = records.all_changes(before.records, (_, was, new) => {
       (some(record), some(now)) = (was, new) else return true

@@ -145,6 +145,16 @@ test "no correction frees a record from a hold" {
   expect rule == if is_freed { "no correction frees a record from a hold" } else { "" }
 }
 
+test "no held record is withdrawn" {
+  held: Scope = each(:case("other"), :case("c"), :subject("s"), :record("due"))
+  rule = broken(
+    :officer,
+    state => state.records.put("due", Record { ..corrected(state, :blank), is_withdrawn: true }),
+    held: held,
+  )
+  expect rule == if held == :case("other") { "" } else { "no held record is withdrawn" }
+}
+
 test "no correction brings back detail that any version has lost" {
   expect broken(:officer, correct_due, earlier: [version_of(1950, :erased)])
     .contains("finer detail")

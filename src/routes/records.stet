@@ -69,12 +69,17 @@ data NewVersion {
   case: Name? = none,
   subject: Name?? = none,
   filed_on: Date? = none,
+  withdrawn: Bool? = none,
 }
 
 NewVersion is Json { null_is_none = false }
 
 fn NewVersion.names_a_change(self) -> Bool {
-  not @values.is_empty() or @case is not none or @subject is not none or @filed_on is not none
+  not @values.is_empty()
+    or @case is not none
+    or @subject is not none
+    or @filed_on is not none
+    or @withdrawn is not none
 }
 
 fn conflict_for(refusal: Refusal) -> error.Error {
@@ -99,6 +104,7 @@ fn correct(officer: Officer, request: Request, id: Str, sent: NewVersion) -> Res
       case: sent.case,
       subject: sent.subject,
       filed_on: sent.filed_on,
+      is_withdrawn: sent.withdrawn,
     }
 
     why = Correction { reason: sent.reason, by: tx.user_id, at: tx.now }
@@ -123,6 +129,7 @@ data RecordReply is Json {
   case: Text,
   subject: Text?,
   filed_on: Date,
+  withdrawn: Bool,
   values: Map<Text, Known>,
   steps: List<TimedStep>,
   holds: List<Text>,
@@ -145,6 +152,7 @@ fn reply_for(state: State, id: Str, record: Record) -> RecordReply {
     case: record.case,
     subject: record.subject,
     filed_on: record.filed_on,
+    withdrawn: record.is_withdrawn,
     values: wire.known_values(record.values, form),
     steps,
     holds: hold.holds_on(state.holds, id, record),
@@ -161,6 +169,7 @@ data VersionReply {
   case: Text,
   subject: Text?,
   filed_on: Date,
+  withdrawn: Bool,
   values: Map<Text, Known>,
   reason: Reason? = none,
   by: Text? = none,
@@ -174,6 +183,7 @@ fn versions_of(record: Record, form: Form) -> List<VersionReply> {
     case: said.case,
     subject: said.subject,
     filed_on: said.filed_on,
+    withdrawn: said.is_withdrawn,
     values: wire.known_values(said.values, form),
   })
 
@@ -181,6 +191,7 @@ fn versions_of(record: Record, form: Form) -> List<VersionReply> {
     case: record.case,
     subject: record.subject,
     filed_on: record.filed_on,
+    withdrawn: record.is_withdrawn,
     values: wire.known_values(record.values, form),
   })
 

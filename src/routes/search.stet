@@ -58,8 +58,14 @@ fn matches_in(state: State, name: Name, paging: Paging, sent: Search) -> Matches
   matches
 }
 
+fn verdict_on(record: Record, tests: [Test]) -> Verdict {
+  claim result == if record.is_withdrawn { :no } else { matching.judge(record.values, tests) }
+
+  if record.is_withdrawn { :no } else { matching.judge(record.values, tests) }
+}
+
 fn match_for(id: Str, record: Record, form: Form, tests: [Test]) -> (Verdict, Match)? {
-  verdict = matching.judge(record.values, tests)
+  verdict = verdict_on(record, tests)
   if verdict is :no { return none }
   (verdict, Match { id, values: wire.known_values(record.values, form) })
 }
@@ -75,7 +81,7 @@ fn counts_in(state: State, name: Name, sent: Search) -> Counts {
   tests = read_tests(sent, error.found(state.forms.get(name)))
   var counts = Counts {}
   for row in state.records.all_with_key(it => it.form, name) {
-    match matching.judge(row.value().values, tests) {
+    match verdict_on(row.value(), tests) {
       :definite => counts.definite += 1
       :possible => counts.possible += 1
       :no => {}

@@ -27,9 +27,9 @@ pub fn only_forms_and_records_matter(
   proof_only(identical(matches.0, matches.1) and identical(counts.0, counts.1))
 }
 
-// Whether a record matches, and what's shown of it, don't depend on its case, its subject or when
-// it was filed.
+// Whether a record matches, and what's shown of it, don't depend on its case, its subject, when it
+// was filed or its earlier versions.
 pub proof fn only_values_matter(id: Str, one: Record, other: Record, form: Form, tests: [Test]) {
-  require identical(one.values, other.values)
+  require identical(one.values, other.values), one.is_withdrawn == other.is_withdrawn
   claim identical(match_for(id, one, form, tests), match_for(id, other, form, tests))
 }
