@@ -3,7 +3,7 @@
 import json
 import server/scenarios { Reply, TestClient, day, kill, move_clock, start, wait }
 import ./model {
-  Condition, Field, Filing, Form, Hold, Level, Model, Party, Record, Timing, days_after,
+  Condition, Correction, Field, Filing, Form, Hold, Level, Model, Party, Record, Timing, days_after,
 }
 import ./scene { close_case, file_return, hire, place_hold, release_hold, sweep_now, with_server }
 
@@ -13,6 +13,7 @@ type DaysAgo = Int where -1 <= it <= 2
 
 type Action =
   | file(case: Party, subject: Party, filing: Filing)
+  | correct(is_latest: Bool, correction: Correction)
   | close(Party, DaysAgo)
   | close_last_month(Party, DaysAgo)
   | reopen(Party)
@@ -71,6 +72,17 @@ fn act(edit archive: Model, action: Action, staff: Staff) {
     :file(case, subject, filing) => {
       id = file_return(officer, case.name, filing.json(), subject.name)
       archive.records.push(Record { id, case, subject, filed_on: archive.today, filing })
+    }
+    :correct(is_latest, correction) => {
+      at = if is_latest { archive.records.size - 1 } else { 0 }
+      record = copy archive.records[at]
+      body = correction.json(record.versions().size, archive.today)
+      reply = officer.post("/records/{record.id}/corrections", body)
+      if archive.correct(at, correction) is some(code) {
+        expect reply.text_at("error") == code
+      } else {
+        expect reply.json_at("values") == values_json(archive.records[at], archive.form)
+      }
     }
     :close(case, days_ago) => close(edit archive, officer, case, days_ago)
     :close_last_month(case, days_ago) => close(edit archive, officer, case, 29 + days_ago)
@@ -139,26 +151,38 @@ fn compare_search(archive: Model, client: TestClient, conditions: [Condition]) {
   }
 }
 
-// A record in a preview. `changes` is JSON.
-data Affected { id: Text, case: Party, holds: List<Text>, changes: Text }
+// A record in a preview. `changes` and `earlier` are JSON.
+data Affected { id: Text, case: Party, holds: List<Text>, changes: Text, earlier: Text }
+
+fn changes_json(version: Record, later: Record, form: Form) -> Text {
+  changes = model.names.filter_map(name => {
+    (now, becomes) = (version.remains(form, name), later.remains(form, name))
+    if now == becomes { return none }
+    "\"{name}\":\{\"now\":{now.json()},\"becomes\":{becomes.json()}}"
+  })
+
+  "\{{changes.join(",")}}"
+}
 
 fn affected(archive: Model, days_ahead: Int) -> List<Affected> {
   var listed = List<Affected>()
   for at, later in archive.unheld_in(days_ahead) {
     record = archive.records[at]
-    changes = model.names.filter_map(name => {
-      (now, becomes) = (record.remains(archive.form, name), later.remains(archive.form, name))
-      if now == becomes { return none }
-      "\"{name}\":\{\"now\":{now.json()},\"becomes\":{becomes.json()}}"
-    })
+    changes = changes_json(record, later, archive.form)
+    var earlier = List<Text>()
+    for n, version in record.earlier {
+      its = changes_json(version, later.earlier[n], archive.form)
+      if its != `{}` { earlier.push("\{\"version\":{n + 1},\"changes\":{its}}") }
+    }
 
-    if changes.is_empty() { continue }
+    if changes == `{}` and earlier.is_empty() { continue }
     holds = archive.holds_on(record).map(each => each.id).sorted()
     listed.push(Affected {
       id: record.id,
       case: record.case,
       holds,
-      changes: "\{{changes.join(",")}}",
+      changes,
+      earlier: "[{earlier.join(",")}]",
     })
   }
 
@@ -174,6 +198,23 @@ fn compare_preview(archive: Model, preview: Reply, days_ahead: Int) {
     expect preview.text_at("records.{at}.case") == shown.case.name
     expect json.decode<List<Text>>(preview.json_at("records.{at}.holds")).sorted() == shown.holds
     expect preview.json_at("records.{at}.changes") == shown.changes
+    expect preview.json_at("records.{at}.earlier") == shown.earlier
+  }
+}
+
+fn compare_versions(record: Record, form: Form, shown: Reply) {
+  expect shown.int_at("versions.size") == record.versions().size
+  for at, version in record.versions() {
+    expect shown.int_at("versions.{at}.version") == at + 1
+    expect shown.text_at("versions.{at}.case") == version.case.name
+    expect shown.text_at("versions.{at}.filed_on") == "{version.filed_on}"
+    expect shown.json_at("versions.{at}.withdrawn") == "{version.is_withdrawn}"
+    expect shown.json_at("versions.{at}.values") == values_json(version, form)
+    if version.subject is some(subject) {
+      expect shown.text_at("versions.{at}.subject") == subject.name
+    } else {
+      expect not shown.json_at("versions.{at}").contains("subject")
+    }
   }
 }
 
@@ -191,6 +232,7 @@ fn compare(archive: Model, staff: Staff, asked: (Condition, Condition)) {
   for record in archive.records {
     expect staff.officer.get("/records/{record.id}").json_at("values")
       == values_json(record, archive.form)
+    compare_versions(record, archive.form, staff.legal.get("/records/{record.id}/versions"))
   }
 
   compare_search(archive, staff.officer, [:income_between(5, 149)])
@@ -239,6 +281,30 @@ test "it still agrees when steps are retimed and added between sweeps" (
   run_history(actions, asked)
 }
 
+type Corrections = List<(Bool, Correction)> where it.size <= 3
+
+// Nor does a correction often meet a hold, or a field that has faded.
+test "it still agrees when records are corrected as they fade" (
+  rounds: [Corrections; 3],
+  held: Party,
+  asked: (Condition, Condition),
+) {
+  set_time_limit(5m)
+  between: List<List<Action>> = [
+    [:next_day, :hold_case(held)],
+    [:sweep, :release_oldest, :two_day_outage],
+    [:two_day_outage, :next_day],
+  ]
+
+  var actions = List<Action>()
+  for at, corrections in rounds {
+    actions += corrections.map(((is_latest, correction)) => Action.correct(is_latest, correction))
+    actions += between[at]
+  }
+
+  run_history(actions, asked)
+}
+
 // Generated histories are mostly too short for this.
 test "it still agrees as records go through every step" {
   asked: (Condition, Condition) = each(
@@ -269,4 +335,15 @@ test "and when steps are put off, brought forward or added out of turn" {
     ],
     (:net_from(100), :town_is(:z)),
   )
+}
+
+test "and when every field is blanked and filled in again on each day" {
+  fields = Set.of(Field.all)
+  filing = Filing { income: 251, costs: 18, born: :first_of_may, town: :zurs }
+  one_day: List<Action> = [
+    :correct(false, Correction { fields }),
+    :correct(false, Correction { fields, filing }),
+    :next_day,
+  ]
+  run_history(List.filled(6, one_day).flat_map(actions => actions), (:net_from(100), :town_is(:z)))
 }

@@ -45,6 +45,15 @@ pub table Field | kind: Str {
   town          | "text"
 }
 
+fn Filing.value_json(self, field: Field) -> Text {
+  match field {
+    :income => json.encode(@income else return "null")
+    :costs => json.encode(@costs else return "null")
+    :born => json.quote((@born else return "null").text)
+    :town => json.quote((@town else return "null").text)
+  }
+}
+
 // How much a field has lost. No level keeps more than the one before, and 4 keeps nothing.
 pub type Level = Int where 1 <= it <= 4
 
@@ -93,15 +102,20 @@ pub fn Form.has_step_like(self, field: Field, level: Level) -> Bool {
   @steps.any((step, _) => step.0 == field and keep_json(field, step.1) == keep_json(field, level))
 }
 
-// `levels` has the level that each field has reached, which is 0 while it's whole.
+// `levels` has the level that each field has reached, which is 0 while it's whole. `earlier` has
+// the record as it was before each correction.
 pub data Record {
   id: Text,
   case: Party,
-  subject: Party,
+  subject: Party?,
   filed_on: Date,
   filing: Filing,
   levels: [Int; 4] = [0; 4],
+  is_withdrawn: Bool = false,
+  earlier: List<Record> = [],
 }
+
+pub fn Record.versions(self) -> List<Record> { @earlier + [Record { ..self, earlier: [] }] }
 
 pub data Hold { id: Text, scope: Text, name: Text }
 
@@ -119,7 +133,7 @@ pub fn Model.holds_on(self, record: Record) -> List<Hold> {
   @holds.filter(hold => {
     hold.scope == "record" and hold.name == record.id
       or hold.scope == "case" and hold.name == record.case.name
-      or hold.scope == "subject" and hold.name == record.subject.name
+      or hold.scope == "subject" and record.subject is some(subject) and hold.name == subject.name
   })
 }
 
@@ -147,6 +161,9 @@ pub fn Model.sweep(edit self) {
     for (field, level), timing in @form.steps {
       if @is_due(timing, record) {
         swept.levels[Int(field)] = max(swept.levels[Int(field)], level)
+        for edit version in swept.earlier {
+          version.levels[Int(field)] = max(version.levels[Int(field)], level)
+        }
       }
     }
 
@@ -157,6 +174,71 @@ pub fn Model.sweep(edit self) {
 pub fn Model.pass_day(edit self) {
   @today = days_after(@today, 1)
   @sweep()
+}
+
+// It gives each of `fields` the value that's in `filing`. Whatever else is none stays.
+pub data Correction {
+  fields: Set<Field> = Set(),
+  filing: Filing = Filing { income: none, costs: none, born: none, town: none },
+  case: Party? = none,
+  subject: Party?? = none,
+  filed_days_ago: Days? = none,
+  is_withdrawn: Bool? = none,
+}
+
+pub fn Correction.json(self, version: Int, today: Date) -> Text {
+  values = @fields.map(field => "\"{field.name}\":{@filing.value_json(field)}")
+  var members: List<Text> = [
+    "\"version\":{version}",
+    `"reason":"amended"`,
+    "\"values\":\{{values.join(",")}}",
+  ]
+  if @case is some(case) { members.push("\"case\":\"{case.name}\"") }
+  if @subject is some(some(subject)) { members.push("\"subject\":\"{subject.name}\"") }
+  if @subject is some(none) { members.push(`"subject":null`) }
+  if @filed_days_ago is some(days) { members.push("\"filed_on\":\"{days_after(today, -days)}\"") }
+  if @is_withdrawn is some(is_withdrawn) { members.push("\"withdrawn\":{is_withdrawn}") }
+  "\{{members.join(",")}}"
+}
+
+// The level of the ranges or prefixes that a field shows in any version, or 0 if there are none.
+fn Record.level_shown(self, form: Form, field: Field) -> Int {
+  levels = @versions().map(version => match version.remains(form, field.name) {
+    :numbers(low, high) if low < high => version.levels[Int(field)]
+    :dates(first, last) if first < last => version.levels[Int(field)]
+    :start(_) => version.levels[Int(field)]
+    else => 0
+  })
+
+  levels.max() else 0
+}
+
+// Returns the code of its refusal, if it's refused.
+pub fn Model.correct(edit self, at: Size, sent: Correction) -> Text? {
+  if sent == (Correction { filing: sent.filing }) { return "invalid" }
+
+  was = copy @records[at]
+  var new = Record { ..was, earlier: was.versions() }
+  if sent.case is some(case) { new.case = case }
+  if sent.subject is some(subject) { new.subject = subject }
+  if sent.filed_days_ago is some(days) { new.filed_on = days_after(@today, -days) }
+  if sent.is_withdrawn is some(is_withdrawn) { new.is_withdrawn = is_withdrawn }
+  for field in sent.fields {
+    new.levels[Int(field)] = was.level_shown(@form, field)
+    match field {
+      :income => new.filing.income = sent.filing.income
+      :costs => new.filing.costs = sent.filing.costs
+      :born => new.filing.born = sent.filing.born
+      :town => new.filing.town = sent.filing.town
+    }
+  }
+
+  is_withdrawal = new.is_withdrawn and not was.is_withdrawn
+  if @holds_on(was).any(hold => is_withdrawal or not @holds_on(new).has(hold)) { return "held" }
+  if sent.fields.any(field => was.remains(@form, field.name) is :erased) { return "erased" }
+  if new.versions().size > 20 { return "too_large" }
+  @records[at] = new
+  none
 }
 
 // The records as they'd be in this many days, if nothing were held and nothing else happened.
@@ -289,6 +371,7 @@ fn towns_from(start: Str) -> List<Text> {
 
 // The list of a search's reply that the record belongs in, if any.
 pub fn Record.verdict(self, form: Form, conditions: [Condition]) -> Text? {
+  if @is_withdrawn { return none }
   answers = conditions.map(condition => @answers(form, condition))
   if answers.any(each => not each.has(true)) { return none }
   if answers.any(each => each.has(false)) { "possible" } else { "definite" }
