@@ -2,8 +2,8 @@
 import time { Date }
 import ./form { Field, Form, Name }
 import ./hold { Holds }
-import ./record { Correction, Earlier, Record }
-import ./schedule { every_version_fits }
+import ./record { Correction, Record }
+import ./schedule { fits }
 import ./value { Original, Value, coarsened, exact, is_of, text_bytes }
 
 const max_versions = 20
@@ -24,7 +24,7 @@ pub type Refusal = stale | held | erased | too_large
 
 // The first reason that there is not to make `changes`, which would turn `record` into `new`.
 pub fn refusal(holds: Holds, id: Str, record: Record, changes: Changes, new: Record) -> Refusal? {
-  if changes.version != record.version() { return :stale }
+  if changes.version != record.version { return :stale }
   if hold.is_freed(holds, id, record, new) or hold.withdraws_held(holds, id, record, new) {
     return :held
   }
@@ -33,45 +33,48 @@ pub fn refusal(holds: Holds, id: Str, record: Record, changes: Changes, new: Rec
     if value is not none and record.values[at] is :erased { return :erased }
   }
 
-  if new.version() > max_versions or text_bytes(new.values) > max_text_bytes { return :too_large }
+  if new.version > max_versions or text_bytes(new.values) > max_text_bytes { return :too_large }
   none
 }
 
-pub fn corrected(record: Record, form: Form, changes: Changes, take why: Correction) -> Record {
-  require every_version_fits(record, form), changes.values.size == form.fields.size
+// The version after `record`. `versions` has it and all the earlier ones.
+pub fn corrected(
+  record: Record,
+  versions: [Record],
+  form: Form,
+  changes: Changes,
+  take made_by: Correction,
+) -> Record {
+  require fits(record.values, form), changes.values.size == form.fields.size
 
   values = List.filled_by(form.fields.size, at => {
     new = changes.values[at] else return record.values[at]
-    cut(new, form.fields[at], record.values_at(at))
+    cut(new, form.fields[at], values_at(versions, at))
   })
 
-  replaced = Earlier {
-    case: record.case,
-    subject: record.subject,
-    filed_on: record.filed_on,
-    values: record.values,
-    is_withdrawn: record.is_withdrawn,
-    replaced_by: why,
-  }
-
   Record {
-    ..record,
+    form: record.form,
     case: changes.case else record.case,
     subject: changes.subject else record.subject,
     filed_on: changes.filed_on else record.filed_on,
     values,
     is_withdrawn: changes.is_withdrawn else record.is_withdrawn,
-    earlier: record.earlier + [replaced],
+    version: record.version + 1,
+    made_by,
   }
 }
 
-// Whether each value that's different in `new` has no detail that `record` shows to be gone.
-pub fn restores_nothing(record: Record, new: Record, form: Form) -> Bool {
-  require every_version_fits(record, form), every_version_fits(new, form)
+// Whether each value that's different in `new` has no detail that `versions` show to be gone.
+pub fn restores_nothing(record: Record, versions: [Record], form: Form, new: Record) -> Bool {
+  require fits(record.values, form), fits(new.values, form)
 
   every at, value in new.values {
-    value == record.values[at] or value == cut(value, form.fields[at], record.values_at(at))
+    value == record.values[at] or value == cut(value, form.fields[at], values_at(versions, at))
   }
+}
+
+fn values_at(versions: [Record], at: Size) -> List<Value> {
+  versions.map(version => version.values[at])
 }
 
 // One of the originals that a value may have come from, or none if it has lost nothing.

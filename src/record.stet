@@ -8,22 +8,12 @@ import ./value { Value }
 pub type Reason = mistake | amended
 pub Reason is Json
 
-// Why a version was replaced, by which user, and when. It doesn't say what changed, since that
-// would outlast the detail: two values that have become the same band mustn't be known to differ.
+// Why a version was made, by which user, and when. It doesn't say what changed, since that would
+// outlast the detail: two values that have become the same band mustn't be known to differ.
 pub data Correction { reason: Reason, by: Text, at: Moment }
 
-// All that a record said before a correction.
-pub data Earlier {
-  case: Name,
-  subject: Name?,
-  filed_on: Date,
-  values: List<Value>,
-  is_withdrawn: Bool,
-  replaced_by: Correction,
-}
-
-// `values` are in the order of the form's fields. With those in `earlier`, which has the oldest
-// version first, they're the only copy that the service has.
+// One version of a record. `values` are in the order of the form's fields. They're the only copy
+// that the service has.
 pub data Record {
   form: Name,
   case: Name,
@@ -31,27 +21,8 @@ pub data Record {
   filed_on: Date,
   values: List<Value>,
   is_withdrawn: Bool = false,
-  earlier: List<Earlier> = [],
-}
-
-pub fn Record.version(self) -> Int { @earlier.size + 1 }
-
-// What the field at this position holds in each version.
-pub fn Record.values_at(self, at: Size) -> List<Value> {
-  @earlier.map(version => version.values[at]) + [@values[at]]
-}
-
-// Whether this is `was` with one more version, and all that `was` said is still in it.
-pub fn Record.adds_a_version_to(self, was: Record) -> Bool {
-  @form == was.form
-    and @earlier.size == was.earlier.size + 1
-    and @earlier[..was.earlier.size] == was.earlier
-    and @earlier.last() is some(last)
-    and last.case == was.case
-    and last.subject == was.subject
-    and last.filed_on == was.filed_on
-    and last.values == was.values
-    and last.is_withdrawn == was.is_withdrawn
+  version: Int = 1,
+  made_by: Correction? = none,
 }
 
 // No index may use a record's values. Searches read the records themselves.

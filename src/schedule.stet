@@ -3,7 +3,6 @@ part revisions
 
 import time { Date }
 import ./form { Field, Form, Step }
-import ./record { Earlier, Record }
 import ./value {
   Detail, Kind, Original, Value, coarsened, exact, finer_step_is_done, is_of, look_alike, may_be,
   nothing_survives, steps_combine, suits,
@@ -69,11 +68,7 @@ pub fn fits(values: [Value], form: Form) -> Bool {
   values.size == form.fields.size and every at, each in values { is_of(each, form.fields[at].kind) }
 }
 
-pub fn every_version_fits(record: Record, form: Form) -> Bool {
-  fits(record.values, form) and record.earlier.all(version => fits(version.values, form))
-}
-
-// What a sweep on `today` leaves of one version of a record that isn't held.
+// What a sweep on `today` leaves of a record that isn't held.
 pub fn faded(values: [Value], form: Form, events: Events, today: Date) -> List<Value> {
   require fits(values, form)
   claim result.size == values.size
@@ -82,29 +77,6 @@ pub fn faded(values: [Value], form: Form, events: Events, today: Date) -> List<V
   }
 
   List.filled_by(values.size, at => faded_value(values[at], form.fields[at], events, today))
-}
-
-// All of a record's versions fade together, by the same events, and nothing else about it changes.
-pub fn faded_record(record: Record, form: Form, events: Events, today: Date) -> Record {
-  require every_version_fits(record, form)
-  claim every_version_fits(result, form)
-  claim result == Record {
-    ..record,
-    values: faded(record.values, form, events, today),
-    earlier: result.earlier,
-  }
-
-  claim result.earlier.size == record.earlier.size
-  claim every at, version in record.earlier {
-    result.earlier[at] == Earlier { ..version, values: faded(version.values, form, events, today) }
-  }
-
-  earlier = record.earlier.map(version => Earlier {
-    ..version,
-    values: faded(version.values, form, events, today),
-  })
-
-  Record { ..record, values: faded(record.values, form, events, today), earlier }
 }
 
 // No step that's due is left undone: applying it again would remove nothing.

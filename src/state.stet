@@ -6,9 +6,11 @@ import server/store
 import ./access { Role }
 import ./correction
 import ./form { Form }
+import ./history { History }
 import ./hold { Hold, Holds }
 import ./record { Record, RecordIndexes }
 import ./schedule { Events }
+import ./value { Value }
 
 pub data Case { events: Events = Map() }
 
@@ -27,6 +29,7 @@ pub data Sweep {
 pub type State {
   pub forms: store.Table<Text, Form> = store.Table(),
   pub records: store.Table<Text, Record, store.InMemory, RecordIndexes> = store.Table(),
+  pub history: History = History(),
   pub cases: store.Table<Text, Case> = store.Table(),
   pub holds: Holds = store.Table(),
   pub sweeps: store.Table<Text, Sweep> = store.Table(),
@@ -39,6 +42,15 @@ pub const database = saved_state.Database<State>.new()
 
 pub fn State.form_of(self, record: Record) -> Form {
   @forms.get(record.form) else panic("a form is never removed")
+}
+
+pub fn State.earlier_version(self, id: Str, version: Int) -> Record {
+  @history.get((id, version)) else panic("a correction keeps the version that it replaces")
+}
+
+// All of a record's versions, with the present one last.
+pub fn State.versions_of(self, id: Str, record: Record) -> List<Record> {
+  List.filled_by(record.version - 1, at => @earlier_version(id, at + 1)) + [record]
 }
 
 // A case only has a row once it has had an event.
@@ -59,12 +71,13 @@ pub fn State.events_of(self, record: Record) -> Events {
   events
 }
 
-// What a record's steps leave of it by `today`, if it isn't held.
-pub fn State.faded(self, record: Record, today: Date) -> Record {
+// The values that a record's steps leave one of its versions by `today`, if it isn't held. They're
+// timed from `record`, which is the present version.
+pub fn State.due_values(self, record: Record, version: Record, today: Date) -> List<Value> {
   claim @forms.row(record.form) is some(form)
-    and result == schedule.faded_record(record, form, @events_of(record), today)
+    and result == schedule.faded(version.values, form, @events_of(record), today)
 
-  schedule.faded_record(record, @form_of(record), @events_of(record), today)
+  schedule.faded(version.values, @form_of(record), @events_of(record), today)
 }
 
 pub fn State.sweep(self, id: Str) -> Sweep {
@@ -94,7 +107,7 @@ pub fn State.can_define(self, name: Str, form: Form) -> Bool {
 }
 
 fn is_correction(was: Record?, new: Record?) -> Bool {
-  was is some(record) and new is some(now) and now.adds_a_version_to(record)
+  was is some(record) and new is some(now) and now.version != record.version
 }
 
 pub State is saved_state.Stored {
@@ -105,19 +118,29 @@ pub State is saved_state.Stored {
   // saved.
   fn rules(before: State, after: State, edit tx: Tx) {
     // A new table won't compile until it's listed here.
-    State { forms, records, cases, holds, sweeps: _, last_daily_sweep: _ } = after
+    State { forms, records, history, cases, holds, sweeps: _, last_daily_sweep: _ } = after
 
     held_stay = records.all_changes(before.records, (id, was, new) => {
       not (was is some(record) and hold.is_held(before.holds, id, record))
         or is_correction(was, new)
     })
+      and history.all_changes(before.history, (key, was, new) => {
+        was is none
+          or new == was
+          or not (before.records.get(key.0) is some(record)
+            and hold.is_held(before.holds, key.0, record))
+      })
 
     kept_held_stay = tx.keeps_rule("a record under any hold loses nothing", held_stay)
     proved require kept_held_stay
 
-    only_fading = records.all_changes(before.records, (_, was, new) => {
+    only_fading = records.all_changes(before.records, (id, was, new) => {
       record = was else return true
-      is_correction(was, new) or new == before.faded(record, time.date(tx.now))
+      if new is some(next) and next.version == record.version + 1 {
+        return next.form == record.form and history.get((id, record.version)) == record
+      }
+
+      new == Record { ..record, values: before.due_values(record, record, time.date(tx.now)) }
     })
 
     kept_only_fading = tx.keeps_rule(
@@ -125,6 +148,23 @@ pub State is saved_state.Stored {
       only_fading,
     )
     proved require kept_only_fading
+
+    history_stays = history.all_changes(before.history, (key, was, new) => {
+      record = before.records.get(key.0) else return false
+      version = was else return key.1 == record.version
+        and new == record
+        and is_correction(record, records.get(key.0))
+
+      new == version
+        or new
+          == Record { ..version, values: before.due_values(record, version, time.date(tx.now)) }
+    })
+
+    kept_history_stays = tx.keeps_rule(
+      "only a correction adds an earlier version, which only changes by the steps that are due",
+      history_stays,
+    )
+    proved require kept_history_stays
 
     forms_stay = forms.all_changes(before.forms, (name, _, new) => {
       new is some(form) and before.can_define(name, form)
@@ -139,7 +179,7 @@ pub State is saved_state.Stored {
     records_fit = records.all_changes(before.records, (_, _, new) => {
       new is some(record)
         and forms.get(record.form) is some(form)
-        and schedule.every_version_fits(record, form)
+        and schedule.fits(record.values, form)
     })
 
     kept_records_fit = tx.keeps_rule("a record is never removed, and fits its form", records_fit)
@@ -161,10 +201,15 @@ pub State is saved_state.Stored {
     kept_held_stay_found = tx.keeps_rule("no held record is withdrawn", held_stay_found)
     proved require kept_held_stay_found
 
-    detail_stays_gone = records.all_changes(before.records, (_, was, new) => {
+    detail_stays_gone = records.all_changes(before.records, (id, was, new) => {
       (some(record), some(now)) = (was, new) else return true
-      not now.adds_a_version_to(record)
-        or correction.restores_nothing(record, now, before.form_of(record))
+      not is_correction(was, new)
+        or correction.restores_nothing(
+          record,
+          before.versions_of(id, record),
+          before.form_of(record),
+          now,
+        )
     })
 
     kept_detail_stays_gone =

@@ -2,8 +2,6 @@
 // would notice if a rule were weakened or removed.
 import ./form { Field, Name, Step }
 import ./hold { Scope, Signature }
-import ./record { Correction, Earlier }
-import ./value { Value }
 
 const erase = Step { event: "filed", years: 1, keep: :nothing }
 
@@ -21,18 +19,6 @@ fn record_of(year: time.Year, take value: Value) -> Record {
   }
 }
 
-// A version that was filed in this year, and in another case than the record is in now.
-fn version_of(year: time.Year, take value: Value) -> Earlier {
-  Earlier {
-    case: "first",
-    subject: none,
-    filed_on: Date { year, month: 1, day: 1 },
-    values: [value],
-    is_withdrawn: false,
-    replaced_by: Correction { reason: :mistake, by: "someone", at: Moment.epoch() },
-  }
-}
-
 fn hold_on(take scope: Scope) -> Hold {
   Hold { scope, reason: "appeal", placed: Signature { by: "lee", at: Moment.epoch() } }
 }
@@ -42,19 +28,26 @@ fn sweep_begun(ago: Duration, take stage: Stage = :erasing) -> Sweep {
 }
 
 // Returns the rule that this edit breaks as 1970 begins, or "". The record "due" is due to be
-// erased, and "new" isn't. Both have the versions `earlier`. There's one hold, "h".
+// erased, and "new" isn't. Each is a correction of `first`, if there is one. There's one hold, "h".
 fn broken(
   role: Role,
   make_edit: fn(edit State),
   held: Scope = :case("other"),
   sweeps: List<Sweep> = [sweep_begun(0s)],
-  earlier: List<Earlier> = [],
+  first: Record? = none,
 ) -> Text {
   var before = State {}
   for at, sweep in sweeps { before.sweeps.put("{at}", sweep) }
   before.forms.put("f", form_with("a"))
-  before.records.put("due", Record { ..record_of(1960, :text("x")), earlier })
-  before.records.put("new", Record { ..record_of(1970, :text("x")), earlier })
+  before.records.put("due", record_of(1960, :text("x")))
+  before.records.put("new", record_of(1970, :text("x")))
+  if first is some(version) {
+    for id in before.records.all().keys() {
+      before.history.add(id, version)
+      _ = before.records.update(id, record => { record.version = 2 })
+    }
+  }
+
   before.holds.put("h", hold_on(held))
   var after = copy before, tx = saved_state.fake_tx("someone", Moment.epoch(), role.code)
   make_edit(edit after)
@@ -78,53 +71,58 @@ test "a record only changes by the steps that are due" {
   expect broken(:officer, state => state.records.remove("due")) != ""
 }
 
-test "earlier versions fade with the present one, and are timed from it" {
-  year: time.Year = each(1960, 1970)
-  (whole, gone) = (version_of(year, :text("w")), version_of(year, :erased))
-  (id, record, earlier, is_allowed): (Text, Record, List<Earlier>, Bool) = each(
-    ("due", record_of(1960, :erased), [gone], true),
-    ("due", record_of(1960, :erased), [whole], false),
-    ("due", record_of(1960, :erased), [], false),
-    ("due", record_of(1960, :text("x")), [gone], false),
-    ("new", record_of(1970, :text("x")), [gone], false),
-  )
+test "an earlier version only changes by the steps that are due, timed from the present one" {
+  first = record_of(each(1960, 1970), :text("w"))
+  expect broken(:officer, state => state.history.fade(("due", 1), [:erased]), first: first) == ""
+  expect broken(:officer, state => state.history.fade(("new", 1), [:erased]), first: first)
+    .contains("earlier version")
+  expect broken(:officer, state => state.history.fade(("due", 1), [:blank]), first: first)
+    .contains("earlier version")
 
-  rule =
-    broken(:officer, state => state.records.put(id, Record { ..record, earlier }), earlier: [whole])
-  expect if is_allowed { rule == "" } else { rule.contains("due") }
+  held: Scope = each(:record("due"), :case("c"), :subject("s"))
+  elsewhere = Record { ..first, case: "d", subject: none }
+  expect broken(
+    :officer,
+    state => state.history.fade(("due", 1), [:erased]),
+    held: held,
+    first: elsewhere,
+  ).contains("under any hold")
 }
 
-// The record "due", with one more version.
-fn corrected(state: State, take value: Value) -> Record {
+// Gives the record "due" another version, which differs by `change`.
+fn correct(edit state: State, change: fn(edit Record)) {
   was = state.records.get("due") else panic("it's there")
-  replaced = Earlier { ..version_of(1960, :text("x")), case: "c", subject: "s" }
-  Record { ..was, values: [value], earlier: was.earlier + [replaced] }
+  var new = Record { ..was, version: was.version + 1 }
+  change(edit new)
+  state.history.add("due", was)
+  state.records.put("due", new)
 }
 
-fn correct_due(edit state: State) { state.records.put("due", corrected(state, :text("y"))) }
+fn correct_due(edit state: State) {
+  correct(edit state, new => { new.values = [:text("y")] })
+}
 
 test "a correction only adds a version, whether or not the record is held" {
   held: Scope = each(:case("other"), :record("due"))
-  earlier = [version_of(1950, :text("w"))]
-  expect broken(:officer, correct_due, held: held, earlier: earlier) == ""
+  expect broken(:officer, correct_due, held: held) == ""
 
-  (slip, at) = (each(0..7), each(0..2))
+  was = record_of(1960, :text("x"))
+  next = Record { ..record_of(1960, :blank), version: 2 }
+  (kept, new): (Record?, Record) = each(
+    (none, next),
+    (record_of(1960, :erased), next),
+    (Record { ..was, case: "d" }, next),
+    (was, Record { ..next, version: 3 }),
+    (was, Record { ..next, form: "g" }),
+    (was, was),
+  )
+
   rule = broken(:officer, state => {
-    var new = corrected(state, :text("y"))
-    match slip {
-      0 => new.earlier[at].values = [:erased]
-      1 => new.earlier[at].case = "third"
-      2 => new.earlier[at].subject = "third"
-      3 => new.earlier[at].filed_on = Date { year: 1940, month: 1, day: 1 }
-      4 => new.earlier[at].is_withdrawn = true
-      5 => _ = new.earlier.remove(at)
-      else => new.earlier.insert(at, version_of(1950, :blank))
-    }
-
+    if kept is some(version) { state.history.add("due", version) }
     state.records.put("due", new)
-  }, held: held, earlier: earlier)
+  }, held: held)
 
-  expect rule.contains(if held is :record(_) { "under any hold" } else { "gaining a version" })
+  expect rule.contains("version")
 }
 
 test "no correction frees a record from a hold" {
@@ -139,7 +137,7 @@ test "no correction frees a record from a hold" {
 
   rule = broken(
     :officer,
-    state => state.records.put("due", Record { ..corrected(state, :blank), case, subject }),
+    state => correct(edit state, new => { new = Record { ..new, case, subject } }),
     held: held,
   )
   expect rule == if is_freed { "no correction frees a record from a hold" } else { "" }
@@ -147,29 +145,18 @@ test "no correction frees a record from a hold" {
 
 test "no held record is withdrawn" {
   held: Scope = each(:case("other"), :case("c"), :subject("s"), :record("due"))
-  rule = broken(
-    :officer,
-    state => state.records.put("due", Record { ..corrected(state, :blank), is_withdrawn: true }),
-    held: held,
-  )
+  rule =
+    broken(:officer, state => correct(edit state, new => { new.is_withdrawn = true }), held: held)
   expect rule == if held == :case("other") { "" } else { "no held record is withdrawn" }
 }
 
 test "no correction brings back detail that any version has lost" {
-  expect broken(:officer, correct_due, earlier: [version_of(1950, :erased)])
-    .contains("finer detail")
+  expect broken(:officer, correct_due, first: record_of(1950, :erased)).contains("finer detail")
 }
 
 test "records and forms keep fitting each other" {
   misfit = Record { ..record_of(1970, :blank), values: [] }
   expect broken(:officer, state => state.records.put("third", misfit)).contains("fits its form")
-  once_a_misfit = Record {
-    ..record_of(1970, :blank),
-    earlier: [Earlier { ..version_of(1970, :blank), values: [] }],
-  }
-
-  expect broken(:officer, state => state.records.put("third", once_a_misfit))
-    .contains("fits its form")
   expect broken(:officer, state => state.forms.put("f", form_with("b")))
     .contains("keeps its fields")
   expect broken(:officer, state => state.forms.remove("f")).contains("never removed")

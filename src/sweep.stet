@@ -15,20 +15,35 @@ import ./value { Value, text_bytes }
 const max_batch_size = 250
 const batch_bytes = 500_000
 
-// What a sweep does with a record. `held` has what it would have become without its holds.
-pub type Outcome = unchanged | held(Record) | fades(Record)
+// What a sweep does with a record, in all of its versions. The values are the present version's,
+// and `held` has those that it would have had without its holds.
+pub type Outcome = unchanged | held(List<Value>) | fades(List<Value>)
 
 pub fn outcome(state: State, id: Str, record: Record, today: Date) -> Outcome {
-  spec due = state.faded(record, today)
+  spec due = state.due_values(record, record, today)
+  spec has_any_due = due != record.values or earlier_has_any_due(state, id, record, today)
   claim match result {
-    :unchanged => due == record
-    :held(faded) => faded == due and due != record and hold.is_held(state.holds, id, record)
-    :fades(faded) => faded == due and due != record and not hold.is_held(state.holds, id, record)
+    :unchanged => not has_any_due
+    :held(values) => values == due and has_any_due and hold.is_held(state.holds, id, record)
+    :fades(values) => values == due and has_any_due and not hold.is_held(state.holds, id, record)
   }
 
-  faded = state.faded(record, today)
-  if faded == record { return :unchanged }
-  if hold.is_held(state.holds, id, record) { :held(faded) } else { :fades(faded) }
+  values = state.due_values(record, record, today)
+  if values == record.values and not earlier_has_any_due(state, id, record, today) {
+    return :unchanged
+  }
+
+  if hold.is_held(state.holds, id, record) { :held(values) } else { :fades(values) }
+}
+
+// It reads one version at a time, since they may not all fit when memory is full.
+fn earlier_has_any_due(state: State, id: Str, record: Record, today: Date) -> Bool {
+  for number in 1..record.version {
+    version = state.earlier_version(id, number)
+    if state.due_values(record, version, today) != version.values { return true }
+  }
+
+  false
 }
 
 // Its jobs are the ids of sweeps.
@@ -68,7 +83,7 @@ spec fn has_passed(state: State, sweep_id: Str, id: Text) -> Bool {
 spec fn is_swept(before: State, id: Str, now: Record?, today: Date) -> Bool {
   record = before.records.row(id) else return now is none
   if hold.is_held(before.holds, id, record) { return now == record }
-  now == before.faded(record, today)
+  now == Record { ..record, values: before.due_values(record, record, today) }
 }
 
 // How many of the records after `last_id` to sweep in one change.
@@ -78,8 +93,11 @@ fn batch_size(state: State, last_id: Str) -> Int {
   var size = 0, bytes = 0
   for row in state.records.all().after(last_id).limit(max_batch_size) {
     record = row.value()
-    bytes += bytes_in_memory(record.values)
-      + record.earlier.sum(version => bytes_in_memory(version.values))
+    bytes += bytes_in_memory(record)
+    for version in 1..record.version {
+      bytes += bytes_in_memory(state.earlier_version(row.key(), version))
+    }
+
     if bytes > batch_bytes { break }
     size += 1
   }
@@ -88,14 +106,19 @@ fn batch_size(state: State, last_id: Str) -> Int {
 }
 
 // It's only an estimate.
-fn bytes_in_memory(values: [Value]) -> Int { 32 * values.size + text_bytes(values) }
+fn bytes_in_memory(version: Record) -> Int { 32 * version.values.size + text_bytes(version.values) }
 
 // Sweeps the next batch, and returns whether any records may be left. Holds are checked in the same
 // change as the edits, so one that's placed during a sweep counts from that moment.
 fn fade_batch(edit state: State, edit tx: Tx, sweep_id: Str) -> Bool {
   claim result == (state.sweeps.row(sweep_id)?.stage is some(:fading(_)))
 
-  claim identical(state, State { ..old state, records: state.records, sweeps: state.sweeps })
+  claim identical(state, State {
+    ..old state,
+    records: state.records,
+    history: state.history,
+    sweeps: state.sweeps,
+  })
 
   // It never goes back, and it only asks to go on once it has passed a record.
   claim if result {
@@ -135,7 +158,12 @@ fn fade_batch(edit state: State, edit tx: Tx, sweep_id: Str) -> Bool {
   }
 
   for done, id in ids {
-    invariant identical(state, State { ..old state, records: state.records })
+    invariant identical(state, State {
+      ..old state,
+      records: state.records,
+      history: state.history,
+    })
+
     invariant every other: Text {
       if ids[..done].has(other) {
         is_swept(old state, other, state.records.row(other), today)
@@ -148,8 +176,13 @@ fn fade_batch(edit state: State, edit tx: Tx, sweep_id: Str) -> Bool {
     match outcome(state, id, record, today) {
       :unchanged => {}
       :held(_) => sweep.records_held += 1
-      :fades(faded) => {
-        state.records.put(id, faded)
+      :fades(values) => {
+        for number in 1..record.version {
+          due = state.due_values(record, state.earlier_version(id, number), today)
+          state.history.fade((id, number), due)
+        }
+
+        state.records.put(id, Record { ..record, values })
         sweep.records_faded += 1
       }
     }
@@ -182,7 +215,7 @@ pub fn sweep_reaches_every_record(edit state: State, edit tx: Tx, id: Text) -> B
   record = before.records.get(id) else return not state.records.has(id)
   state.records.get(id) == match outcome(before, id, record, today) {
     :unchanged | :held(_) => record
-    :fades(faded) => faded
+    :fades(values) => Record { ..record, values }
   }
 }
 

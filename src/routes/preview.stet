@@ -57,16 +57,17 @@ fn affected(state: State, id: Str, record: Record, on: Date) -> Affected? {
 
   claim if result is some(shown) { shown.holds == hold.holds_on(state.holds, id, record) }
 
-  faded = match sweep.outcome(state, id, record, on) {
+  values = match sweep.outcome(state, id, record, on) {
     :unchanged => return none
-    :held(faded) | :fades(faded) => faded
+    :held(values) | :fades(values) => values
   }
 
   form = state.form_of(record)
   var earlier = List<AffectedVersion>()
-  for at, said in record.earlier {
-    changes = changes_between(said.values, faded.earlier[at].values, form)
-    if not changes.is_empty() { earlier.push(AffectedVersion { version: at + 1, changes }) }
+  for version in 1..record.version {
+    said = state.earlier_version(id, version)
+    changes = changes_between(said.values, state.due_values(record, said, on), form)
+    if not changes.is_empty() { earlier.push(AffectedVersion { version, changes }) }
   }
 
   Affected {
@@ -74,7 +75,7 @@ fn affected(state: State, id: Str, record: Record, on: Date) -> Affected? {
     form: record.form,
     case: record.case,
     holds: hold.holds_on(state.holds, id, record),
-    changes: changes_between(record.values, faded.values, form),
+    changes: changes_between(record.values, values, form),
     earlier,
   }
 }

@@ -107,13 +107,14 @@ fn correct(officer: Officer, request: Request, id: Str, sent: NewVersion) -> Res
       is_withdrawn: sent.withdrawn,
     }
 
-    why = Correction { reason: sent.reason, by: tx.user_id, at: tx.now }
-    new = correction.corrected(record, form, changes, why)
+    made_by = Correction { reason: sent.reason, by: tx.user_id, at: tx.now }
+    new = correction.corrected(record, state.versions_of(id, record), form, changes, made_by)
     if correction.refusal(state.holds, id, record, changes, new) is some(refusal) {
       fail conflict_for(refusal)
     }
 
     reply = reply_for(state, id, new)
+    state.history.add(id, record)
     state.records.put(id, new)
     http.json_of(200, reply)
   })
@@ -148,7 +149,7 @@ fn reply_for(state: State, id: Str, record: Record) -> RecordReply {
   RecordReply {
     id,
     form: record.form,
-    version: record.version(),
+    version: record.version,
     case: record.case,
     subject: record.subject,
     filed_on: record.filed_on,
@@ -165,52 +166,40 @@ fn show(_: Custodian, request: Request, id: Str) -> RecordReply {
 
 // The first version has no `reason`, `by` or `at`.
 data VersionReply {
-  version: Int = 1,
+  version: Int,
   case: Text,
   subject: Text?,
   filed_on: Date,
   withdrawn: Bool,
   values: Map<Text, Known>,
-  reason: Reason? = none,
-  by: Text? = none,
-  at: Moment? = none,
+  reason: Reason?,
+  by: Text?,
+  at: Moment?,
 }
 
 data Versions is Json { versions: List<VersionReply> }
 
-fn versions_of(record: Record, form: Form) -> List<VersionReply> {
-  var versions = record.earlier.map(said => VersionReply {
-    case: said.case,
-    subject: said.subject,
-    filed_on: said.filed_on,
-    withdrawn: said.is_withdrawn,
-    values: wire.known_values(said.values, form),
-  })
-
-  versions.push(VersionReply {
-    case: record.case,
-    subject: record.subject,
-    filed_on: record.filed_on,
-    withdrawn: record.is_withdrawn,
-    values: wire.known_values(record.values, form),
-  })
-
-  // The correction that replaced one version is the one that made the next.
-  for at, said in record.earlier {
-    edit next = versions[at + 1]
-    next.version = at + 2
-    next.reason = said.replaced_by.reason
-    next.by = said.replaced_by.by
-    next.at = said.replaced_by.at
+fn version_reply(version: Record, form: Form) -> VersionReply {
+  VersionReply {
+    version: version.version,
+    case: version.case,
+    subject: version.subject,
+    filed_on: version.filed_on,
+    withdrawn: version.is_withdrawn,
+    values: wire.known_values(version.values, form),
+    reason: version.made_by?.reason,
+    by: version.made_by?.by,
+    at: version.made_by?.at,
   }
-
-  versions
 }
 
 fn list_versions(_: Custodian, request: Request, id: Str) -> Versions {
   database.read(request, state => {
     record = error.found(state.records.get(id))
-    Versions { versions: versions_of(record, state.form_of(record)) }
+    form = state.form_of(record)
+    Versions {
+      versions: state.versions_of(id, record).map(version => version_reply(version, form)),
+    }
   })
 }
 

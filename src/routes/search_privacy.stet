@@ -8,7 +8,7 @@ fn outcome<T>(reply: fn() -> T fails error.Error) -> Outcome<T> {
 }
 
 // Two archives that have the same forms and records give the same reply or refusal, whatever their
-// holds, their cases' events and their sweeps are.
+// earlier versions, their holds, their cases' events and their sweeps are.
 pub fn only_forms_and_records_matter(
   one: State,
   other: State,
@@ -28,7 +28,7 @@ pub fn only_forms_and_records_matter(
 }
 
 // Whether a record matches, and what's shown of it, don't depend on its case, its subject, when it
-// was filed or its earlier versions.
+// was filed or whether it was corrected.
 pub proof fn only_values_matter(id: Str, one: Record, other: Record, form: Form, tests: [Test]) {
   require identical(one.values, other.values), one.is_withdrawn == other.is_withdrawn
   claim identical(match_for(id, one, form, tests), match_for(id, other, form, tests))
