@@ -2,7 +2,8 @@
 import json
 import tasks
 import server/scenarios {
-  Reply, TestClient, checkpoint, count_files_containing, power_loss, start, wait,
+  Reply, TestClient, becomes_true, checkpoint, count_files_containing, power_loss, set_disk_fault,
+  start, wait,
 }
 import ./scene {
   banded_income, close_case, correct, erased, exact_income, file_return, hire, hire_named,
@@ -351,5 +352,78 @@ test "a correction's values are in no log or stored reply, even under an idempot
 
     _ = sweep_now(officer)
     expect count_files_containing("Medlar") == 0 and since.places_reached("Medlar").is_empty()
+  })
+}
+
+// Its 20 versions take a sweep several changes to rewrite. Returns its id.
+fn file_the_largest(officer: TestClient) -> Text {
+  address = json.object().put("address", "12 Quince Lane".pad_end(100_000)).finish()
+  id = file_return(officer, "old", address)
+  for version in 1..=19 { _ = correct(officer, id, version, `"subject":"t1"`) }
+  id
+}
+
+test "all versions fade at one moment, whatever comes while a sweep is rewriting them" {
+  set_time_limit(120s)
+  with_archive(officer => {
+    (id, legal) = (file_the_largest(officer), hire(:legal))
+    set_disk_fault(:slow(100ms))
+    path = "/sweeps/{officer.post("/sweeps", "").text_at("id")}"
+    while officer.get(path).int_at("records_faded") == 0 { wait(10ms) }
+
+    prefixes = List<Text>.filled(20, `{"state":"prefix","starts_with":"12 "}`)
+    expect history(legal, id, "address") == prefixes
+    if each(false, true) {
+      _ = place_hold(legal, "record", id)
+    } else {
+      expect officer.delete("/cases/old/events/closed").status() == 204
+    }
+
+    expect not officer.get(path).contains("finished_at")
+    if each(false, true) {
+      power_loss()
+      start([])
+    }
+
+    expect becomes_true(1m, () => officer.get(path).contains("finished_at"))
+    expect officer.get(path).int_at("records_faded") == 1
+    expect history(legal, id, "address") == prefixes and count_files_containing("Quince") == 0
+  })
+}
+
+test "whatever fails, a sweep that has begun erases its detail from every version" {
+  set_time_limit(120s)
+  with_archive(officer => {
+    id = file_return(officer, "open", mistyped)
+    _ = correct(officer, id, 1, `"case":"old"`)
+    begun = simulate(() => {
+      reply = officer.post("/sweeps", "")
+      wait(1s)
+      reply
+    })
+
+    expect becomes_true(5m, () => officer.get("/sweeps?limit=1").contains("finished_at"))
+    has_faded = count_files_containing("Quince") == 0
+    expect has_faded or begun.end is not :status(202)
+    expect history(officer, id, "income")
+      == List.filled(2, if has_faded { range(520_000, 529_999) } else { exact(523_400) })
+  })
+}
+
+test "a correction that races with a sweep leaves no version with detail that another has lost" {
+  with_archive(officer => {
+    id = file_return(officer, "old", `{"income":52340}`)
+    _ = correct(officer, id, 1, `"subject":"t2"`)
+    (report, _) = simulate(
+      only: [],
+      () => tasks.all(
+        () => sweep_now(officer),
+        () => correct(officer, id, 2, `"case":"open","values":{"income":52340}`),
+      ),
+    )
+
+    has_faded = report.int_at("records_faded") == 1
+    expect history(officer, id, "income")
+      == List<Text>.filled(3, if has_faded { banded_income } else { exact_income })
   })
 }

@@ -1,35 +1,60 @@
 // The versions of records that corrections have replaced.
 //
-// Each has a row of its own. When memory is full, the store can't read or save a row that's as
-// large as twenty versions may be. Searches needn't read past them, either.
+// When memory is full, the store can't save as much in one change as twenty versions may take. So
+// each has a row of its own, and fades in two steps. The change that fades a record only marks its
+// earlier versions with what's due, and from then on they're all read as faded. Later changes
+// rewrite the rows, a few at a time, which alters nothing that can be read.
 import server/store
 import ./record { Record }
-import ./value { Value }
+import ./schedule { Due }
 
 // A record's id, and the number of one of its versions.
 pub type Key = (Text, Int)
 
-pub type History { rows: store.Table<Key, Record> = store.Table() }
+pub type History {
+  rows: store.Table<Key, Record> = store.Table(),
+  marks: store.Table<Key, List<Due>> = store.Table(),
+}
+
 pub History is store.Tables { may edit }
 
 pub fn History.new() -> History { History {} }
 
-pub fn History.get(self, key: Key) -> Record? { @rows.get(key) }
+pub fn History.get(self, key: Key) -> Record? {
+  row = try @rows.get(key)
+  due = @marks.get(key) else return row
+  Record { ..row, values: schedule.applied(row.values, due) }
+}
 
 pub fn History.add(edit self, id: Str, take replaced: Record) {
+  require not @marks.has((id, replaced.version))
+
   @rows.insert((id, replaced.version), replaced)
 }
 
-pub fn History.fade(edit self, key: Key, take values: List<Value>) {
-  version = @rows.get(key) else panic("a version is never removed")
-  @rows.put(key, Record { ..version, values })
+// Applies `due` to each version that came before `record`.
+pub fn History.fade(edit self, id: Str, record: Record, due: List<Due>) {
+  for version in 1..record.version {
+    @rewrite((id, version))  // An older mark mustn't be lost.
+    @marks.put((id, version), due)
+  }
 }
 
-// Whether `rule` is true of what each version that has changed since `before` was, and now is.
+// Up to `limit` of the versions whose rows still have detail that they've lost.
+pub fn History.to_rewrite(self, limit: Int) -> List<Key> { @marks.all().limit(limit).keys() }
+
+pub fn History.rewrite(edit self, key: Key) {
+  if not @marks.has(key) { return }
+  if @get(key) is some(faded) { @rows.put(key, faded) }
+  @marks.remove(key)
+}
+
+// Whether `rule` is true of what each version that may have changed since `before` was, and now is.
 pub inline fn History.all_changes(
   self,
   before: History,
   rule: fn(Key, Record?, Record?) -> Bool,
 ) -> Bool {
-  @rows.all_changes(before.rows, rule)
+  @rows.all_changes(before.rows, (key, _, _) => rule(key, before.get(key), @get(key)))
+    and @marks.all_changes(before.marks, (key, _, _) => rule(key, before.get(key), @get(key)))
 }

@@ -79,6 +79,26 @@ pub fn faded(values: [Value], form: Form, events: Events, today: Date) -> List<V
   List.filled_by(values.size, at => faded_value(values[at], form.fields[at], events, today))
 }
 
+// What a sweep has to do to one field. `keep` is none if no step is due.
+pub data Due { kind: Kind, keep: Detail? }
+
+// `faded` in two halves, so that the second can be done later, when the form or the events may have
+// changed.
+pub fn due_steps(form: Form, events: Events, today: Date) -> List<Due> {
+  form.fields.map(field => Due {
+    kind: field.kind,
+    keep: field.steps.last_where(step => is_due(step, events, today))?.keep,
+  })
+}
+
+pub fn applied(values: [Value], due: [Due]) -> List<Value> {
+  require values.size == due.size
+
+  List.filled_by(values.size, at => {
+    coarsened(values[at], due[at].kind, due[at].keep else return values[at])
+  })
+}
+
 // No step that's due is left undone: applying it again would remove nothing.
 pub proof fn nothing_is_overdue(
   value: Value,

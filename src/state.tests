@@ -2,6 +2,8 @@
 // would notice if a rule were weakened or removed.
 import ./form { Field, Name, Step }
 import ./hold { Scope, Signature }
+import ./schedule { Due }
+import ./value { Detail }
 
 const erase = Step { event: "filed", years: 1, keep: :nothing }
 
@@ -71,19 +73,25 @@ test "a record only changes by the steps that are due" {
   expect broken(:officer, state => state.records.remove("due")) != ""
 }
 
+fn fade_first(edit state: State, id: Str, keep: Detail) {
+  record = state.records.get(id) else panic("it's there")
+  state.history.fade(id, record, [Due { kind: :text, keep }])
+  if each(false, true) { state.history.rewrite((id, 1)) }
+}
+
 test "an earlier version only changes by the steps that are due, timed from the present one" {
   first = record_of(each(1960, 1970), :text("w"))
-  expect broken(:officer, state => state.history.fade(("due", 1), [:erased]), first: first) == ""
-  expect broken(:officer, state => state.history.fade(("new", 1), [:erased]), first: first)
+  expect broken(:officer, state => fade_first(edit state, "due", :nothing), first: first) == ""
+  expect broken(:officer, state => fade_first(edit state, "new", :nothing), first: first)
     .contains("earlier version")
-  expect broken(:officer, state => state.history.fade(("due", 1), [:blank]), first: first)
+  expect broken(:officer, state => fade_first(edit state, "due", :prefix(1)), first: first)
     .contains("earlier version")
 
   held: Scope = each(:record("due"), :case("c"), :subject("s"))
   elsewhere = Record { ..first, case: "d", subject: none }
   expect broken(
     :officer,
-    state => state.history.fade(("due", 1), [:erased]),
+    state => fade_first(edit state, "due", :nothing),
     held: held,
     first: elsewhere,
   ).contains("under any hold")

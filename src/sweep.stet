@@ -8,12 +8,16 @@ import server/rules
 import server/saved_state { Tx }
 import ./hold
 import ./record { Record }
+import ./schedule
 import ./state { State, Sweep, database }
 import ./value { Value, text_bytes }
 
 // A batch has to fit in the little memory that's left when the store is full.
 const max_batch_size = 250
 const batch_bytes = 500_000
+
+// About what it takes to mark an earlier version, however few fields it has.
+const mark_bytes = 500
 
 // What a sweep does with a record, in all of its versions. The values are the present version's,
 // and `held` has those that it would have had without its holds.
@@ -95,7 +99,7 @@ fn batch_size(state: State, last_id: Str) -> Int {
     record = row.value()
     bytes += bytes_in_memory(record)
     for version in 1..record.version {
-      bytes += bytes_in_memory(state.earlier_version(row.key(), version))
+      bytes += mark_bytes + bytes_in_memory(state.earlier_version(row.key(), version))
     }
 
     if bytes > batch_bytes { break }
@@ -177,9 +181,9 @@ fn fade_batch(edit state: State, edit tx: Tx, sweep_id: Str) -> Bool {
       :unchanged => {}
       :held(_) => sweep.records_held += 1
       :fades(values) => {
-        for number in 1..record.version {
-          due = state.due_values(record, state.earlier_version(id, number), today)
-          state.history.fade((id, number), due)
+        if record.version > 1 {
+          due = schedule.due_steps(state.form_of(record), state.events_of(record), today)
+          state.history.fade(id, record, due)
         }
 
         state.records.put(id, Record { ..record, values })
@@ -191,6 +195,25 @@ fn fade_batch(edit state: State, edit tx: Tx, sweep_id: Str) -> Bool {
   sweep.stage = if ids.last() is some(id) { :fading(id) } else { :erasing }
   state.sweeps.put(sweep_id, sweep)
   not ids.is_empty()
+}
+
+// Rewrites some of the earlier versions that have faded, and returns whether there were any.
+fn rewrite_batch(edit state: State, edit tx: Tx) -> Bool {
+  tx.allow_when_full()
+  keys = state.history.to_rewrite(max_batch_size)
+  var bytes = 0
+  for done, key in keys {
+    bytes += bytes_in_memory(state.earlier_version(key.0, key.1))
+    if done > 0 and bytes > batch_bytes { break }
+    state.history.rewrite(key)
+  }
+
+  not keys.is_empty()
+}
+
+// Does the next piece of a sweep, and returns whether any may be left.
+fn next_batch(edit state: State, edit tx: Tx, sweep_id: Str) -> Bool {
+  rewrite_batch(edit state, edit tx) or fade_batch(edit state, edit tx, sweep_id)
 }
 
 // A sweep's batches, from first to last, pass over no record, and give each just the outcome that a
@@ -209,7 +232,7 @@ pub fn sweep_reaches_every_record(edit state: State, edit tx: Tx, id: Text) -> B
       state.records.row(id) == before.records.row(id)
     }
 
-    if not fade_batch(edit state, edit tx, sweep_id) { break }
+    if not next_batch(edit state, edit tx, sweep_id) { break }
   }
 
   record = before.records.get(id) else return not state.records.has(id)
@@ -222,7 +245,7 @@ pub fn sweep_reaches_every_record(edit state: State, edit tx: Tx, id: Text) -> B
 fn fade_all(sweep_id: Str) {
   while database.change(
     rules.no_caller(),
-    (state, tx) => fade_batch(edit state, edit tx, sweep_id),
+    (state, tx) => next_batch(edit state, edit tx, sweep_id),
   ) {}
 }
 

@@ -141,6 +141,30 @@ def fade_in_two_steps():
     assert is_date_in_files("8765-01-01") and is_date_in_files(held_born)
 
 
+def correct(id, version, key=None, **changes):
+    body = {"version": version, "reason": "mistake"} | changes
+    return call("officer", "POST", f"/records/{id}/corrections", body, key=key)
+
+
+def fade_a_corrected_record():
+    """Every version's detail has to go, and a value that's cut must never be written at all."""
+    filed, corrected, cut = 736_251_948_372, 645_372_819_463, 554_637_281_954
+    record = {"case": "c3", "values": {"income": filed, "address": "34 Damson Way"}}
+    id = call("officer", "POST", "/forms/tax/records", record, 201)["id"]
+    correct(id, 1, key="k5", values={"income": corrected, "address": "56 Sorrel Row"})
+    correct(id, 2, key="k6", case="c1")
+    call("legal", "GET", f"/records/{id}/versions")
+    assert all(map(is_number_in_files, [filed, corrected])) and is_in_files(b"Damson")
+
+    assert sweep()["records_faded"] == 1
+    assert not any(map(is_number_in_files, [filed, corrected]))
+    assert not is_in_files(b"Damson", b"Sorrel")
+
+    correct(id, 3, key="k7", values={"income": cut, "address": "98 Medlar Road"})
+    assert is_number_in_files(554 * 10**9)
+    assert not is_number_in_files(cut) and not is_in_files(b"Medlar")
+
+
 def use_every_route_on(name, form, values, count):
     call("officer", "PUT", f"/forms/{name}", form, 201)
     for _ in range(count):
@@ -169,8 +193,9 @@ def use_the_largest_inputs():
     use_every_route_on("longest-text", {"fields": fields}, {"a": "x" * 131_000}, 300)
 
 
-def sweep_when_memory_is_full(fields, values):
-    """Files these values, and a secret that's due to be erased, until the server has no room."""
+def sweep_when_memory_is_full(fields, values, file_first=lambda record: 0):
+    """Files these values, and a secret that's due to be erased, until the server has no room.
+    `file_first` may add records of its own before that, and returns how many."""
     secret = {"name": "secret", "kind": "text", "steps": [{"event": "filed", "keep": "nothing"}]}
     record = {"case": "c1", "values": values | {"secret": "Medlar Road"}}
     with tempfile.TemporaryDirectory(dir=".") as folder:
@@ -179,7 +204,7 @@ def sweep_when_memory_is_full(fields, values):
             for name in ["root", "officer"]:
                 log_in(name)
             call("officer", "PUT", "/forms/f", {"fields": fields + [secret]}, 201)
-            count = 0
+            count = file_first(record)
             while (status := send("officer", "POST", "/forms/f/records", record)[0]) == 201:
                 count += 1
             assert status in (503, 507) and is_in_files(b"Medlar Road")
@@ -204,22 +229,24 @@ def sweep_every_shape_when_memory_is_full():
         sweep_when_memory_is_full(fields, values)
 
 
-sweep_every_shape_when_memory_is_full()
+if __name__ == "__main__":
+    sweep_every_shape_when_memory_is_full()
 
-server = start()
-try:
-    for name in ["root", "officer", "legal", "researcher"]:
-        log_in(name)
-    faded = fade_a_record()
-    fade_in_two_steps()
-
-    server.kill()
-    server.wait()
     server = start()
-    assert call("legal", "GET", f"/records/{faded}")["values"]["income"]["from"] == 918 * 10**9
+    try:
+        for name in ["root", "officer", "legal", "researcher"]:
+            log_in(name)
+        faded = fade_a_record()
+        fade_in_two_steps()
+        fade_a_corrected_record()
 
-    use_the_largest_inputs()
-    server.terminate()
-    assert server.wait(30) == 0, "the server didn't stop cleanly"
-finally:
-    server.kill()
+        server.kill()
+        server.wait()
+        server = start()
+        assert call("legal", "GET", f"/records/{faded}")["values"]["income"]["from"] == 918 * 10**9
+
+        use_the_largest_inputs()
+        server.terminate()
+        assert server.wait(30) == 0, "the server didn't stop cleanly"
+    finally:
+        server.kill()
