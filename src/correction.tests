@@ -1,6 +1,6 @@
 import time { Date }
 import ./form { Step }
-import ./value { Amount, Amounts, Dates, Detail, Kind, max_amount }
+import ./value { Amount, Amounts, Dates, max_amount }
 
 fn field_of(kind: Kind, details: [Detail]) -> Field {
   Field { name: "a", kind, steps: details.map(keep => Step { event: "closed", keep }) }

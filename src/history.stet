@@ -20,7 +20,21 @@ pub History is store.Tables { may edit }
 
 pub fn History.new() -> History { History {} }
 
+// A version once `due` has been applied to it.
+pub spec fn after(version: Record?, due: List<Due>) -> Record? {
+  was = try version
+  if not schedule.can_apply(was.values, due) { return was }
+  Record { ..was, values: schedule.applied(was.values, due) }
+}
+
+// What `get` returns, for claims.
+pub spec fn History.row(self, key: Key) -> Record? {
+  if @marks.row(key) is some(due) { after(@rows.row(key), due) } else { @rows.row(key) }
+}
+
 pub fn History.get(self, key: Key) -> Record? {
+  claim result == @row(key)
+
   row = try @rows.get(key)
   due = @marks.get(key) else return row
   Record { ..row, values: schedule.applied(row.values, due) }
@@ -34,16 +48,47 @@ pub fn History.add(edit self, id: Str, take replaced: Record) {
 
 // Applies `due` to each version that came before `record`.
 pub fn History.fade(edit self, id: Str, record: Record, due: List<Due>) {
+  claim every key: Key {
+    @row(key)
+      == if key.0 == id and 1 <= key.1 < record.version {
+        after((old self).row(key), due)
+      } else {
+        (old self).row(key)
+      }
+  }
+
   for version in 1..record.version {
+    invariant every key: Key {
+      @row(key)
+        == if key.0 == id and 1 <= key.1 < version {
+          after((old self).row(key), due)
+        } else {
+          (old self).row(key)
+        }
+    }
+
     @rewrite((id, version))  // An older mark mustn't be lost.
     @marks.put((id, version), due)
   }
 }
 
+// Whether the rows have nothing in them that can't be read.
+pub spec fn History.is_rewritten(self) -> Bool {
+  every key: Key { @marks.row(key) is none }
+}
+
 // Up to `limit` of the versions whose rows still have detail that they've lost.
-pub fn History.to_rewrite(self, limit: Int) -> List<Key> { @marks.all().limit(limit).keys() }
+pub fn History.to_rewrite(self, limit: Int) -> List<Key> {
+  require limit >= 1
+  claim result.is_empty() == @is_rewritten()
+
+  @marks.all().limit(limit).keys()
+}
 
 pub fn History.rewrite(edit self, key: Key) {
+  claim every other: Key { @row(other) == (old self).row(other) }
+  claim @marks.row(key) is none
+
   if not @marks.has(key) { return }
   if @get(key) is some(faded) { @rows.put(key, faded) }
   @marks.remove(key)

@@ -80,19 +80,31 @@ pub fn faded(values: [Value], form: Form, events: Events, today: Date) -> List<V
 }
 
 // What a sweep has to do to one field. `keep` is none if no step is due.
-pub data Due { kind: Kind, keep: Detail? }
+pub data Due { kind: Kind, keep: Detail? } where if keep is some(detail) { suits(detail, kind) }
 
-// `faded` in two halves, so that the second can be done later, when the form or the events may have
-// changed.
+// This and `applied` are `faded` in two halves, so that the second can be done later, when the form
+// or the events may have changed.
 pub fn due_steps(form: Form, events: Events, today: Date) -> List<Due> {
+  claim never panics
+  claim every values: List<Value> {
+    if fits(values, form) {
+      can_apply(values, result) and applied(values, result) == faded(values, form, events, today)
+    }
+  }
+
   form.fields.map(field => Due {
     kind: field.kind,
     keep: field.steps.last_where(step => is_due(step, events, today))?.keep,
   })
 }
 
+pub fn can_apply(values: [Value], due: [Due]) -> Bool {
+  values.size == due.size and every at, value in values { is_of(value, due[at].kind) }
+}
+
 pub fn applied(values: [Value], due: [Due]) -> List<Value> {
-  require values.size == due.size
+  require can_apply(values, due)
+  claim never panics
 
   List.filled_by(values.size, at => {
     coarsened(values[at], due[at].kind, due[at].keep else return values[at])

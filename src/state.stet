@@ -150,14 +150,11 @@ pub State is saved_state.Stored {
     proved require kept_only_fading
 
     history_stays = history.all_changes(before.history, (key, was, new) => {
+      if new == was { return true }
       record = before.records.get(key.0) else return false
-      version = was else return key.1 == record.version
-        and new == record
-        and is_correction(record, records.get(key.0))
-
-      new == version
-        or new
-          == Record { ..version, values: before.due_values(record, version, time.date(tx.now)) }
+      is_replaced = key.1 == record.version and is_correction(record, records.get(key.0))
+      version = was else return is_replaced and new == record
+      new == Record { ..version, values: before.due_values(record, version, time.date(tx.now)) }
     })
 
     kept_history_stays = tx.keeps_rule(

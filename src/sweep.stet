@@ -6,6 +6,7 @@ import time { Date }
 import server/jobs
 import server/rules
 import server/saved_state { Tx }
+import ./history { Key }
 import ./hold
 import ./record { Record }
 import ./schedule
@@ -25,7 +26,8 @@ pub type Outcome = unchanged | held(List<Value>) | fades(List<Value>)
 
 pub fn outcome(state: State, id: Str, record: Record, today: Date) -> Outcome {
   spec due = state.due_values(record, record, today)
-  spec has_any_due = due != record.values or earlier_has_any_due(state, id, record, today)
+  spec has_any_due = due != record.values
+    or any number in 1..record.version { has_due(state, record, (id, number), today) }
   claim match result {
     :unchanged => not has_any_due
     :held(values) => values == due and has_any_due and hold.is_held(state.holds, id, record)
@@ -40,8 +42,23 @@ pub fn outcome(state: State, id: Str, record: Record, today: Date) -> Outcome {
   if hold.is_held(state.holds, id, record) { :held(values) } else { :fades(values) }
 }
 
+// What the steps that are due leave of the earlier version `key` of `record`. It's none if there's
+// no such version, or it doesn't fit its form.
+spec fn due_version(state: State, record: Record, key: Key, today: Date) -> Record? {
+  version = try state.history.row(key)
+  form = try state.forms.row(record.form)
+  if not schedule.fits(version.values, form) { return none }
+  Record { ..version, values: schedule.faded(version.values, form, state.events_of(record), today) }
+}
+
+spec fn has_due(state: State, record: Record, key: Key, today: Date) -> Bool {
+  due_version(state, record, key, today) != state.history.row(key)
+}
+
 // It reads one version at a time, since they may not all fit when memory is full.
 fn earlier_has_any_due(state: State, id: Str, record: Record, today: Date) -> Bool {
+  claim result == any number in 1..record.version { has_due(state, record, (id, number), today) }
+
   for number in 1..record.version {
     version = state.earlier_version(id, number)
     if state.due_values(record, version, today) != version.values { return true }
@@ -88,6 +105,19 @@ spec fn is_swept(before: State, id: Str, now: Record?, today: Date) -> Bool {
   record = before.records.row(id) else return now is none
   if hold.is_held(before.holds, id, record) { return now == record }
   now == Record { ..record, values: before.due_values(record, record, today) }
+    and before.forms.row(record.form) is some(form)
+    and schedule.fits(before.due_values(record, record, today), form)
+}
+
+// The same for one of its earlier versions.
+spec fn is_version_swept(before: State, key: Key, now: Record?, today: Date) -> Bool {
+  record = before.records.row(key.0) else return now == before.history.row(key)
+  if hold.is_held(before.holds, key.0, record) or not 1 <= key.1 < record.version {
+    return now == before.history.row(key)
+  }
+
+  (now is none) == (before.history.row(key) is none)
+    and if due_version(before, record, key, today) is some(due) { now == due }
 }
 
 // How many of the records after `last_id` to sweep in one change.
@@ -144,6 +174,17 @@ fn fade_batch(edit state: State, edit tx: Tx, sweep_id: Str) -> Bool {
     }
   }
 
+  // And all of that record's versions with it.
+  claim every key: Key {
+    if has_passed(state, sweep_id, key.0) and not has_passed(old state, sweep_id, key.0) {
+      is_version_swept(old state, key, state.history.row(key), time.date(tx.now))
+    } else {
+      state.history.row(key) == (old state).history.row(key)
+    }
+  }
+
+  claim result or identical(state.history, (old state).history)
+
   var sweep = state.sweep(sweep_id)
   :fading(last_id) = copy sweep.stage else return false
   tx.allow_when_full()
@@ -176,6 +217,16 @@ fn fade_batch(edit state: State, edit tx: Tx, sweep_id: Str) -> Bool {
       }
     }
 
+    invariant every key: Key {
+      if ids[..done].has(key.0) {
+        is_version_swept(old state, key, state.history.row(key), today)
+      } else {
+        state.history.row(key) == (old state).history.row(key)
+      }
+    }
+
+    invariant done > 0 or identical(state.history, (old state).history)
+
     record = state.records.get(id) else panic("it was just listed")
     match outcome(state, id, record, today) {
       :unchanged => {}
@@ -199,6 +250,10 @@ fn fade_batch(edit state: State, edit tx: Tx, sweep_id: Str) -> Bool {
 
 // Rewrites some of the earlier versions that have faded, and returns whether there were any.
 fn rewrite_batch(edit state: State, edit tx: Tx) -> Bool {
+  claim result or state.history.is_rewritten()
+  claim identical(state, State { ..old state, history: state.history })
+  claim every key: Key { state.history.row(key) == (old state).history.row(key) }
+
   tx.allow_when_full()
   keys = state.history.to_rewrite(max_batch_size)
   var bytes = 0
@@ -213,14 +268,20 @@ fn rewrite_batch(edit state: State, edit tx: Tx) -> Bool {
 
 // Does the next piece of a sweep, and returns whether any may be left.
 fn next_batch(edit state: State, edit tx: Tx, sweep_id: Str) -> Bool {
+  claim result or state.history.is_rewritten()
+
   rewrite_batch(edit state, edit tx) or fade_batch(edit state, edit tx, sweep_id)
 }
 
 // A sweep's batches, from first to last, pass over no record, and give each just the outcome that a
-// preview finds for it beforehand. It's only here to be proved.
+// preview finds for it beforehand, in every version. It's only here to be proved.
 pub fn sweep_reaches_every_record(edit state: State, edit tx: Tx, id: Text) -> Bool {
   require not id.is_empty()
   claim result
+  claim state.history.is_rewritten()
+  claim every version: Int {
+    is_version_swept(old state, (id, version), state.history.row((id, version)), time.date(tx.now))
+  }
 
   before = copy state
   today = time.date(tx.now)
@@ -230,6 +291,14 @@ pub fn sweep_reaches_every_record(edit state: State, edit tx: Tx, id: Text) -> B
       is_swept(before, id, state.records.row(id), today)
     } else {
       state.records.row(id) == before.records.row(id)
+    }
+
+    invariant every version: Int {
+      if has_passed(state, sweep_id, id) {
+        is_version_swept(before, (id, version), state.history.row((id, version)), today)
+      } else {
+        state.history.row((id, version)) == before.history.row((id, version))
+      }
     }
 
     if not next_batch(edit state, edit tx, sweep_id) { break }
