@@ -182,7 +182,11 @@ pub State is saved_state.Stored {
     kept_records_fit = tx.keeps_rule("a record is never removed, and fits its form", records_fit)
     proved require kept_records_fit
 
-    holds_stay_on = records.all_changes(before.records, (id, was, new) => {
+    // So that a sweep's batch is read once for all the rules about corrections.
+    corrects_none =
+      records.all_changes(before.records, (_, was, new) => not is_correction(was, new))
+
+    holds_stay_on = corrects_none or records.all_changes(before.records, (id, was, new) => {
       (some(record), some(now)) = (was, new) else return true
       not hold.is_freed(before.holds, id, record, now)
     })
@@ -190,7 +194,7 @@ pub State is saved_state.Stored {
     kept_holds_stay_on = tx.keeps_rule("no correction frees a record from a hold", holds_stay_on)
     proved require kept_holds_stay_on
 
-    held_stay_found = records.all_changes(before.records, (id, was, new) => {
+    held_stay_found = corrects_none or records.all_changes(before.records, (id, was, new) => {
       (some(record), some(now)) = (was, new) else return true
       not hold.withdraws_held(before.holds, id, record, now)
     })
@@ -198,7 +202,7 @@ pub State is saved_state.Stored {
     kept_held_stay_found = tx.keeps_rule("no held record is withdrawn", held_stay_found)
     proved require kept_held_stay_found
 
-    detail_stays_gone = records.all_changes(before.records, (id, was, new) => {
+    detail_stays_gone = corrects_none or records.all_changes(before.records, (id, was, new) => {
       (some(record), some(now)) = (was, new) else return true
       not is_correction(was, new)
         or correction.restores_nothing(
@@ -222,11 +226,7 @@ pub State is saved_state.Stored {
       tx.keeps_rule("no form or event changes while a sweep is late", timing_waits)
     proved require kept_timing_waits
 
-    corrections_wait = records.all_changes(
-      before.records,
-      (_, was, new) => is_on_time or not is_correction(was, new),
-    )
-
+    corrections_wait = corrects_none or is_on_time
     kept_corrections_wait =
       tx.keeps_rule("no record is corrected while a sweep is late", corrections_wait)
     proved require kept_corrections_wait
@@ -239,11 +239,7 @@ pub State is saved_state.Stored {
       records.all_changes(before.records, (_, was, _) => was is not none or is_officer)
     tx.guard_rule("only an officer files a record", filed_by_officer)
 
-    corrected_by_officer = records.all_changes(
-      before.records,
-      (_, was, new) => is_officer or not is_correction(was, new),
-    )
-    tx.guard_rule("only an officer corrects a record", corrected_by_officer)
+    tx.guard_rule("only an officer corrects a record", corrects_none or is_officer)
 
     events_by_officer = cases.all_changes(before.cases, (_, _, _) => is_officer)
     tx.guard_rule("only an officer records an event", events_by_officer)
