@@ -40,6 +40,7 @@ pub fn History.get(self, key: Key) -> Record? {
   Record { ..row, values: schedule.applied(row.values, due) }
 }
 
+// allow(slow-guard): it's one lookup.
 pub fn History.add(edit self, id: Str, take replaced: Record) {
   require not @marks.has((id, replaced.version))
 
