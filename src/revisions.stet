@@ -6,9 +6,10 @@ part of schedule
 // covers events that are redated or withdrawn, sweeps that a hold skips, and a clock that's wrong.
 pub type Change = revise(Form) | sweep(Events, Date)
 
-// Two records are filed with `a` and `b` in the field `at`, and go through the same history. After
-// the next sweep, they're either whole, or just as one of the form's steps would have left them by
-// itself. And if they differed only in what a step that's due removes, they're now the same.
+// Two versions are given `a` and `b` in the field `at`, whole or cut by one step as a correction
+// may be, and go through the same history. After the next sweep, they're either whole, or just as
+// one of the form's steps would have left them by itself. And if they differed only in what a step
+// that's due removes, they're now the same.
 pub fn no_trace_after_revisions(
   take form: Form,
   take first: List<Value>,
@@ -21,7 +22,7 @@ pub fn no_trace_after_revisions(
   today: Date,
 ) -> ProofOnly<Bool> {
   require fits(first, form), fits(second, form), at < form.fields.size
-  require first[at] == exact(a), second[at] == exact(b)
+  proved require is_within_one_step((a, b), (first[at], second[at]), form.fields[at])
   claim result
 
   for change in history {
