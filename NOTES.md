@@ -60,7 +60,7 @@ None.
   sweep is retried until it's done. A full disk can refuse a hold too, with 507, and once there's
   room the sweep may get there first.
 - When memory is full, sweeps and holds go on, but filings, corrections and new event dates are
-  refused.
+  refused. So may be the history or the preview of a record whose versions come to megabytes.
 - Once a whole day has had no sweep, corrections and changes to forms and events get 503
   `sweep_late` until one has reached every record. Holds and filings don't wait.
 - Once a form has records, it keeps its fields' names, kinds and order, and what each step keeps.

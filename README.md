@@ -2,10 +2,11 @@
 
 An HTTP service for an archive whose records lose detail with age. Records officers give each field
 of a form a series of steps, such as an exact income becoming a band and then being erased, timed
-from events like a case closing. Legal staff place holds that pause this. Researchers search what
-remains, and are told which matches are definite and which are only possible.
+from events like a case closing. They can correct a record, which keeps what it said before. Legal
+staff place holds that pause the fading. Researchers search what remains, and are told which matches
+are definite and which are only possible.
 
-NOTES.md has the open questions, and the decisions that a user would notice.
+NOTES.md has the rules that must always hold, and the decisions that a user would notice.
 
 ## Running it
 
@@ -57,7 +58,9 @@ too.
 | `PUT /forms/:name` | officer | Defines or revises a form |
 | `GET /forms`, `/forms/:name` | officer, legal, researcher | Lists or shows forms |
 | `POST /forms/:name/records` | officer | Files `{case, subject?, filed_on?, values}` |
-| `GET /records/:id` | officer, legal | Shows a record, its holds, and when its steps are due |
+| `POST /records/:id/corrections` | officer | Adds a version, and returns the record |
+| `GET /records/:id` | officer, legal | Shows a record's present version, its holds, and when its steps are due |
+| `GET /records/:id/versions` | officer, legal | Shows every version, oldest first |
 | `GET /cases/:name/records`, `/subjects/:name/records` | officer, legal | Lists related records |
 | `PUT`, `DELETE /cases/:name/events/:event` | officer | Dates an event with `{on}`, or withdraws it |
 | `GET /cases/:name/events` | officer, legal | Shows a case's events |
@@ -72,6 +75,12 @@ too.
 
 Lists of records, matches, holds and sweeps come in pages. Pass `?limit=` (up to 1,000), and a
 reply's `next` as `?after=`.
+
+A correction has the `version` that it corrects, a `reason` (`mistake` or `amended`), and at least
+one of `values`, `case`, `subject`, `filed_on` and `withdrawn`. Whatever it doesn't name stays, and
+`null` blanks a field or removes the subject. From the second on, each version shows its `reason`,
+`by` and `at`. In a preview, a record's `changes` are about its present version, and `earlier` has
+`{version, changes}` for each other version that would change.
 
 A step has an `event`, any of `years`, `months` and `days`, and what to `keep`. The event is one of
 the case's, or `filed` for the record's own `filed_on`. Each step has to keep no more than the one
@@ -91,52 +100,65 @@ A value's `state` is `exact` (with `value`), `range` (`from`, `to`), `prefix` (`
 **Proved,** taking the store's word for its tables and indexes. These are about stored values, and
 reading them from a request or writing them into a reply is only tested.
 
-- No route or job changes or removes a record while any hold on it, its case or its subject is in
-  force. Its case's events and its form's computed fields can still change.
-- Nor does any remove a record, a form or a hold, or change a record except by the steps that are
-  due, or a hold except by releasing it. A form in use keeps its fields, and what each step keeps.
-- A step is due on exactly the day that NOTES.md gives, counted from its case's event or its
-  record's `filed_on`.
+- No route or job changes or removes any version of a record while a hold on it, or on its present
+  case or subject, is in force. It can still gain a version, and its case's events and its form's
+  computed fields can still change.
+- Nor does any remove a record, a version, a form or a hold, or change a version except by the steps
+  that are due, or a hold except by releasing it. A form in use keeps its fields, and what each step
+  keeps.
+- A correction adds one version, and keeps the one that it replaces just as it was. It takes the
+  record out of no hold, and doesn't withdraw a held one. Which refusal it gets, and that it's
+  otherwise accepted, are only tested.
+- A correction keeps the fields that it doesn't name. A value that it changes has no finer detail
+  than a range or a prefix that the field shows in any version, and an erased field stays erased.
+  A new value is whole, or just what one of the field's steps keeps of it. That it's cut no further
+  than the versions show is only tested.
+- A step is due on exactly the day that NOTES.md gives, counted from an event of the record's
+  present case, or from its present `filed_on`.
 - A field only changes by a step that's due, no step that's due is left undone, and what remains is
   true of the original.
 - For the same form and event dates, one late sweep gives a record exactly the values that sweeps
-  on any earlier days would have led to. No route or job changes a form or an event while a sweep
-  is a day late. Telling when one is late is only tested.
-- Each batch of a sweep applies what's due to every record that it passes and that isn't held, and
-  changes no other. Run to their end, the batches pass over no record. That the job does run them
-  to the end, even after a crash, is only tested.
-- For the same data and day, a preview picks a record just when it has something due, and names
-  exactly the holds on it. A sweep changes the picked records that have none, and no others. The
-  changes that it lists, and paging, are only tested.
+  on any earlier days would have led to. No route or job corrects a record, or changes a form or an
+  event, while a sweep is a day late. Telling when one is late is only tested.
+- Each batch of a sweep applies what's due to every record that it passes and that isn't held, in
+  all of its versions at once, and changes no other. Run to their end, the batches pass over no
+  record, and leave no version's row with detail that it has lost. That the job does run them to the
+  end, even after a crash, is only tested.
+- For the same data and day, a preview picks a record just when some version has something due, and
+  names exactly the holds on it. A sweep changes the picked records that have none, and no others.
+  The changes and earlier versions that it lists, and paging, are only tested.
 - Two originals become the same value exactly when they differ only in what a step removes.
 - A step leaves no more of a trace after earlier sweeps, redated events and any revisions that a
   form in use is allowed. A value is always whole, or just what one of its form's steps keeps of the
   original. That's about the stored value, and the files are only tested.
 - A computed field's range contains the true total. A definite match really meets the conditions,
-  and a record that meets them is never judged not to. A condition on a stored field that has lost
-  nothing is always decided. Reading conditions and formulas, and listing, counting and paging the
-  matches, are only tested.
-- For the same forms and records, a search or a count gives the same reply or refusal whatever the
-  holds and the cases' events are. Whether a search matches a record, and what it shows of it, don't
-  depend on its case, subject or `filed_on`. That counts, order and ids don't either is only tested,
-  and nothing checks how long a reply takes.
+  and a record that meets them is never judged not to, unless it's withdrawn, when it always is. A
+  condition on a stored field that has lost nothing is always decided. Reading conditions and
+  formulas, and listing, counting and paging the matches, are only tested.
+- For the same forms and present versions, a search or a count gives the same reply or refusal
+  whatever the earlier versions, the holds and the cases' events are. Whether a search matches a
+  record, and what it shows of it, don't depend on its case, subject, `filed_on` or version. That
+  counts, order and ids don't either is only tested, and nothing checks how long a reply takes.
 
-**Checked on every change to the data:** only officers change forms, file records and date events,
-and only legal staff change holds.
+**Checked on every change to the data:** only officers change forms, file and correct records and
+date events, and only legal staff change holds.
 
 **Only tested:**
 
 - After a sweep, a text, a number or a date that it removed is in none of the files or the log, even
   after a crash or a power loss. A script also searches the built server's real files, for those,
-  for an earlier step's band or month, and for a computed total.
+  for an earlier step's band or month, for a computed total, for earlier versions' values, and for
+  what a correction cut.
 - A sweep runs each midnight, even after the clock was wrong, and catches up after an outage, or
-  later if the disk is full. It finishes when memory is full, and requests for one don't pile up.
-- Records, searches, counts, previews and sweeps' reports agree with a model that sweeps every day.
-  Its generated histories have numbers, dates, texts, blanks, a computed field, holds, outages, and
-  steps that are retimed or added.
+  later if the disk is full. It finishes when memory is full, even of records with 20 of the largest
+  versions, and requests for one don't pile up.
+- Records, versions, searches, counts, previews and sweeps' reports agree with a model that sweeps
+  every day. Its generated histories have numbers, dates, texts, blanks, a computed field,
+  corrections, holds, outages, and steps that are retimed or added.
 - A researcher is sent the same bytes by two archives that differ in a record's case, subject or
-  time of filing, or in a hold or an event that hasn't yet changed what fades. So are legal staff,
-  by two that differed only in detail that has been swept.
+  time of filing, in its earlier versions, in having a withdrawn record, or in a hold or an event
+  that hasn't yet changed what fades. So are legal staff, by two that differed only in detail that
+  has been swept, or in which field a correction touched.
 - A condition on a faded field is only `possible` when the lost detail decides it.
 - Each role can use just its own routes, and a disabled account can use none.
 
