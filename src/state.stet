@@ -50,6 +50,9 @@ pub fn State.earlier_version(self, id: Str, version: Int) -> Record {
 
 // All of a record's versions, with the present one last.
 pub fn State.versions_of(self, id: Str, record: Record) -> List<Record> {
+  claim result.size == record.version and result[record.version - 1] == record
+  claim every at in 0..record.version - 1 { @history.row((id, at + 1)) == result[at] }
+
   List.filled_by(record.version - 1, at => @earlier_version(id, at + 1)) + [record]
 }
 
