@@ -2,7 +2,12 @@
 
 ## Open questions
 
-None.
+- **What should a filing with `once` get when only faded detail could tell whether it's a repeat?**
+  The ticket wants 200 for a repeat however old the record is, and 201 otherwise. But once an income
+  is the band 50000 to 59999, 52340 and 52341 can't be told apart without keeping something of the
+  original, and even a hash would let it be guessed, against rule 2. Then 200 could drop a new
+  return, against rule 13, and 201 could add a copy, against rule 12. So it gets 409 `may_repeat`,
+  and an officer decides. An old batch that has faded is refused this way, and doesn't get 200.
 
 ## What must always hold
 
@@ -20,6 +25,8 @@ None.
 9. A correction only adds a version. Earlier ones change only by steps that are due.
 10. No correction gives a field finer detail than its ranges or prefixes show.
 11. No correction frees a record from a hold.
+12. A filing with `once` never adds a repeat to its case, even when two are sent at the same moment.
+13. A filing gets 200 only if it repeats the record that's named, and then it changes no record.
 
 ## Other rules
 
@@ -108,7 +115,16 @@ None.
 - A page of a preview may take up to an hour, and one of a search, or a count, up to 30 s.
 - A filing or a correction that's repeated with an idempotency key gets 409 `already_done`, and not
   the first reply, since neither that nor a hash of the request is kept. So does a different one
-  under that key, which isn't saved.
+  under that key, which isn't saved. That goes for a filing with `once` too, but one that isn't
+  filed leaves its key unused.
+- A filing with `once` is compared with what each version still shows, even if a step is overdue.
+  It surely repeats a version only if all of that one's values are whole. It may repeat one whose
+  ranges, prefixes and erased fields could have come from it, whether a sweep or a correction cut
+  them. So a version that's all erased may be repeated by any values.
+- The lowest id that a filing surely repeats gets it 200, even if it may also repeat a lower one.
+  Otherwise the lowest that it may repeat is the `id` in its 409 `may_repeat`, and nothing is saved.
+  An officer who finds that it's new sends it without `once`.
+- A `once` that's `null` gets 400.
 - Names of forms, fields, events, cases and subjects are 1 to 64 of a-z, 0-9, _ and -. Numbers are
   within 10^15 of 0, in a search too, though a computed total can be larger. A form has up to 200
   fields of 20 steps, and 50 computed fields. A case has up to 200 events, and a record or a
