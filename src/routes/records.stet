@@ -10,6 +10,7 @@ import /src/correction { Changes, Refusal }
 import /src/form { Form, Name }
 import /src/hold
 import /src/record { Correction, Reason, Record }
+import /src/repeat { Filing }
 import /src/schedule
 import /src/state { State, database }
 import /src/sweep
@@ -35,6 +36,7 @@ data NewRecord is Json {
   subject: Name? = none,
   filed_on: Date? = none,
   values: Map<Text, json.Tree>,
+  once: Bool = false,
 }
 
 data Filed is Json { id: Text }
@@ -46,15 +48,26 @@ fn new_id() -> Text { codec.hex(Random.bytes(16)) }
 
 fn file(officer: Officer, request: Request, name: Name, new: NewRecord) -> Response {
   database.write(request, officer.caller, (state, tx) => {
-    values = wire.read_values(new.values, error.found(state.forms.get(name)))
-    filed_on = new.filed_on else time.date(tx.now)
+    filing = Filing {
+      form: name,
+      case: new.case,
+      subject: new.subject,
+      filed_on: new.filed_on,
+      values: wire.read_values(new.values, error.found(state.forms.get(name))),
+    }
+
+    if new.once and repeat.find(state, filing) is some(id) {
+      tx.rollback()  // Or its idempotency key would be saved, and a retry wouldn't get the id.
+      return http.json_of(200, Filed { id })
+    }
+
     id = new_id()
     state.records.insert(id, Record {
       form: name,
       case: new.case,
       subject: new.subject,
-      filed_on,
-      values,
+      filed_on: new.filed_on else time.date(tx.now),
+      values: take filing.values,
     })
 
     http.json_of(201, Filed { id })
