@@ -3,8 +3,8 @@
 import server/scenarios { Reply, TestClient, wait }
 import server/two_worlds
 import ./scene {
-  ann, close_case, correct, file_return, hire, new_hold, new_record, open_archive, place_hold,
-  sweep_now, with_server,
+  ann, close_case, correct, file_return, hire, hire_named, new_hold, new_record, open_archive,
+  place_hold, sweep_now, with_server,
 }
 
 with scenarios
@@ -160,5 +160,24 @@ test "nor on which fields a correction touched, once the values are alike" {
     _ = sweep_now(officer)
     _ = legal.get("/records/{id}/versions")
     search_in_every_way(legal)
+  })
+}
+
+test "a filing with once can't confirm a guess at detail that's gone" {
+  two_worlds.run(with_server, worlds => {
+    (officer, guesser) = (open_archive(), hire_named("guesser", :officer))
+    close_case(officer, "c1", "2026-01-01")
+    start = `{"case":"c1","once":true,"values":`
+    other = ann.replace("52340", "59999")
+    filed = worlds.secretly_either(
+      owner: officer,
+      outsiders: [guesser],
+      () => file(officer, start + ann + `}`),
+      () => file(officer, start + other + `}`),
+    )
+
+    _ = officer.get("/records/{filed.text_at("id")}")
+    _ = sweep_now(officer)
+    for guess in [ann, other] { _ = file(guesser, start + guess + `}`) }
   })
 }

@@ -1,6 +1,8 @@
-// Whether a filing repeats a record that's already in its case.
+// Whether a filing repeats a record that's already in its case, going only by what remains of it.
+// Nothing is kept to recognize an original by, since even a hash would let it be guessed.
 import time { Date }
 import ./form { Name }
+import ./matching { Verdict }
 import ./record { Record }
 import ./state { State }
 import ./value { Value }
@@ -8,29 +10,51 @@ import ./value { Value }
 // What an officer sent. `values` are whole, and in the order of the form's fields.
 pub data Filing { form: Name, case: Name, subject: Name?, filed_on: Date?, values: List<Value> }
 
-// The lowest id of a record that `filing` repeats.
-pub fn find(state: State, filing: Filing) -> Text? {
+// Each has the lowest id that fits. It's `may_repeat` if the answer hangs on detail that's gone.
+pub type Found = repeats(Text) | may_repeat(Text) | new
+
+pub fn find(state: State, filing: Filing) -> Found {
+  var found = Found.new
   for row in state.records.all_with_key(it => it.case, filing.case) {
-    record = row.value()
-    if record.form == filing.form and repeats_record(state, row.key(), record, filing) {
-      return row.key()
+    match judge_record(state, row.key(), row.value(), filing) {
+      :definite => return :repeats(row.key())
+      :possible => if found is :new { found = :may_repeat(row.key()) }
+      :no => {}
     }
   }
 
-  none
+  found
 }
 
 // It reads one version at a time, since they may not all fit when memory is full.
-fn repeats_record(state: State, id: Str, record: Record, filing: Filing) -> Bool {
+fn judge_record(state: State, id: Str, record: Record, filing: Filing) -> Verdict {
+  if record.form != filing.form { return :no }
+
+  var best = judge_version(record, filing)
   for number in 1..record.version {
-    if repeats_version(state.earlier_version(id, number), filing) { return true }
+    verdict = judge_version(state.earlier_version(id, number), filing)
+    if best is :no or verdict is :definite { best = verdict }
   }
 
-  repeats_version(record, filing)
+  best
 }
 
-fn repeats_version(version: Record, filing: Filing) -> Bool {
-  version.subject == filing.subject
-    and (filing.filed_on is none or filing.filed_on == version.filed_on)
-    and version.values == filing.values
+fn judge_version(version: Record, filing: Filing) -> Verdict {
+  if version.subject != filing.subject { return :no }
+  if filing.filed_on is some(day) and day != version.filed_on { return :no }
+  for at, stored in version.values {
+    if not may_come_from(stored, filing.values[at]) { return :no }
+  }
+
+  if version.values == filing.values { :definite } else { :possible }
+}
+
+fn may_come_from(stored: Value, whole: Value) -> Bool {
+  match (stored, whole) {
+    (:erased, _) => true
+    (:amounts(range), :amounts(sent)) => range.low <= sent.low <= range.high
+    (:dates(range), :dates(sent)) => range.first <= sent.first <= range.last
+    (:prefix(start), :text(sent)) => sent.starts_with(start)
+    else => stored == whole
+  }
 }

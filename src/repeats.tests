@@ -1,7 +1,9 @@
 // Tests of filings with `once`. The numbered ones are the owner's cases.
 import tasks
-import server/scenarios { Reply, TestClient, kill, set_disk_fault, start }
-import ./scene { correct, hire, place_hold, with_server }
+import server/scenarios {
+  Reply, TestClient, checkpoint, count_files_containing, kill, set_disk_fault, start,
+}
+import ./scene { ann, close_case, correct, hire, open_archive, place_hold, sweep_now, with_server }
 
 with scenarios
 
@@ -38,6 +40,12 @@ fn filed(reply: Reply) -> Text {
 // The id in a 200.
 fn repeated(reply: Reply) -> Text {
   expect reply.status() == 200
+  reply.text_at("id")
+}
+
+// The id in a 409.
+fn doubted(reply: Reply) -> Text {
+  expect reply.status() == 409 and reply.text_at("error") == "may_repeat"
   reply.text_at("id")
 }
 
@@ -165,5 +173,96 @@ test "a repeat saves nothing, not even its idempotency key" {
     set_disk_fault(:ok)
     expect send_once(keyed, quince.replace("c1", "c2")).status() == 201
     expect send_once(keyed, quince.replace("c1", "c2")).text_at("error") == "already_done"
+  })
+}
+
+fn fade(officer: TestClient) {
+  close_case(officer, "c1", "2020-01-01")
+  _ = sweep_now(officer)
+}
+
+test "a filing that a faded record may have come from is refused, and any other is filed" {
+  with_record((officer, id) => {
+    fade(officer)
+    for income in ["52340", "52341", "50000", "59999"] {
+      expect doubted(send_once(officer, quince.replace("52340", income))) == id
+    }
+
+    expect doubted(send_once(officer, undated)) == id
+    expect count(officer) == (1, 0)
+
+    for (was, other) in [
+      ("52340", "49999"),
+      ("52340", "60000"),
+      ("52340", "null"),
+      ("Quince", "Medlar"),
+      ("t1", "t2"),
+      ("04-05", "04-06"),
+    ] {
+      expect send_once(officer, quince.replace(was, other)).status() == 201
+    }
+
+    expect send(officer, quince).status() == 201
+  })
+}
+
+test "that goes for years, prefixes and erased fields too, and none of its values is saved" {
+  with_server(() => {
+    officer = open_archive()
+    start = `"case":"c1","filed_on":"2010-01-01","values":`
+    id = filed(send(officer, start + ann))
+    close_case(officer, "c1", "2026-01-01")
+    _ = sweep_now(officer)
+
+    since = checkpoint()
+    for (was, other) in [("05-17", "01-01"), ("05-17", "12-31"), ("SW1A 2AA", "SW1")] {
+      values = ann.replace(was, other)
+      expect doubted(send_once(officer.with_header("idempotency-key", "k"), start + values)) == id
+    }
+
+    expect count_files_containing("2AA") == 0 and since.places_reached("2AA").is_empty()
+    for (was, other) in [("1980-05-17", "1979-12-31"), ("SW1A 2AA", "SW"), ("SW1A", "SW2A")] {
+      expect send_once(officer, start + ann.replace(was, other)).status() == 201
+    }
+
+    fade(officer)
+    expect send_once(officer, start + `{"deductions":1200,"born":"1980-02-02"}`).status() == 409
+    expect send_once(officer, start + ann.replace("1200", "1201")).status() == 201
+  })
+}
+
+test "a record that has lost nothing is surely repeated, however old it is" {
+  with_record((officer, id) => {
+    no_income = quince.replace("52340", "null")
+    blank = filed(send(officer, no_income))
+    _ = place_hold(hire(:legal), "record", id)
+    fade(officer)
+    expect repeated(send_once(officer, quince)) == id
+    expect repeated(send_once(officer, no_income)) == blank
+    expect send_once(officer, quince.replace("52340", "52341")).status() == 201
+  })
+}
+
+test "an earlier version that has faded may be repeated, and so may a value that was cut" {
+  with_record((officer, id) => {
+    fade(officer)
+    expect correct(officer, id, 1, `"values":{"income":48000}`).status() == 200
+    expect doubted(send_once(officer, quince)) == id
+    expect doubted(send_once(officer, quince.replace("52340", "48000"))) == id
+
+    expect correct(officer, id, 2, `"values":{"income":null},"withdrawn":true`).status() == 200
+    expect repeated(send_once(officer, quince.replace("52340", "null"))) == id
+    expect doubted(send_once(officer, quince)) == id
+  })
+}
+
+test "the lowest id that may be repeated is named, until some record surely is" {
+  with_record((officer, id) => {
+    faded = [id] + List.filled_by(9, _ => filed(send(officer, quince)))
+    fade(officer)
+    expect doubted(send_once(officer, quince)) == faded.min()
+
+    whole = filed(send(officer, quince))
+    expect faded.any(each => each < whole) and repeated(send_once(officer, quince)) == whole
   })
 }

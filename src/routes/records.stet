@@ -41,6 +41,13 @@ data NewRecord is Json {
 
 data Filed is Json { id: Text }
 
+// It's like any other refusal, but names the record for an officer to look at.
+data MayRepeat is Json {
+  error: Text = "may_repeat",
+  message: Text = "a record has lost the detail that would show whether this repeats it",
+  id: Text,
+}
+
 // Researchers see ids, and get matches in their order. One from `tx.new_id()` would tell them for
 // good when a record was entered, and so which were entered together, and which are overdue and
 // held.
@@ -56,9 +63,15 @@ fn file(officer: Officer, request: Request, name: Name, new: NewRecord) -> Respo
       values: wire.read_values(new.values, error.found(state.forms.get(name))),
     }
 
-    if new.once and repeat.find(state, filing) is some(id) {
-      tx.rollback()  // Or its idempotency key would be saved, and a retry wouldn't get the id.
-      return http.json_of(200, Filed { id })
+    if new.once {
+      match repeat.find(state, filing) {
+        :repeats(id) => {
+          tx.rollback()  // Or its idempotency key would be saved, and a retry wouldn't get the id.
+          return http.json_of(200, Filed { id })
+        }
+        :may_repeat(id) => return http.json(409, json.encode(MayRepeat { id }))
+        :new => {}
+      }
     }
 
     id = new_id()
