@@ -1,6 +1,7 @@
 // Whether a filing repeats a record that's already in its case, going only by what remains of it.
 // Nothing is kept to recognize an original by, since even a hash would let it be guessed.
 import time { Date }
+import server/store
 import ./form { Name }
 import ./matching { Verdict }
 import ./record { Record }
@@ -13,13 +14,31 @@ pub data Filing { form: Name, case: Name, subject: Name?, filed_on: Date?, value
 // Each has the lowest id that fits. It's `may_repeat` if the answer hangs on detail that's gone.
 pub type Found = repeats(Text) | may_repeat(Text) | new
 
+// Other writers wait for this, so it reads no more of a large case than it has to. A record that
+// was never corrected can only be repeated under its present subject.
 pub fn find(state: State, filing: Filing) -> Found {
-  var found = Found.new
-  for row in state.records.all_with_key(it => it.case, filing.case) {
-    match judge_record(state, row.key(), row.value(), filing) {
-      :definite => return :repeats(row.key())
-      :possible => if found is :new { found = :may_repeat(row.key()) }
-      :no => {}
+  records = state.records
+  if filing.subject is some(subject)
+      and records.count_by(it => it.subject, subject)
+        < records.count_by(it => it.case, filing.case) {
+    found = best_of(:new, records.all_with_key(it => it.subject, subject), state, filing)
+    return best_of(found, records.all_with_key(it => it.corrected_in, filing.case), state, filing)
+  }
+
+  best_of(:new, records.all_with_key(it => it.case, filing.case), state, filing)
+}
+
+type Rows = store.Iter<Text, Record, store.InMemory, store.ByIndex<Text>>
+
+fn best_of(take found: Found, take rows: Rows, state: State, filing: Filing) -> Found {
+  for row in take rows {
+    id = row.key()
+    match (judge_record(state, id, row.value(), filing), copy found) {
+      (:definite, :repeats(lowest)) => if id < lowest { found = :repeats(id) }
+      (:definite, _) => found = :repeats(id)
+      (:possible, :may_repeat(lowest)) => if id < lowest { found = :may_repeat(id) }
+      (:possible, :new) => found = :may_repeat(id)
+      else => {}
     }
   }
 
@@ -28,7 +47,7 @@ pub fn find(state: State, filing: Filing) -> Found {
 
 // It reads one version at a time, since they may not all fit when memory is full.
 fn judge_record(state: State, id: Str, record: Record, filing: Filing) -> Verdict {
-  if record.form != filing.form { return :no }
+  if record.form != filing.form or record.case != filing.case { return :no }
 
   var best = judge_version(record, filing)
   for number in 1..record.version {

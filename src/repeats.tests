@@ -121,6 +121,22 @@ test "the subject and the date have to be that same version's too" {
   })
 }
 
+test "in a case of many subjects, a record is found by any that it has had, but in no other case" {
+  with_record((officer, id) => {
+    for n in 2..9 { _ = filed(send(officer, quince.replace("t1", "t{n}"))) }
+    elsewhere = filed(send(officer, quince.replace("c1", "c2").replace("t1", "t0")))
+    expect repeated(send_once(officer, quince)) == id
+    expect filed(send_once(officer, quince.replace("t1", "t0"))) != elsewhere
+
+    expect correct(officer, id, 1, each(`"subject":"t9"`, `"subject":null`)).status() == 200
+    var ids: List<Text> = [id]
+    for _ in 0..4 {
+      expect repeated(send_once(officer, quince)) == ids.min()
+      ids.push(filed(send(officer, quince)))
+    }
+  })
+}
+
 test "5: a record that's withdrawn and held is still repeated, and stays withdrawn" {
   with_record((officer, id) => {
     expect correct(officer, id, 1, `"withdrawn":true`).status() == 200

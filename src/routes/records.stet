@@ -21,7 +21,8 @@ pub fn add_routes(edit router: http.Router<Text>) {
   // Without `sensitive`, an idempotency key would save a hash of the request, from which an exact
   // value could be guessed long after it had faded, and a correction's reply, values and all.
   router.with(http.Options { sensitive: true }, group => {
-    group.write("POST /forms/:name/records", file)
+    // A filing with `once` may have to read every record in its case.
+    group.with(http.Options { cpu: 30s }, slow => slow.write("POST /forms/:name/records", file))
     group.write("POST /records/:id/corrections", correct)
   })
 
