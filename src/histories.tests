@@ -3,7 +3,8 @@
 import json
 import server/scenarios { Reply, TestClient, day, kill, move_clock, start, wait }
 import ./model {
-  Condition, Correction, Field, Filing, Form, Hold, Level, Model, Party, Record, Timing, days_after,
+  Condition, Correction, Field, Filing, Form, Hold, Level, Model, Party, Record, Resent, Timing,
+  days_after,
 }
 import ./scene { close_case, file_return, hire, place_hold, release_hold, sweep_now, with_server }
 
@@ -11,9 +12,15 @@ with scenarios
 
 type DaysAgo = Int where -1 <= it <= 2
 
+// How a filing that's sent again differs from the version that it's copied from.
+type Difference = same | undated | day_before | case(Party) | subject(Party?) | field(Field, Filing)
+
+data Resend { is_latest: Bool, is_first_version: Bool, difference: Difference }
+
 type Action =
   | file(case: Party, subject: Party, filing: Filing)
   | correct(is_latest: Bool, correction: Correction)
+  | resend(Resend)
   | close(Party, DaysAgo)
   | close_last_month(Party, DaysAgo)
   | reopen(Party)
@@ -66,6 +73,54 @@ fn hold(edit archive: Model, legal: TestClient, scope: Str, name: Str) {
   archive.holds.push(Hold { id: place_hold(legal, scope, name), scope, name })
 }
 
+fn resent(archive: Model, how: Resend) -> Resent {
+  record = archive.records[if how.is_latest { archive.records.size - 1 } else { 0 }]
+  version = if how.is_first_version { copy record.versions()[0] } else { copy record }
+  var sent = Resent {
+    case: record.case,
+    subject: version.subject,
+    filed_on: version.filed_on,
+    filing: version.filing,
+  }
+
+  match how.difference {
+    :same => {}
+    :undated => sent.filed_on = none
+    :day_before => sent.filed_on = days_after(version.filed_on, -1)
+    :case(case) => sent.case = case
+    :subject(subject) => sent.subject = subject
+    :field(:income, other) => sent.filing.income = other.income
+    :field(:costs, other) => sent.filing.costs = other.costs
+    :field(:born, other) => sent.filing.born = other.born
+    :field(:town, other) => sent.filing.town = other.town
+  }
+
+  sent
+}
+
+fn file_once(edit archive: Model, officer: TestClient, sent: Resent) {
+  reply = officer.post("/forms/tax/records", sent.json())
+  (status, id) = (reply.status(), reply.text_at("id"))
+
+  // Whatever has faded, no new record is dropped, and no repeat is filed.
+  if status == 200 { expect archive.repeated_by(sent).has(id) }
+  if status == 201 { expect archive.repeated_by(sent).is_empty() }
+
+  if archive.answer(sent) is some(answer) {
+    expect (status, id) == answer
+  } else {
+    expect status == 201
+    Resent { case, subject, filed_on, filing } = sent
+    archive.records.push(Record {
+      id,
+      case,
+      subject,
+      filed_on: filed_on else archive.today,
+      filing,
+    })
+  }
+}
+
 fn act(edit archive: Model, action: Action, staff: Staff) {
   Staff { officer, legal } = staff
   match action {
@@ -84,6 +139,7 @@ fn act(edit archive: Model, action: Action, staff: Staff) {
         expect reply.json_at("values") == values_json(archive.records[at], archive.form)
       }
     }
+    :resend(how) => file_once(edit archive, officer, resent(archive, how))
     :close(case, days_ago) => close(edit archive, officer, case, days_ago)
     :close_last_month(case, days_ago) => close(edit archive, officer, case, 29 + days_ago)
     :reopen(case) => {
@@ -300,6 +356,24 @@ test "it still agrees when records are corrected as they fade" (
   for at, corrections in rounds {
     actions += corrections.map(((is_latest, correction)) => Action.correct(is_latest, correction))
     actions += between[at]
+  }
+
+  run_history(actions, asked)
+}
+
+type Resends = List<Resend> where it.size <= 3
+
+// Nor does a filing that's sent again often meet an earlier version, or one that has faded.
+test "it still agrees when filings are sent again as records fade" (
+  rounds: [(Correction, Resends); 3],
+  asked: (Condition, Condition),
+) {
+  set_time_limit(5m)
+  var actions = List<Action>()
+  for (correction, resends) in rounds {
+    actions.push(:correct(false, correction))
+    actions += resends.map(how => Action.resend(how))
+    actions.push(:two_day_outage)
   }
 
   run_history(actions, asked)

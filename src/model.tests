@@ -241,6 +241,58 @@ pub fn Model.correct(edit self, at: Size, sent: Correction) -> Text? {
   none
 }
 
+// A filing with `once`.
+pub data Resent { case: Party, subject: Party?, filed_on: Date?, filing: Filing }
+
+pub fn Resent.json(self) -> Text {
+  var members: List<Text> = [
+    `"once":true`,
+    "\"case\":\"{@case.name}\"",
+    "\"values\":{@filing.json()}",
+  ]
+  if @subject is some(subject) { members.push("\"subject\":\"{subject.name}\"") }
+  if @filed_on is some(day) { members.push("\"filed_on\":\"{day}\"") }
+  "\{{members.join(",")}}"
+}
+
+// The records in its case that have a version with its subject and date, which passes `test`.
+fn Model.ids_where(self, sent: Resent, test: fn(Record) -> Bool) -> List<Text> {
+  @records
+    .filter(
+      record => record.case == sent.case and record.versions().any(version => {
+        version.subject == sent.subject
+          and (sent.filed_on else version.filed_on) == version.filed_on
+          and test(version)
+      })
+    )
+    .map(record => record.id)
+}
+
+// The records that it really repeats, which only the model can always know.
+pub fn Model.repeated_by(self, sent: Resent) -> List<Text> {
+  @ids_where(sent, version => version.filing == sent.filing)
+}
+
+fn Record.looks_like(self, other: Record, form: Form) -> Bool {
+  Field.all.all(field => @remains(form, field.name) == other.remains(form, field.name))
+}
+
+// The status and the id that it gets, or none if it's to be filed.
+pub fn Model.answer(self, sent: Resent) -> (Int, Text)? {
+  sure = @ids_where(sent, version => {
+    version.looks_like(Record { ..version, filing: sent.filing, levels: [0; 4] }, @form)
+  })
+
+  if sure.sorted().first() is some(id) { return (200, id) }
+
+  // It would look the same if it had lost as much.
+  unsure = @ids_where(sent, version => {
+    version.looks_like(Record { ..version, filing: sent.filing }, @form)
+  })
+
+  (409, try unsure.sorted().first())
+}
+
 // The records as they'd be in this many days, if nothing were held and nothing else happened.
 pub fn Model.unheld_in(self, days: Int) -> List<Record> {
   var later = Model { ..self, holds: [] }
