@@ -99,6 +99,8 @@ def fade_a_record():
     # Finding them first shows that this search of the files works.
     assert is_number_in_files(income) and is_in_files(b"Quince")
     sweep()
+    again = {"case": "c1", "once": True, "values": {"income": income, "address": "12 Quince Lane"}}
+    assert call("officer", "POST", "/forms/tax/records", again, 409, key="k8")["id"] == faded
     assert not is_number_in_files(income) and not is_in_files(b"Quince")
     assert is_number_in_files(held_income)
     return faded
@@ -198,18 +200,25 @@ def sweep_when_memory_is_full(fields, values, file_first=lambda record: 0):
     `file_first` may add records of its own before that, and returns how many."""
     secret = {"name": "secret", "kind": "text", "steps": [{"event": "filed", "keep": "nothing"}]}
     record = {"case": "c1", "values": values | {"secret": "Medlar Road"}}
+
+    # A full server may turn away any large request. With `once`, this one is still compared with
+    # every version of every record.
+    small = {"case": "c1", "values": {"secret": "Medlar Road"}}
     with tempfile.TemporaryDirectory(dir=".") as folder:
         server = start(DATA=folder, STET_MEMORY="200M")
         try:
             for name in ["root", "officer"]:
                 log_in(name)
             call("officer", "PUT", "/forms/f", {"fields": fields + [secret]}, 201)
-            count = file_first(record)
+            call("officer", "POST", "/forms/f/records", small, 201)
+            count = 1 + file_first(record)
             while (status := send("officer", "POST", "/forms/f/records", record)[0]) == 201:
                 count += 1
             assert status in (503, 507) and is_in_files(b"Medlar Road")
+            call("officer", "POST", "/forms/f/records", small | {"once": True}, 200)
 
             assert sweep()["records_faded"] == count
+            call("officer", "POST", "/forms/f/records", small | {"once": True}, 409)
             assert not is_in_files(b"Medlar Road")
         finally:
             server.kill()

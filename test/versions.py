@@ -50,10 +50,13 @@ def use_every_route_on(name, form, values, count):
         for version in range(1, 19):
             correct(id, version, values=values)
     call("officer", "PUT", f"/cases/{name}/events/e", {"on": "2020-01-01"})
+    once = record | {"once": True}
+    assert call("officer", "POST", f"/forms/{name}/records", once)["id"] == min(ids)
 
     assert len(call("officer", "GET", "/preview?limit=1000")["records"][0]["earlier"]) == 18
     assert len(call("legal", "GET", f"/records/{ids[0]}/versions")["versions"]) == 19
     assert sweep()["records_faded"] == count
+    assert call("officer", "POST", f"/forms/{name}/records", once, 409)["id"] == min(ids)
 
     # Each of these values is cut, by what 19 versions show.
     before = call("legal", "GET", f"/records/{ids[0]}")["values"]
