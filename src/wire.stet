@@ -27,12 +27,16 @@ pub fn read_text(sent: Tree, path: Str) -> Text {
 }
 
 // Reads a new record's values. A field that's left out or null is blank.
-pub fn read_values(sent: Map<Text, Tree>, form: Form) -> List<Value> {
-  read_named_values(sent, form).map(value => value else exact(:blank))
+pub fn read_values(sent: Map<Text, Tree>, form: Form) -> List<Original> {
+  read_originals(sent, form).map(original => original else :blank)
 }
 
-// The same, but a field that's left out is none.
+// Reads a correction's values. A field that's left out is none.
 pub fn read_named_values(sent: Map<Text, Tree>, form: Form) -> List<Value?> {
+  read_originals(sent, form).map(named => named.map(original => exact(original)))
+}
+
+fn read_originals(sent: Map<Text, Tree>, form: Form) -> List<Original?> {
   for name, _ in sent {
     if not form.fields.any(field => field.name == name) {
       fail invalid("values.{name}", "isn't a field that can be filled in")
@@ -42,14 +46,14 @@ pub fn read_named_values(sent: Map<Text, Tree>, form: Form) -> List<Value?> {
   form.fields.map(field => {
     path = "values.{field.name}"
     given = try sent.get(field.name)
-    if given is :null { return exact(:blank) }
+    if given is :null { return Original.blank }
     original: Original = match field.kind {
       :number => :number(read_amount(given, path))
       :date => :date(read_date(given, path))
       :text => :text(read_text(given, path))
     }
 
-    exact(original)
+    original
   })
 }
 

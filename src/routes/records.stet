@@ -14,7 +14,7 @@ import /src/repeat { Filing }
 import /src/schedule
 import /src/state { State, database }
 import /src/sweep
-import /src/value { Detail }
+import /src/value { Detail, exact }
 import /src/wire { Known, Paging }
 
 pub fn add_routes(edit router: http.Router<Text>) {
@@ -81,7 +81,7 @@ fn file(officer: Officer, request: Request, name: Name, new: NewRecord) -> Respo
       case: new.case,
       subject: new.subject,
       filed_on: new.filed_on else time.date(tx.now),
-      values: take filing.values,
+      values: filing.values.map(original => exact(original)),
     })
 
     http.json_of(201, Filed { id })
