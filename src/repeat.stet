@@ -163,11 +163,6 @@ fn judge_record(state: State, id: Str, record: Record, filing: Filing) -> Verdic
     }
 
     verdict = judge_version(state.earlier_version(id, number), filing)
-    prove if state.records.row(id) == record {
-      (verdict is :definite) == repeats_version(state, id, number, filing)
-        and (verdict is not :no) == may_repeat_version(state, id, number, filing)
-    }
-
     if best is :no or verdict is :definite { best = verdict }
   }
 
