@@ -125,6 +125,8 @@
   Otherwise the lowest that it may repeat is the `id` in its 409 `may_repeat`, and nothing is saved.
   An officer who finds that it's new sends it without `once`.
 - A `once` that's `null` gets 400.
+- A filing with `once` may take up to 30 s to search its case, while other writes wait, and after
+  that gets 422. When memory is full, a large one may get 503 even if it's a repeat.
 - Names of forms, fields, events, cases and subjects are 1 to 64 of a-z, 0-9, _ and -. Numbers are
   within 10^15 of 0, in a search too, though a computed total can be larger. A form has up to 200
   fields of 20 steps, and 50 computed fields. A case has up to 200 events, and a record or a

@@ -57,7 +57,7 @@ too.
 |-|-|-|
 | `PUT /forms/:name` | officer | Defines or revises a form |
 | `GET /forms`, `/forms/:name` | officer, legal, researcher | Lists or shows forms |
-| `POST /forms/:name/records` | officer | Files `{case, subject?, filed_on?, values}` |
+| `POST /forms/:name/records` | officer | Files `{case, subject?, filed_on?, values, once?}` |
 | `POST /records/:id/corrections` | officer | Adds a version, and returns the record |
 | `GET /records/:id` | officer, legal | Shows a record's present version, its holds, and when its steps are due |
 | `GET /records/:id/versions` | officer, legal | Shows every version, oldest first |
@@ -75,6 +75,16 @@ too.
 
 Lists of records, matches, holds and sweeps come in pages. Pass `?limit=` (up to 1,000), and a
 reply's `next` as `?after=`.
+
+A filing with `"once": true` can be sent again. It repeats a record of the same form that's now in
+the same case, if any one version has the same subject, the same values, and the same `filed_on` if
+the filing gives one. That record may be held or withdrawn.
+
+| The filing | Reply | Saved |
+|-|-|-|
+| Repeats a record | 200, with the lowest such `id` | Nothing |
+| May repeat one, but the detail that would tell has faded | 409 `may_repeat`, with the lowest such `id` | Nothing. If it's new, send it without `once` |
+| Repeats none | 201, with its new `id` | The record |
 
 A correction has the `version` that it corrects, a `reason` (`mistake` or `amended`), and at least
 one of `values`, `case`, `subject`, `filed_on` and `withdrawn`. Whatever it doesn't name stays, and
@@ -113,6 +123,10 @@ reading them from a request or writing them into a reply is only tested.
   than a range or a prefix that the field shows in any version, and an erased field stays erased.
   A new value is whole, or just what one of the field's steps keeps of it. That it's cut no further
   than the versions show is only tested.
+- The search for a repeat calls a filing new only if no version of a record in its case could have
+  been given it, whatever has faded since. It names a record as repeated only if one version is
+  whole and the same. It names the lowest id that fits, and is in doubt only if none surely fits and
+  a faded one may. That the route acts on its answer, in the same change, is only tested.
 - A step is due on exactly the day that NOTES.md gives, counted from an event of the record's
   present case, or from its present `filed_on`.
 - A field only changes by a step that's due, no step that's due is left undone, and what remains is
@@ -152,9 +166,12 @@ date events, and only legal staff change holds.
 - A sweep runs each midnight, even after the clock was wrong, and catches up after an outage, or
   later if the disk is full. It finishes when memory is full, even of records with 20 of the largest
   versions, and requests for one don't pile up.
-- Records, versions, searches, counts, previews and sweeps' reports agree with a model that sweeps
-  every day. Its generated histories have numbers, dates, texts, blanks, a computed field,
-  corrections, holds, outages, and steps that are retimed or added.
+- Records, versions, searches, counts, previews, sweeps' reports and the replies to filings with
+  `once` agree with a model that sweeps every day. Its generated histories have numbers, dates,
+  texts, blanks, a computed field, corrections, holds, outages, and steps that are retimed or added.
+- Of copies that are sent with `once` at the same moment, one is filed. A repeat saves nothing, and
+  the search for one works when memory or the disk is full. The reply can't confirm a guess at
+  detail that has been swept.
 - A researcher is sent the same bytes by two archives that differ in a record's case, subject or
   time of filing, in its earlier versions, in having a withdrawn record, or in a hold or an event
   that hasn't yet changed what fades. So are legal staff, by two that differed only in detail that
@@ -164,3 +181,6 @@ date events, and only legal staff change holds.
 
 With a million records of four fields, it used 250 MB. A search of them all took 0.4 s, and a sweep
 that changed them all took 9 s.
+
+With a million records in one case, a filing with `once` took 1 ms if its subject had few records.
+With no subject it took 0.6 s, since it read them all, and other writes waited for it.
