@@ -107,48 +107,63 @@ A value's `state` is `exact` (with `value`), `range` (`from`, `to`), `prefix` (`
 
 ## What's proved, and what's tested
 
-**Proved,** taking the store's word for its tables and indexes. These are about stored values, and
-reading them from a request or writing them into a reply is only tested.
+**Proved,** taking the store's word for its tables and indexes. These rules are about stored values.
+Reading a request, writing a reply and paging are only tested, and so is that a request or a sweep
+succeeds at all.
 
-- No route or job changes or removes any version of a record while a hold on it, or on its present
-  case or subject, is in force. It can still gain a version, and its case's events and its form's
-  computed fields can still change.
-- Nor does any remove a record, a version, a form or a hold, or change a version except by the steps
-  that are due, or a hold except by releasing it. A form in use keeps its fields, and what each step
-  keeps.
-- A correction adds one version, and keeps the one that it replaces just as it was. It takes the
-  record out of no hold, and doesn't withdraw a held one. Which refusal it gets, and that it's
-  otherwise accepted, are only tested.
-- A correction keeps the fields that it doesn't name. A value that it changes has no finer detail
-  than a range or a prefix that the field shows in any version, and an erased field stays erased.
-  A new value is whole, or just what one of the field's steps keeps of it. That it's cut no further
-  than the versions show is only tested.
-- The search for a repeat calls a filing new only if no version of a record in its case could have
-  been given it, whatever has faded since. It names a record as repeated only if one version is
-  whole and the same. It names the lowest id that fits, and is in doubt only if none surely fits and
-  a faded one may. That the route acts on its answer, in the same change, is only tested.
+Holds and history:
+
+- While a hold is in force on a record, or on its present case or subject, none of its versions
+  changes. It can still gain a version, and its case's events and its form's computed fields can
+  still change.
+- No record, version, form or hold is ever removed. A version changes only by the steps that are
+  due, and a hold only by its release. A form in use keeps its fields, and what each step keeps.
+
+Corrections:
+
+- A correction adds one version, keeps the one before just as it was, and takes the record out of no
+  hold. Nor does it withdraw a held record, but telling that it would is only tested. So is which
+  refusal a correction gets.
+- A correction keeps the values that it doesn't name. One that it names is saved whole, or cut by
+  one of the field's steps. What becomes of the case, subject, `filed_on` and `withdrawn` is only
+  tested.
+- A corrected value is cut at least as far as the steps that the field has taken in any version, so
+  an erased field stays erased. Telling which step left a range, a prefix or an erased value is only
+  tested, and so is that the new value is cut no further.
+
+Filing with `once`:
+
+- A filing is judged new only if it repeats no version of any record of its form and case, whatever
+  has faded since. It's judged a repeat only if some version is whole and the same. It's
+  `may_repeat` only if none is, and a faded one could be. The id is the lowest that fits. That the
+  route acts on this, with no other filing in between, is only tested.
+
+Fading:
+
 - A step is due on exactly the day that NOTES.md gives, counted from an event of the record's
   present case, or from its present `filed_on`.
-- A field only changes by a step that's due, no step that's due is left undone, and what remains is
-  true of the original.
-- For the same form and event dates, one late sweep gives a record exactly the values that sweeps
-  on any earlier days would have led to. No route or job corrects a record, or changes a form or an
-  event, while a sweep is a day late. Telling when one is late is only tested.
-- Each batch of a sweep applies what's due to every record that it passes and that isn't held, in
-  all of its versions at once, and changes no other. Run to their end, the batches pass over no
-  record, and leave no version's row with detail that it has lost. That the job does run them to the
-  end, even after a crash, is only tested.
+- Fading a record applies every step that's due and no other, and what remains is true of the
+  original.
+- A step makes two originals the same value exactly when they differ only in what it removes.
+- Earlier sweeps, redated events and revised forms leave no extra trace: a value is always whole, or
+  just what one of its field's steps keeps of the original. What's left in the files is only tested.
+- For the same form and event dates, one late sweep gives a record exactly the values that sweeping
+  on earlier days too would have. No record is corrected, and no form or event changes, while a
+  sweep is a day late. Telling when one is late is only tested.
+- A sweep fades each record that it passes and that isn't held, in all of its versions at once, and
+  changes no other. One that runs to its end misses no record, and leaves no stored version with
+  detail that it has lost. That it gets to its end, even after a crash, is only tested.
 - For the same data and day, a preview picks a record just when some version has something due, and
-  names exactly the holds on it. A sweep changes the picked records that have none, and no others.
-  The changes and earlier versions that it lists, and paging, are only tested.
-- Two originals become the same value exactly when they differ only in what a step removes.
-- A step leaves no more of a trace after earlier sweeps, redated events and any revisions that a
-  form in use is allowed. A value is always whole, or just what one of its form's steps keeps of the
-  original. That's about the stored value, and the files are only tested.
-- A computed field's range contains the true total. A definite match really meets the conditions,
-  and a record that meets them is never judged not to, unless it's withdrawn, when it always is. A
-  condition on a stored field that has lost nothing is always decided. Reading conditions and
-  formulas, and listing, counting and paging the matches, are only tested.
+  names exactly the holds on it. A sweep changes the picked records that have no hold, and no
+  others. The changes and earlier versions that a preview lists are only tested.
+
+Searches:
+
+- A definite match really meets the conditions. A record that meets them is always judged a definite
+  or a possible match, except that a withdrawn one never is. A condition on a stored field that has
+  lost nothing is always decided. Listing and counting the matches are only tested.
+- A computed field's range contains the true total. Reading its formula is only tested, and so is
+  that it's no vaguer than its inputs.
 - For the same forms and present versions, a search or a count gives the same reply or refusal
   whatever the earlier versions, the holds and the cases' events are. Whether a search matches a
   record, and what it shows of it, don't depend on its case, subject, `filed_on` or version. That
@@ -164,8 +179,9 @@ date events, and only legal staff change holds.
   for an earlier step's band or month, for a computed total, for earlier versions' values, and for
   what a correction cut.
 - A sweep runs each midnight, even after the clock was wrong, and catches up after an outage, or
-  later if the disk is full. It finishes when memory is full, even of records with 20 of the largest
-  versions, and requests for one don't pile up.
+  later if the disk is full. Requests for one don't pile up.
+- A sweep finishes when memory is full, even of records with 20 of the largest versions. The tests
+  leave out small numbers that become bands, where a sweep can run out of memory (REVIEWS.md).
 - Records, versions, searches, counts, previews, sweeps' reports and the replies to filings with
   `once` agree with a model that sweeps every day. Its generated histories have numbers, dates,
   texts, blanks, a computed field, corrections, holds, outages, and steps that are retimed or added.
@@ -183,4 +199,5 @@ With a million records of four fields, it used 250 MB. A search of them all took
 that changed them all took 9 s.
 
 With a million records in one case, a filing with `once` took 1 ms if its subject had few records.
-With no subject it took 0.6 s, since it read them all, and other writes waited for it.
+With no subject it took 0.6 s, since it read them all, and other writes waited for it. Even with a
+subject, it reads all of the case's corrected records, which took 22 ms for 20,000.
