@@ -78,3 +78,91 @@ All on the built server:
 - Placing and releasing holds, searches and sweeps with memory full of texts, and 134 accounts.
 
 I didn't try a wrong clock, a real midnight or a disk that's really full.
+
+## 2027-01-08, at 96e6985
+
+The code is the same as in the review above, so its three bugs are still open.
+
+### Bugs, worst first
+
+Each of these needs a full memory, and breaks the rule in NOTES.md that "when memory is full, sweeps
+and holds go on". Unlike bug 1 above, none needs a sweep that makes the data larger.
+
+Each starts afresh, with `STET_MEMORY=200M`. Define `tax`, whose `income` becomes a band of 10000
+two years after `closed` and is erased after ten, and whose `address` keeps a prefix of 3 after two.
+File an income of 52340 in `c1`, and date its `closed` 2010-01-01. Then file addresses of 1,500
+letters in `c2`, one at a time, until one gets 507. That takes about 67,000.
+
+**1. With memory full, a hold is refused if its reason is a few paragraphs long. The sweep then
+erases what it would have held.**
+
+- Input: `POST /holds` on the case `c1`, with a `reason` of 2,000 letters. Then `POST /sweeps`.
+- Right answer: 201, and the income stays exact. A reason may have 4,000 bytes.
+- What it did: 507 "there's no room to save it", each time. The sweep ran, and erased the income.
+  Nothing tells legal staff that a shorter reason would do, though one of 1,300 letters got 201.
+  Refusals began at 1,350 letters, or at just 500 with an `idempotency-key`. Those sizes were the
+  same with limits of 100M and 1G, and a restart didn't help.
+
+**2. With memory full, about 3,000 more holds stop both holds and sweeps.**
+
+- Input: before filling memory, also date `closed` 2020-01-01 in `c2`. After it, hold the subjects
+  `s0`, `s1` and so on, each with a reason of 1,000 letters.
+- Right answer: the holds get 201. At the least, sweeps go on, and here one would free most of the
+  memory.
+- What it did: after 3,020 holds, even one with the reason "appeal" got 507, and so did
+  `POST /sweeps`. A restart that day changed nothing. At the real midnight no sweep began, and the
+  log said that "daily sweep" was stuck. 90 s later, all 66,846 overdue addresses were still
+  definite matches, and `/healthz` gave 200. A restart on the new day did sweep, before it took any
+  request, so the refused hold couldn't be placed first. That left 26 MB in use.
+- With reasons of 200 letters it took about as many holds, and about 42,000 with a limit of 1G.
+
+**3. With memory full, a researcher's searches make legal staff's holds fail.**
+
+- Input: as one researcher, keep sending `POST /forms/tax/search?limit=1000` with `{}` on 32
+  connections. Meanwhile place 100 holds with the reason "appeal", 50 ms apart.
+- Right answer: every hold gets 201. If something has to give way, it's the searches.
+- What it did: every search got 200, and 80, 70 and 41 of the holds got 507, in three runs. With 8
+  connections, 4, 1 and 0 did, and with 2, none. Nor did any in a run where the searches had begun
+  before memory was full, and the filings had stopped sooner, at 64,864.
+
+**4. Minor: under a limit of 100 MB, nobody can log in once memory is full.**
+
+- Input: fill memory with `STET_MEMORY=100M`, and then `POST /login` as legal staff.
+- Right answer: 200, since without a session they can't place a hold.
+- What it did: 503 each time, even after a restart, while sweeps went on. The log warns of this and
+  asks for 112 MB, but README.md and NOTES.md give no least limit. With 200M and 1G, logins worked.
+
+### For the owner to decide
+
+I saw each of these, and it could hurt a user. NOTES.md admits all but the last. The first two were
+in a scenario test, with a simulated clock and disk.
+
+- A clock that was ten years ahead for just 5 s erased an income that had no step due for ten
+  months.
+- A full disk refused a hold with 507. Once there was room, the sweep banded that case's income.
+- A held record's banded income was corrected to 61777, and only 60000 to 69999 was saved.
+- An officer dropped a computed field, and a held record no longer showed it.
+- A name that was filed as a `subject` by mistake stayed in the files after a correction and a
+  sweep. Nothing can remove it.
+- An officer who gives each filing an idempotency key gets 429 `too_many` after 100,000 in a day,
+  with no other explanation. That's the server library's limit, but a large batch can reach it.
+
+### Tried, and found sound
+
+On the built server, but for the last:
+
+- A real midnight, on servers that were idle, in the middle of a sweep, paused, stopped and full.
+  Each applied that day's steps and not the next's, spared a held case, and cleaned its files.
+- 30 sweeps with holds and corrections racing them, each with a kill or a SIGTERM, 14 of those
+  before it had finished. No held version changed, the reports' counts of faded records were right,
+  and the files had just those of the marked texts that some version still showed.
+- 100 random forms against a model of my own, comparing previews on and just before due days, and
+  1,000 paged searches and counts.
+- Pages of the largest records, of 20 versions and of records with 10,000 holds. Cursors beside a
+  withdrawn record. Misspelled, null and doubled parts of steps, scopes and searches.
+- Data from two builds before corrections, and going back to them, which was refused. A data folder
+  behind a link or swapped while in use, and a second server on the same folder.
+- Odd account names and passwords, and old sessions after a new password, a logout and a kill.
+- In a scenario test, a clock put back by 2 hours or 20 days while a sweep was waiting.
+
+I didn't try a disk that's really full.
