@@ -76,10 +76,10 @@ def send_all(requests, at_once=32):
                 return
 
 
-def fill(form, record, at_once=32):
+def fill(form, record):
     """Files copies of a record until one that's sent alone gets 507. Returns how many were filed."""
     copies = itertools.repeat(request("officer", "POST", f"/forms/{form}/records", record))
-    statuses = collections.Counter(status for status, _ in send_all(copies, at_once))
+    statuses = collections.Counter(status for status, _ in send_all(copies))
     time.sleep(2)  # The server frees what those connections used.
     statuses.update(status for status, _ in send_all(copies, 1))
     assert set(statuses) <= {201, 507}, statuses
