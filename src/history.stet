@@ -104,3 +104,9 @@ pub inline fn History.all_changes(
   @rows.all_changes(before.rows, (key, _, _) => rule(key, before.get(key), @get(key)))
     and @marks.all_changes(before.marks, (key, _, _) => rule(key, before.get(key), @get(key)))
 }
+
+// How much the total of `amount` has gone up since `before`. It's for counting memory, so it goes
+// by the rows as they're stored, even if they have yet to be rewritten.
+pub fn History.total_change(self, before: History, amount: fn(Record) -> Int) -> i128 {
+  @rows.total_change(before.rows, amount)
+}

@@ -9,6 +9,7 @@ import ./form { Form }
 import ./history { History }
 import ./hold { Hold, Holds }
 import ./record { Record, RecordIndexes }
+import ./room { Ledger }
 import ./schedule { Events }
 import ./value { Value }
 
@@ -34,6 +35,7 @@ pub type State {
   pub holds: Holds = store.Table(),
   pub sweeps: store.Table<Text, Sweep> = store.Table(),
   pub last_daily_sweep: Date? = none,
+  pub ledger: Ledger = Ledger(),
 }
 
 pub State is store.Tables
@@ -54,6 +56,11 @@ pub fn State.versions_of(self, id: Str, record: Record) -> List<Record> {
   claim every at in 0..record.version - 1 { @history.row((id, at + 1)) == result[at] }
 
   List.filled_by(record.version - 1, at => @earlier_version(id, at + 1)) + [record]
+}
+
+// How much the total of `amount` over all stored versions has gone up since `before`.
+pub fn State.versions_change(self, before: State, amount: fn(Record) -> Int) -> i128 {
+  @records.total_change(before.records, amount) + @history.total_change(before.history, amount)
 }
 
 // A case only has a row once it has had an event.
@@ -121,7 +128,8 @@ pub State is saved_state.Stored {
   // saved.
   fn rules(before: State, after: State, edit tx: Tx) {
     // A new table won't compile until it's listed here.
-    State { forms, records, history, cases, holds, sweeps: _, last_daily_sweep: _ } = after
+    State { forms, records, history, cases, holds, sweeps: _, last_daily_sweep: _, ledger: _ } =
+      after
 
     held_stay = records.all_changes(before.records, (id, was, new) => {
       not (was is some(record) and hold.is_held(before.holds, id, record))

@@ -7,6 +7,7 @@ import server/verbs { Verbs }
 import /src/access { Custodian, Officer }
 import /src/form { Name }
 import /src/schedule { Events }
+import /src/room
 import /src/state { Case, database }
 import /src/sweep
 
@@ -28,7 +29,7 @@ data EventDate is Json { on: Date }
 
 fn set(officer: Officer, request: Request, name: Name, event: Name, date: EventDate) -> Response {
   error.check(event != schedule.filed, "that event is each record's own filed_on", code: "invalid")
-  database.write(request, officer.caller, (state, tx) => {
+  room.write(request, officer, (state, tx) => {
     sweep.refuse_if_late(state, tx.now)
     var case = state.case(name)
     case.events[event] = date.on
@@ -43,7 +44,7 @@ fn set(officer: Officer, request: Request, name: Name, event: Name, date: EventD
 
 // As when a case is reopened. The steps that haven't been applied wait for the event again.
 fn withdraw(officer: Officer, request: Request, name: Name, event: Name) -> Response {
-  database.write(request, officer.caller, (state, tx) => {
+  room.write(request, officer, (state, tx) => {
     sweep.refuse_if_late(state, tx.now)
     var case = state.case(name)
     _ = error.found(case.events.swap_remove(event))

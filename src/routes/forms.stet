@@ -5,6 +5,7 @@ import server/http { Request, Response }
 import server/verbs { Verbs }
 import /src/access { Officer, Reader }
 import /src/form { Form, Name }
+import /src/room
 import /src/state { database }
 import /src/sweep
 
@@ -21,7 +22,7 @@ pub fn add_routes(edit router: http.Router<Text>) {
 
 fn define(officer: Officer, request: Request, name: Name, form: Form) -> Response {
   form.validate()
-  database.write(request, officer.caller, (state, tx) => {
+  room.write(request, officer, (state, tx) => {
     sweep.refuse_if_late(state, tx.now)
     if not state.can_define(name, form) {
       fail error.conflict(

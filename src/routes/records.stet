@@ -12,6 +12,7 @@ import /src/hold
 import /src/record { Correction, Reason, Record }
 import /src/repeat { Filing }
 import /src/schedule
+import /src/room
 import /src/state { State, database }
 import /src/sweep
 import /src/value { Detail, exact }
@@ -55,7 +56,7 @@ data MayRepeat is Json {
 fn new_id() -> Text { codec.hex(Random.bytes(16)) }
 
 fn file(officer: Officer, request: Request, name: Name, new: NewRecord) -> Response {
-  database.write(request, officer.caller, (state, tx) => {
+  room.write(request, officer, (state, tx) => {
     filing = Filing {
       form: name,
       case: new.case,
@@ -70,7 +71,10 @@ fn file(officer: Officer, request: Request, name: Name, new: NewRecord) -> Respo
           tx.rollback()  // Or its idempotency key would be saved, and a retry wouldn't get the id.
           return http.json_of(200, Filed { id })
         }
-        :may_repeat(id) => return http.json(409, json.encode(MayRepeat { id }))
+        :may_repeat(id) => {
+          tx.rollback()
+          return http.json(409, json.encode(MayRepeat { id }))
+        }
         :new => {}
       }
     }
@@ -121,7 +125,7 @@ fn conflict_for(refusal: Refusal) -> error.Error {
 
 fn correct(officer: Officer, request: Request, id: Str, sent: NewVersion) -> Response {
   error.check(sent.names_a_change(), "a correction has to name something", code: "invalid")
-  database.write(request, officer.caller, (state, tx) => {
+  room.write(request, officer, (state, tx) => {
     sweep.refuse_if_late(state, tx.now)
     record = error.found(state.records.get(id))
     form = state.form_of(record)
