@@ -6,8 +6,9 @@ import contextlib
 import threading
 import time
 
-from archive import fill_with_addresses, new_archive, new_hold
-from run import call, send
+from archive import connect, date, fill, fill_with_addresses, log_in_and_hold
+from archive import new_archive, new_hold, request, send_all
+from run import call, send, sweep
 
 
 @contextlib.contextmanager
@@ -37,6 +38,47 @@ def hold_during_searches():
             time.sleep(0.05)
 
 
+@contextlib.contextmanager
+def never_reading(path, body, connections, method="POST", is_cut_short=False):
+    sent = request("researcher", method, path, body)
+    with contextlib.ExitStack() as stack:
+        for _ in range(connections):
+            client = stack.enter_context(connect())
+            client.settimeout(0.02)
+            with contextlib.suppress(OSError):  # The server needn't take it.
+                client.sendall(sent[:-1] if is_cut_short else sent)
+        yield
+
+
+def hold_and_sweep_during(load):
+    """The sweep replaces every record, and a search keeps the old ones in memory until it ends."""
+    with new_archive():
+        steps = [{"event": "closed", "keep": {"prefix": 1499}}]
+        fields = [{"name": "a", "kind": "text", "steps": steps}]
+        call("officer", "PUT", "/forms/f", {"fields": fields}, 201)
+        fields = [{"name": f"f{n}", "kind": "text", "steps": steps * 20} for n in range(200)]
+        call("officer", "PUT", "/forms/large", {"fields": fields}, 201)
+        date("c1", "2020-01-01")
+        count = fill("f", {"case": "c1", "values": {"a": "a" * 1500}})
+        holds = [request("legal", "POST", "/holds", new_hold(n, "a" * 4000)) for n in range(900)]
+        assert {status for status, _ in send_all(holds)} == {201}
+
+        with load, concurrent.futures.ThreadPoolExecutor(1) as pool:
+            report = pool.submit(sweep)
+            for n in range(99):
+                call("legal", "POST", "/holds", new_hold(n, "\0" * 4000), 201, f"k{n}")
+                time.sleep(0.01)
+            log_in_and_hold()
+            assert report.result()["records_faded"] == count
+
+
 with new_archive():
     fill_with_addresses()
     hold_during_searches()
+
+long_search = {"where": {"a": {"equals": "a" * 130_000}}}
+hold_and_sweep_during(sending_again_and_again("/forms/f/search?limit=1000", {}, 32))
+hold_and_sweep_during(sending_again_and_again("/forms/f/count", {"where": {"a": {"starts_with": "a" * 1499}}}, 12))
+hold_and_sweep_during(never_reading("/forms/f/search?limit=200", {}, 900))
+hold_and_sweep_during(never_reading("/forms/large", {}, 900, method="GET"))
+hold_and_sweep_during(never_reading("/forms/f/search", long_search, 900, is_cut_short=True))

@@ -1,0 +1,33 @@
+#!/usr/bin/env python3
+"""Has a researcher fill a full archive's spare memory with the idempotency keys of logouts. That can
+take minutes, so the gate leaves this out. Run it as `slow/logouts.py tmp/main`."""
+import concurrent.futures
+import os
+import pathlib
+import sys
+import tempfile
+
+sys.path.append(str(pathlib.Path(__file__).resolve().parent.parent / "test"))
+from archive import fill_with_addresses, log_in_and_hold, new_archive, new_hold
+from run import call, send, sweep, tokens
+
+
+def log_out_until_refused(client):
+    login = {"name": "researcher", "password": "researcher password"}
+    for n in range(25_000):  # Between them, the clients may have 100,000 keys.
+        tokens[client] = call(None, "POST", "/login", login)["token"]
+        status, _ = send(client, "POST", "/logout", key=f"{client}-{n}")
+        if status != 204:
+            return status
+
+
+os.environ |= {"PROGRAM": os.path.abspath(sys.argv[1]), "PORT": "18081"}
+with tempfile.TemporaryDirectory() as folder:
+    os.chdir(folder)
+    with new_archive(), concurrent.futures.ThreadPoolExecutor(4) as pool:
+        _, addresses = fill_with_addresses()
+        assert set(pool.map(log_out_until_refused, "abcd")) == {507}
+        for n in range(1000):
+            call("legal", "POST", "/holds", new_hold(n, "a" * 4000), 201)
+        log_in_and_hold()
+        assert sweep()["records_faded"] == addresses + 1
