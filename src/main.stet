@@ -7,7 +7,9 @@ import server/config
 import server/http
 import server/members
 import server/saved_state
+import server/slots
 import ./access { Role }
+import ./room
 import ./routes/accounts
 import ./routes/cases
 import ./routes/forms
@@ -53,16 +55,19 @@ fn main() {
     // Legal staff have to be able to place holds even if this fails, as on a full disk.
     sweep.catch_up() catch e { Log.line("couldn't catch up with the daily sweeps: {e}") }
 
-    cores.each(config.core_count(port), _ => {
-      http.serve(
-        host,
-        port,
-        http_config,
-        sign_in,
-        http.coded_errors,
-        add_routes,
-        store: database.upkeep(),
-      )
-    })
+    with slots.Slots = slots.SlotTable.new() {
+      cores.each(config.core_count(port), _ => {
+        http.serve(
+          host,
+          port,
+          http_config,
+          sign_in,
+          http.coded_errors,
+          add_routes,
+          store: database.upkeep(),
+          order: room.ResearchersGiveWay {},
+        )
+      })
+    }
   }
 }

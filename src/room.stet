@@ -8,12 +8,18 @@ import runtime
 import system
 import server/http { Request, Response }
 import server/saved_state { Edit }
+import server/slots
 import server/store
-import ./access { Officer }
+import ./access { Officer, Role }
 import ./state { State, database }
 
-// The archive is full at this percentage of the memory limit.
-const full_at = 64
+// What happens once this percentage of the memory limit is in use.
+table Level | percent: Int {
+  full      | 65  // Officers can add nothing more.
+  overfull  | 68  // Logouts and new passwords can't leave their idempotency keys.
+  tight     | 70  // A sweep waits for the reads that are keeping the rows that it has replaced.
+  crowded   | 80  // Researchers are turned away. Only this one counts all that requests are using.
+}
 
 // About the most that the store keeps for an idempotency key, once memory is half full.
 const key_bytes = 3_000
@@ -43,17 +49,18 @@ fn measure() -> Memory {
   Memory { limit, in_use: runtime.read(:memory_long_lived) else 0, added }
 }
 
-fn Memory.share(self, percent: Int) -> Int { @limit / 100 * percent }
+fn Memory.at(self, level: Level) -> Int { @limit / 100 * level.percent }
 
 // It counts the changes since it was measured, as hundreds may have been waiting their turn.
-fn Memory.is_past(self, percent: Int, ledger: Ledger) -> Bool {
-  @in_use + ledger.bytes_added() - @added > @share(percent)
+fn Memory.is_past(self, level: Level, ledger: Ledger) -> Bool {
+  @in_use + ledger.bytes_added() - @added > @at(level)
 }
 
 fn size_of<T: Owned>(row: T) -> Int { bytes.memory_size(row) else panic("a row is plain data") }
 
 fn bytes_for_key(request: Request) -> Int {
-  if request.header("idempotency-key") is none { 0 } else { key_bytes }
+  key = request.header("idempotency-key") catch _ { none }  // The store refuses a malformed one.
+  if key is none { 0 } else { key_bytes }
 }
 
 // It's the same as the store's own refusal.
@@ -78,5 +85,68 @@ fn admit(before: State, edit state: State, memory: Memory, for_key: Int) {
   if added <= 0 { return }
 
   state.ledger.count_added(added)
-  if memory.is_past(full_at, state.ledger) { fail no_room() }
+  if memory.is_past(:full, state.ledger) { fail no_room() }
+}
+
+// Call this before a write that anyone may repeat without end, each time with a new key.
+pub fn refuse_key_if_overfull(request: Request) {
+  if bytes_for_key(request) > 0 and measure().is_past(:overfull, database.state().ledger) {
+    fail no_room()
+  }
+}
+
+fn too_busy() -> error.Error {
+  error.with_retry_after(error.unavailable("memory is short"), 1s)
+}
+
+// An order for `http.serve`. Unlike a handler, it can refuse a request before its body is read.
+pub data ResearchersGiveWay {}
+
+pub ResearchersGiveWay is http.Order<Text> {
+  fn answer(self, edit arrived: http.Arrived<Text>, steps: http.OrderSteps<Text>) -> Response {
+    (memory, body) = (measure(), body_bytes(arrived.request()))
+    is_crowded = (runtime.read(:memory) else 0) > memory.at(:crowded)
+    gives_way = (is_crowded or body > small_body_bytes)
+      and arrived.caller() is some(id)
+      and database.members().get(id)?.role == Role.researcher.code
+    if not gives_way { return http.UsualOrder {}.answer(edit arrived, steps) }
+    if is_crowded { fail too_busy() }
+
+    // Many large bodies could be let in before any of them showed in a measurement.
+    spare = Size(max(memory.at(:tight) - memory.in_use, 0))
+    slots.run_when_free_by_size("bodies", body, spare / 2, 0s, () => {
+      http.UsualOrder {}.answer(edit arrived, steps)
+    }) else fail too_busy()
+  }
+}
+
+// A body of this size is small beside what its connection takes.
+const small_body_bytes = 4_096
+
+// One that's sent in chunks doesn't give its size, so it counts as the largest that a route takes.
+fn body_bytes(request: Request) -> Size {
+  if request.header("transfer-encoding") is not none { return 2 << 20 }
+  length = request.header("content-length") else return 0
+  Size.of(length.to_int() else return 0) else 0
+}
+
+// Each scan takes one of these, so they never wait for each other.
+const scan_slots = 1_000_000
+
+// Like `database.read`, for one that may go through every record.
+pub inline fn scan<T: Copy + Owned>(
+  request: Request,
+  read: pure fn(State) -> T fails error.Error,
+) -> T {
+  slots.run_when_free_by_size("scans", 1, scan_slots, forever, () => database.read(request, read))
+    else fail too_busy()
+}
+
+// A scan keeps the rows as they were when it began, so a sweep that ran far ahead of one would have
+// the archive in memory twice. Call this between its batches.
+pub fn wait_for_scans_if_tight() {
+  memory = measure()
+  if memory.in_use > memory.at(:tight) {
+    _ = slots.run_when_free_by_size("scans", scan_slots, scan_slots, forever, () => {})
+  }
 }

@@ -21,7 +21,7 @@ fn file_in(edit state: State, memory: Memory) {
 
 test "filings that measured memory at the same moment don't each take the last of the room" {
   var state = State {}
-  memory = Memory { limit: 100_000_000, in_use: 63_750_000, added: 0 }
+  memory = Memory { limit: 100_000_000, in_use: 64_750_000, added: 0 }
   for _ in 0..2 { file_in(edit state, memory) }
   expect file_in(edit state, memory) fails error.Error { status: 507, .. }
 }

@@ -9,6 +9,7 @@ import server/saved_state { Tx }
 import ./history { Key }
 import ./hold
 import ./record { Record }
+import ./room
 import ./schedule
 import ./state { State, Sweep, database }
 import ./value { Value, text_bytes }
@@ -315,7 +316,9 @@ fn fade_all(sweep_id: Str) {
   while database.change(
     rules.no_caller(),
     (state, tx) => next_batch(edit state, edit tx, sweep_id),
-  ) {}
+  ) {
+    room.wait_for_scans_if_tight()
+  }
 }
 
 // The store's log has the old rows until it's rewritten.

@@ -72,13 +72,13 @@ def hold_and_sweep_during(load):
             assert report.result()["records_faded"] == count
 
 
-with new_archive():
-    fill_with_addresses()
-    hold_during_searches()
+if __name__ == "__main__":
+    with new_archive():
+        fill_with_addresses()
+        hold_during_searches()
 
-long_search = {"where": {"a": {"equals": "a" * 130_000}}}
-hold_and_sweep_during(sending_again_and_again("/forms/f/search?limit=1000", {}, 32))
-hold_and_sweep_during(sending_again_and_again("/forms/f/count", {"where": {"a": {"starts_with": "a" * 1499}}}, 12))
-hold_and_sweep_during(never_reading("/forms/f/search?limit=200", {}, 900))
-hold_and_sweep_during(never_reading("/forms/large", {}, 900, method="GET"))
-hold_and_sweep_during(never_reading("/forms/f/search", long_search, 900, is_cut_short=True))
+    long_search = {"where": {"a": {"equals": "a" * 130_000}}}
+    hold_and_sweep_during(sending_again_and_again("/forms/f/search?limit=1000", {}, 32))
+    hold_and_sweep_during(never_reading("/forms/f/search?limit=200", {}, 900))
+    hold_and_sweep_during(never_reading("/forms/large", {}, 900, method="GET"))
+    hold_and_sweep_during(never_reading("/forms/f/search", long_search, 900, is_cut_short=True))

@@ -1,6 +1,6 @@
 #!/usr/bin/env python3
-"""Has a researcher fill a full archive's spare memory with the idempotency keys of logouts. That can
-take minutes, so the gate leaves this out. Run it as `slow/logouts.py tmp/main`."""
+"""Tries the researchers' loads that are too slow for test/researchers.py. They take minutes, so the
+gate leaves this out. Run it as `slow/loads.py tmp/main`."""
 import concurrent.futures
 import os
 import pathlib
@@ -9,6 +9,7 @@ import tempfile
 
 sys.path.append(str(pathlib.Path(__file__).resolve().parent.parent / "test"))
 from archive import fill_with_addresses, log_in_and_hold, new_archive, new_hold
+from researchers import hold_and_sweep_during, sending_again_and_again
 from run import call, send, sweep, tokens
 
 
@@ -21,9 +22,8 @@ def log_out_until_refused(client):
             return status
 
 
-os.environ |= {"PROGRAM": os.path.abspath(sys.argv[1]), "PORT": "18081"}
-with tempfile.TemporaryDirectory() as folder:
-    os.chdir(folder)
+def hold_and_sweep_after_logouts():
+    """Each logout leaves its idempotency key in memory."""
     with new_archive(), concurrent.futures.ThreadPoolExecutor(4) as pool:
         _, addresses = fill_with_addresses()
         assert set(pool.map(log_out_until_refused, "abcd")) == {507}
@@ -31,3 +31,11 @@ with tempfile.TemporaryDirectory() as folder:
             call("legal", "POST", "/holds", new_hold(n, "a" * 4000), 201)
         log_in_and_hold()
         assert sweep()["records_faded"] == addresses + 1
+
+
+os.environ |= {"PROGRAM": os.path.abspath(sys.argv[1]), "PORT": "18081"}
+with tempfile.TemporaryDirectory() as folder:
+    os.chdir(folder)
+    slow_count = {"where": {"a": {"starts_with": "a" * 1499}}}
+    hold_and_sweep_during(sending_again_and_again("/forms/f/count", slow_count, 12))
+    hold_and_sweep_after_logouts()
