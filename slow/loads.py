@@ -1,7 +1,8 @@
 #!/usr/bin/env python3
-"""Tries the researchers' loads that are too slow for test/researchers.py. They take minutes, so the
-gate leaves this out. Run it as `slow/loads.py tmp/main`."""
+"""Tries the loads that are too slow for test/researchers.py and test/shapes.py. They take minutes,
+so the gate leaves this out. Run it as `slow/loads.py tmp/main`."""
 import concurrent.futures
+import itertools
 import os
 import pathlib
 import sys
@@ -11,6 +12,7 @@ sys.path.append(str(pathlib.Path(__file__).resolve().parent.parent / "test"))
 from archive import fill_with_addresses, log_in_and_hold, new_archive, new_hold
 from researchers import hold_and_sweep_during, sending_again_and_again
 from run import call, send, sweep, tokens
+from shapes import a_few_numbers, dates_and_numbers, long_texts, small_numbers, sweep_what_is_accepted
 
 
 def log_out_until_refused(client):
@@ -39,3 +41,6 @@ with tempfile.TemporaryDirectory() as folder:
     slow_count = {"where": {"a": {"starts_with": "a" * 1499}}}
     hold_and_sweep_during(sending_again_and_again("/forms/f/count", slow_count, 12))
     hold_and_sweep_after_logouts()
+    shapes = [small_numbers, a_few_numbers, dates_and_numbers, long_texts]
+    for each in itertools.product(shapes, [False, True], range(2)):
+        sweep_what_is_accepted(*each)

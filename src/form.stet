@@ -102,6 +102,13 @@ fn Field.can_become(self, revised: Field) -> Bool {
     and @steps.all(step => revised.steps.any(kept => kept.keep == step.keep))
 }
 
+// Whether `revised` has the same steps, but for their timing.
+pub fn Form.keeps_the_same(self, revised: Form) -> Bool { @keeps() == revised.keeps() }
+
+fn Form.keeps(self) -> List<List<Detail>> {
+  @fields.map(field => field.steps.map(step => step.keep))
+}
+
 // A 400 about one part of a request. The reason can't quote what was sent, since it's logged.
 pub fn invalid(path: Str, take reason: error.Sentence) -> error.Error {
   error.with_field(error.bad_request(reason, code: "invalid"), path)

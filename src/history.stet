@@ -105,8 +105,19 @@ pub inline fn History.all_changes(
     and @marks.all_changes(before.marks, (key, _, _) => rule(key, before.get(key), @get(key)))
 }
 
-// How much the total of `amount` has gone up since `before`. It's for counting memory, so it goes
-// by the rows as they're stored, even if they have yet to be rewritten.
+// The total of `amount` over the versions that came before `record`. It's for counting memory, so
+// it goes by the rows as they're stored, even if they have yet to be rewritten.
+pub fn History.total_before(self, id: Str, record: Record, amount: fn(Record) -> Int) -> Int {
+  var total = 0
+  for version in 1..record.version {
+    total += @rows.read((id, version), amount)
+      else panic("a correction keeps the version that it replaces")
+  }
+
+  total
+}
+
+// How much that total, over all records, has gone up since `before`.
 pub fn History.total_change(self, before: History, amount: fn(Record) -> Int) -> i128 {
   @rows.total_change(before.rows, amount)
 }

@@ -52,7 +52,8 @@ fn main() {
   with saved_state.Store = database.open() {
     members.add_admin_from_env("ADMIN_NAME", "ADMIN_PASSWORD", database, role: Role.admin.code)
 
-    // Legal staff have to be able to place holds even if this fails, as on a full disk.
+    // Legal staff have to be able to place holds even if these fail, as on a full disk.
+    room.count_older_data() catch e { Log.line("couldn't count the memory that fading needs: {e}") }
     sweep.catch_up() catch e { Log.line("couldn't catch up with the daily sweeps: {e}") }
 
     with slots.Slots = slots.SlotTable.new() {

@@ -1,16 +1,18 @@
 // Shares out memory, so that holds, sweeps and logins go on in a full archive.
 //
 // From 75% of the memory limit the store refuses all but the smallest changes, whoever makes them.
-// So officers are stopped well before that.
-import bytes
+// So officers are stopped well before that, and what their records may need as they fade counts as
+// in use already.
 import error
 import runtime
 import system
 import server/http { Request, Response }
+import server/rules
 import server/saved_state { Edit }
 import server/slots
 import server/store
 import ./access { Officer, Role }
+import ./footprint { unpacked_bytes }
 import ./state { State, database }
 
 // What happens once this percentage of the memory limit is in use.
@@ -26,6 +28,9 @@ const key_bytes = 3_000
 
 // What a measurement of memory doesn't show.
 pub type Ledger {
+  // The total of `footprint.to_fade` over the stored versions, or none if they've yet to be
+  // counted. If that function changes, give this a new name, so that they're counted again.
+  pub readonly to_fade: Int? = none,
   // It has one row, which mustn't be saved, or it would tell how long a text was before it faded.
   added: store.Table<Int, Int, store.Unsaved> = store.Table(),
 }
@@ -51,12 +56,48 @@ fn measure() -> Memory {
 
 fn Memory.at(self, level: Level) -> Int { @limit / 100 * level.percent }
 
-// It counts the changes since it was measured, as hundreds may have been waiting their turn.
+// It counts what's kept for fading, and the changes since it was measured, as hundreds may have
+// been waiting their turn.
 fn Memory.is_past(self, level: Level, ledger: Ledger) -> Bool {
-  @in_use + ledger.bytes_added() - @added > @at(level)
+  @in_use + ledger.bytes_added() - @added + (ledger.to_fade else 0) > @at(level)
 }
 
-fn size_of<T: Owned>(row: T) -> Int { bytes.memory_size(row) else panic("a row is plain data") }
+// Brings `Ledger.to_fade` up to date with a change.
+pub fn account_for(before: State, edit state: State) {
+  var total = before.ledger.to_fade
+    else before.forms.all()
+      .map(row => {
+        form = row.value()
+        before.versions_total(row.key(), version => footprint.to_fade(version, form))
+      })
+      .sum()
+
+  _ = state.forms.all_changes(before.forms, (name, was, new) => {
+    if was is some(current) and new is some(revised) and not current.keeps_the_same(revised) {
+      total += before.versions_total(name, version => {
+        footprint.to_fade(version, revised) - footprint.to_fade(version, current)
+      })
+    }
+
+    true
+  })
+
+  total += Int(state.versions_change(before, version => {
+    state.forms.read(version.form, form => footprint.to_fade(version, form))
+      else panic("a form is never removed")
+  }))
+
+  state.ledger.to_fade = total
+}
+
+// Call this at the start, so that no request has to wait while older data is counted.
+pub fn count_older_data() {
+  if database.state().ledger.to_fade is not none { return }
+  database.change(rules.no_caller(), (state, tx) => {
+    tx.allow_when_full()
+    account_for(copy state, edit state)
+  })
+}
 
 fn bytes_for_key(request: Request) -> Int {
   key = request.header("idempotency-key") catch _ { none }  // The store refuses a malformed one.
@@ -78,14 +119,15 @@ pub inline fn write(request: Request, officer: Officer, change: Edit<State, Resp
 }
 
 fn admit(before: State, edit state: State, memory: Memory, for_key: Int) {
-  rows = state.forms.total_change(before.forms, form => size_of(form))
-    + state.cases.total_change(before.cases, case => size_of(case))
-    + state.versions_change(before, version => size_of(version))
+  rows = state.forms.total_change(before.forms, form => unpacked_bytes(form))
+    + state.cases.total_change(before.cases, case => unpacked_bytes(case))
+    + state.versions_change(before, version => unpacked_bytes(version))
   added = Int(rows) + for_key
-  if added <= 0 { return }
+  if added > 0 { state.ledger.count_added(added) }
 
-  state.ledger.count_added(added)
-  if memory.is_past(:full, state.ledger) { fail no_room() }
+  account_for(before, edit state)
+  needs_more = added > 0 or (state.ledger.to_fade else 0) > (before.ledger.to_fade else 0)
+  if needs_more and memory.is_past(:full, state.ledger) { fail no_room() }
 }
 
 // Call this before a write that anyone may repeat without end, each time with a new key.

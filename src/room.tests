@@ -1,5 +1,6 @@
 import time { Date }
 import server/scenarios
+import ./form { Field, Form }
 import ./record { Record }
 import ./scene {
   ann, close_case, correct, file_return, new_record, open_archive, tax_return, with_server,
@@ -21,6 +22,7 @@ fn file_in(edit state: State, memory: Memory) {
 
 test "filings that measured memory at the same moment don't each take the last of the room" {
   var state = State {}
+  state.forms.put("f", Form { fields: [Field { name: "a", kind: :text }] })
   memory = Memory { limit: 100_000_000, in_use: 64_750_000, added: 0 }
   for _ in 0..2 { file_in(edit state, memory) }
   expect file_in(edit state, memory) fails error.Error { status: 507, .. }

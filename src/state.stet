@@ -63,6 +63,17 @@ pub fn State.versions_change(self, before: State, amount: fn(Record) -> Int) -> 
   @records.total_change(before.records, amount) + @history.total_change(before.history, amount)
 }
 
+// The total of `amount` over the stored versions of one form's records.
+pub fn State.versions_total(self, form: Str, amount: fn(Record) -> Int) -> Int {
+  var total = 0
+  for row in @records.all_with_key(it => it.form, form) {
+    record = row.value()
+    total += amount(record) + @history.total_before(row.key(), record, amount)
+  }
+
+  total
+}
+
 // A case only has a row once it has had an event.
 pub fn State.case(self, name: Str) -> Case { @cases.get(name) else Case {} }
 
@@ -87,7 +98,8 @@ pub fn State.due_values(self, record: Record, version: Record, today: Date) -> L
   claim @forms.row(record.form) is some(form)
     and result == schedule.faded(version.values, form, @events_of(record), today)
 
-  schedule.faded(version.values, @form_of(record), @events_of(record), today)
+  @forms.read(record.form, form => schedule.faded(version.values, form, @events_of(record), today))
+    else panic("a form is never removed")
 }
 
 pub fn State.sweep(self, id: Str) -> Sweep {

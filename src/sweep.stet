@@ -312,10 +312,18 @@ pub fn sweep_reaches_every_record(edit state: State, edit tx: Tx, id: Text) -> B
   }
 }
 
+// The same as `next_batch`, but it also gives back the memory that was kept for what has now faded.
+fn next_counted_batch(edit state: State, edit tx: Tx, sweep_id: Str) -> Bool {
+  before = copy state
+  has_more = next_batch(edit state, edit tx, sweep_id)
+  room.account_for(before, edit state)
+  has_more
+}
+
 fn fade_all(sweep_id: Str) {
   while database.change(
     rules.no_caller(),
-    (state, tx) => next_batch(edit state, edit tx, sweep_id),
+    (state, tx) => next_counted_batch(edit state, edit tx, sweep_id),
   ) {
     room.wait_for_scans_if_tight()
   }

@@ -1,6 +1,6 @@
 #!/usr/bin/env python3
 """Fills the built server with records of drawn shapes, and sweeps them through each of their steps.
-It starts as run.py does."""
+It starts as run.py does, and slow/loads.py draws more."""
 import concurrent.futures
 import itertools
 import json
@@ -17,6 +17,10 @@ def small_numbers(draw):
     width = 10 ** draw.randint(3, 12)
     keeps = [{"band": width}, draw.choice([{"band": width * 1000}, "nothing"])]
     return [("number", draw.choice([0, -1, 7, -300]), keeps)] * draw.randint(120, 200)
+
+
+def a_few_numbers(draw):
+    return small_numbers(draw)[:draw.randint(20, 50)]
 
 
 def dates_and_numbers(draw):
@@ -79,5 +83,7 @@ def sweep_what_is_accepted(draw_shape, are_steps_added_later, seed=0):
 
 
 if __name__ == "__main__":
-    for each in itertools.product([small_numbers, dates_and_numbers, long_texts], [False, True]):
-        sweep_what_is_accepted(*each)
+    sweep_what_is_accepted(small_numbers, are_steps_added_later=False)
+    sweep_what_is_accepted(dates_and_numbers, are_steps_added_later=False)
+    sweep_what_is_accepted(small_numbers, are_steps_added_later=True)
+    sweep_what_is_accepted(long_texts, are_steps_added_later=True)

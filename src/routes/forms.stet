@@ -10,8 +10,8 @@ import /src/state { database }
 import /src/sweep
 
 pub fn add_routes(edit router: http.Router<Text>) {
-  // There's room for a form that's at all of its limits.
-  router.with(http.Options { max_body: 2 << 20 }, group => {
+  // There's room for a form that's at all of its limits. Adding a step reads all of its records.
+  router.with(http.Options { max_body: 2 << 20, cpu: 30s }, group => {
     // allow(mass-assignment): whoever defines a form sets all of it.
     group.write("PUT /forms/:name", define)
   })

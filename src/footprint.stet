@@ -1,0 +1,99 @@
+// How much more memory a version may take as it fades. Less detail can need more, in three ways:
+// - The store packs a small row, and there a band's ends may take more bytes than the number did.
+// - A row that grows too large to pack takes about ten times as much.
+// - A row that shrinks enough to be packed moves to new memory. Little of the old can be used again
+//   until the sweep is nearly over.
+//
+// The store doesn't tell a row's size. These sizes were measured, and test/shapes.py checks them.
+import bytes
+import time { Date }
+import ./form { Form }
+import ./record { Record }
+import ./value { Value, coarsened }
+
+const max_packed_bytes = 1_024
+
+// A row's packed size may be this far from the estimate, either way.
+const margin = 16
+
+// About what a row takes when it isn't packed.
+pub fn unpacked_bytes<T: Owned>(row: T) -> Int {
+  bytes.memory_size(row) else panic("a row is plain data")
+}
+
+// The most that `version` may come to need beyond what it has, whichever steps fall due.
+pub fn to_fade(version: Record, form: Form) -> Int {
+  details = details_bytes(version)
+
+  // Its packed size now, at its smallest, and at the largest that could be packed.
+  var now = details, least = details, most = details, growth = 0
+  for at, value in version.values {
+    field = form.fields[at]
+    size = value_bytes(value)
+    var smallest = size, largest = if size <= max_packed_bytes { size } else { 0 }
+    for step in field.steps {
+      later = value_bytes(coarsened(value, field.kind, step.keep))
+      smallest = min(smallest, later)
+      if later <= max_packed_bytes { largest = max(largest, later) }
+    }
+
+    now += size
+    least += smallest
+    most += largest
+    growth += max(largest - size, 0)
+  }
+
+  if not may_be_packed(least) { return 0 }
+
+  needed = if growth > 0 and may_be_packed(now) and may_be_unpacked(now + growth) {
+    unpacked_bytes(version) + max_packed_bytes
+  } else if least < now and may_be_unpacked(now) {
+    min(most, max_packed_bytes)
+  } else {
+    2 * growth  // Rows that grow leave gaps, which are too small for the next ones.
+  }
+
+  needed + needed / 4  // Blocks of memory are rounded up.
+}
+
+fn may_be_packed(size: Int) -> Bool { size - margin <= max_packed_bytes }
+
+fn may_be_unpacked(size: Int) -> Bool { size + margin > max_packed_bytes }
+
+// The packed size of all but its values.
+fn details_bytes(version: Record) -> Int {
+  subject = if version.subject is some(name) { text_bytes(name) } else { 0 }
+  made_by = if version.made_by is some(made) { text_bytes(made.by) + 9 } else { 0 }
+  text_bytes(version.form)
+    + text_bytes(version.case)
+    + subject
+    + date_bytes(version.filed_on)
+    + made_by
+    + 5
+}
+
+fn value_bytes(value: Value) -> Int {
+  1 + match value {
+    :blank | :erased => 0
+    :amounts(range) => number_bytes(range.low) + number_bytes(range.high)
+    :dates(range) => date_bytes(range.first) + date_bytes(range.last)
+    :text(text) | :prefix(text) => text_bytes(text)
+  }
+}
+
+fn text_bytes(text: Str) -> Int {
+  text.size + if text.size < 128 { 1 } else { 2 }
+}
+
+fn date_bytes(date: Date) -> Int { number_bytes(date.year) + 2 }
+
+// Each byte has seven bits, and the sign takes one.
+fn number_bytes(number: Int) -> Int {
+  var size = 1, rest = (if number < 0 { ~number } else { number }) >> 6
+  while rest > 0 {
+    size += 1
+    rest >>= 7
+  }
+
+  size
+}
