@@ -1,18 +1,21 @@
 #!/usr/bin/env python3
 """Uses up a full archive's room for holds, on the built server. It starts as run.py does."""
+import itertools
 import json
+import random
 
-from archive import fill_with_addresses, log_in_and_hold, new_archive, new_hold, request, send_all
+from archive import date, fill, fill_with_addresses, log_in_and_hold
+from archive import new_archive, new_hold, request, send_all
 from run import call, sweep
 
 
 def hold_until_refused(holds, at_once):
-    """Returns how many were placed."""
+    """Returns the ids of those that were placed."""
     replies = list(send_all((request("legal", "POST", "/holds", *each) for each in holds), at_once))
     call(None, "POST", "/login", {"name": "legal", "password": "legal password"})
     refusals = {(status, json.loads(text)["message"]) for status, text in replies if status != 201}
     assert refusals == {(507, "there's no room, so the hold wasn't placed, and fading goes on")}, refusals
-    return sum(status == 201 for status, _ in replies)
+    return [json.loads(text)["id"] for status, text in replies if status == 201]
 
 
 def place_a_thousand_of_the_longest():
@@ -33,5 +36,36 @@ def sweep_when_the_room_has_run_out():
         log_in_and_hold()
 
 
+def sweep_after_all_that_staff_can_store(longest_reason, key_share):
+    """These records take over ten times the memory once they're swept."""
+    draw = random.Random(longest_reason)
+    holds = (
+        (new_hold(n, "a" * draw.randint(1, longest_reason)), f"k{n}" if draw.random() < key_share else None)
+        for n in itertools.count()
+    )
+
+    with new_archive() as restart:
+        steps = [{"event": "closed", "keep": {"band": 10**9}}]
+        fields = [{"name": f"f{n}", "kind": "number", "steps": steps} for n in range(200)]
+        call("officer", "PUT", "/forms/f", {"fields": fields}, 201)
+        date("c1", "2020-01-01")
+        count = fill("f", {"case": "c1", "values": {field["name"]: 0 for field in fields}})
+
+        ids = hold_until_refused(holds, at_once=32)
+        assert len(ids) >= 1000
+        releases = (request("legal", "POST", f"/holds/{id}/release", {}, id) for id in ids)
+        assert {status for status, _ in send_all(releases)} == {200}
+        restart()
+        hold_until_refused(holds, at_once=32)
+        assert sweep()["records_faded"] == count
+
+        sweeps = (request("officer", "POST", "/sweeps", {}, f"k{n}") for n in range(90_000))
+        assert {status for status, _ in send_all(sweeps)} == {202}
+        call(None, "POST", "/login", {"name": "legal", "password": "legal password"})
+        sweep()
+
+
 place_a_thousand_of_the_longest()
 sweep_when_the_room_has_run_out()
+sweep_after_all_that_staff_can_store(longest_reason=10, key_share=0.5)
+sweep_after_all_that_staff_can_store(longest_reason=2000, key_share=1)
