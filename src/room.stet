@@ -6,22 +6,27 @@
 import error
 import runtime
 import system
-import server/http { Request, Response }
+import server/http { Request, Response, SignedIn }
 import server/rules
 import server/saved_state { Edit }
 import server/slots
 import server/store
-import ./access { Officer, Role }
+import ./access { Legal, Officer, Role }
 import ./footprint { unpacked_bytes }
+import ./hold { Reason }
 import ./state { State, database }
 
 // What happens once this percentage of the memory limit is in use.
 table Level | percent: Int {
-  full      | 65  // Officers can add nothing more.
+  full      | 65  // Officers can add nothing more, and holds begin to use their own room.
   overfull  | 68  // Logouts and new passwords can't leave their idempotency keys.
-  tight     | 70  // A sweep waits for the reads that are keeping the rows that it has replaced.
+  tight     | 70  // Nor can releases and sweeps, and a sweep waits for scans.
+  last      | 76  // No hold is placed. Only data that was accepted with more room gets this far.
   crowded   | 80  // Researchers are turned away. Only this one counts all that requests are using.
 }
+
+// The room for holds in a full archive, as a percentage of the memory limit.
+const holds_percent = 5
 
 // About the most that the store keeps for an idempotency key, once memory is half full.
 const key_bytes = 3_000
@@ -31,6 +36,9 @@ pub type Ledger {
   // The total of `footprint.to_fade` over the stored versions, or none if they've yet to be
   // counted. If that function changes, give this a new name, so that they're counted again.
   pub readonly to_fade: Int? = none,
+  // How much of their room holds have used since the archive became full. It's counted and not
+  // measured, so that other requests' memory can't make it run out.
+  for_holds: Int = 0,
   // It has one row, which mustn't be saved, or it would tell how long a text was before it faded.
   added: store.Table<Int, Int, store.Unsaved> = store.Table(),
 }
@@ -54,7 +62,9 @@ fn measure() -> Memory {
   Memory { limit, in_use: runtime.read(:memory_long_lived) else 0, added }
 }
 
-fn Memory.at(self, level: Level) -> Int { @limit / 100 * level.percent }
+fn Memory.share(self, percent: Int) -> Int { @limit / 100 * percent }
+
+fn Memory.at(self, level: Level) -> Int { @share(level.percent) }
 
 // It counts what's kept for fading, and the changes since it was measured, as hundreds may have
 // been waiting their turn.
@@ -127,7 +137,59 @@ fn admit(before: State, edit state: State, memory: Memory, for_key: Int) {
 
   account_for(before, edit state)
   needs_more = added > 0 or (state.ledger.to_fade else 0) > (before.ledger.to_fade else 0)
-  if needs_more and memory.is_past(:full, state.ledger) { fail no_room() }
+  if not needs_more { return }
+  if memory.is_past(:full, state.ledger) { fail no_room() }
+  state.ledger.for_holds = 0
+}
+
+// Like `database.write`, for a change that places a hold. It fails with 507 if the room has run
+// out.
+pub inline fn write_hold(
+  request: Request,
+  legal: Legal,
+  reason: Reason,
+  place: Edit<State, Response>,
+) -> Response {
+  memory = measure()
+  database.write(request, legal.caller, (state, tx) => {
+    tx.allow_when_full()  // Sweeps go on when the store is full, so holds have to as well.
+    response = place(edit state, edit tx)
+    state.ledger.admit_hold(memory, reason)
+    response
+  }) catch refusal {
+    if refusal.status != 507 { fail refusal }
+    fail error.with_client_message(
+      refusal,
+      "there's no room, so the hold wasn't placed, and fading goes on",
+    )
+  }
+}
+
+// While any of the room is left, a hold gets in however long its reason is.
+fn Ledger.admit_hold(edit self, memory: Memory, reason: Reason) {
+  // The store may keep the reason a second time, in the reply to an idempotency key.
+  size = 2 * reason.size + 1_000
+  if memory.is_past(:full, self) {
+    if @for_holds >= memory.share(holds_percent) or memory.in_use > memory.at(:last) {
+      fail no_room()
+    }
+
+    @for_holds += size
+  } else {
+    @for_holds = 0
+  }
+
+  @count_added(size)
+}
+
+// The caller of a write that must never be refused, and does no harm if it's made twice.
+pub fn without_key_if_tight(caller: SignedIn<Text>) -> rules.Actor<Text> {
+  actor = rules.caller(caller)
+  if measure().is_past(:tight, database.state().ledger) {
+    actor.ignore_idempotency_key()
+  } else {
+    actor
+  }
 }
 
 // Call this before a write that anyone may repeat without end, each time with a new key.

@@ -28,6 +28,41 @@ test "filings that measured memory at the same moment don't each take the last o
   expect file_in(edit state, memory) fails error.Error { status: 507, .. }
 }
 
+// Of 200 MB.
+fn in_use(percent: Int, ledger: Ledger) -> Memory {
+  Memory { limit: 200 << 20, in_use: percent * (2 << 20), added: ledger.bytes_added() }
+}
+
+fn holds_that_fit(edit ledger: Ledger, percent: Int, reason: Reason) -> Int {
+  var count = 0
+  loop {
+    ledger.admit_hold(in_use(percent, ledger), reason) catch _ { return count }
+    count += 1
+  }
+}
+
+test "the room for holds is the same whatever else is in use, and is new each time that the archive fills" {
+  var state = State {}
+  state.forms.put("f", Form { fields: [Field { name: "a", kind: :text }] })
+  percent = each(66, 70, 75)
+  expect holds_that_fit(edit state.ledger, percent, "a".repeat(4_000)) == 1_166
+  expect holds_that_fit(edit state.ledger, percent, "a") == 0
+
+  with_room = in_use(64, state.ledger)
+  if each(true, false) {
+    file_in(edit state, with_room)
+  } else {
+    state.ledger.admit_hold(with_room, "a")
+  }
+
+  expect holds_that_fit(edit state.ledger, percent, "appeal") == 10_362
+}
+
+test "holds don't take the last of the memory from an archive that was already too full" {
+  var ledger = Ledger()
+  expect holds_that_fit(edit ledger, 77, "a") == 0
+}
+
 test "a full archive refuses only the officers' changes that add something" with scenarios {
   with_server(() => {
     officer = open_archive()

@@ -6,6 +6,7 @@ import server/verbs { Verbs }
 import /src/access { Custodian, Legal }
 import /src/form { invalid }
 import /src/hold { Hold, Reason, Scope, Signature }
+import /src/room
 import /src/state { State, database }
 import /src/wire { Paging }
 
@@ -46,12 +47,11 @@ fn reply_for(state: State, id: Str, hold: Hold) -> HoldReply {
 data NewHold is Json { scope: Scope, reason: Reason }
 
 fn place(legal: Legal, request: Request, new: NewHold) -> Response {
-  database.write(request, legal.caller, (state, tx) => {
+  room.write_hold(request, legal, new.reason, (state, tx) => {
     if new.scope is :record(id) and not state.records.has(id) {
       fail invalid("scope.record", "isn't a record")
     }
 
-    tx.allow_when_full()  // Sweeps go on when the store is full, so holds have to as well.
     id = tx.new_id()
     hold = Hold {
       scope: new.scope,
@@ -65,7 +65,7 @@ fn place(legal: Legal, request: Request, new: NewHold) -> Response {
 }
 
 fn release(legal: Legal, request: Request, id: Str) -> Response {
-  database.write(request, legal.caller, (state, tx) => {
+  database.write(request, room.without_key_if_tight(legal.caller), (state, tx) => {
     var hold = error.found(state.holds.get(id))
     if hold.released is not none {
       fail error.conflict("it's already released", code: "released")
