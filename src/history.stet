@@ -11,8 +11,16 @@ import ./schedule { Due }
 // A record's id, and the number of one of its versions.
 pub type Key = (Text, Int)
 
+data VersionIndexes { subject: store.Index<Text> }
+
+VersionIndexes is store.Indexes<Key, Record> {
+  fn add_keys(edit self, _key: Key, version: Record) {
+    if version.subject is some(subject) { @subject.add(subject) }
+  }
+}
+
 pub type History {
-  rows: store.Table<Key, Record> = store.Table(),
+  rows: store.Table<Key, Record, store.InMemory, VersionIndexes> = store.Table(),
   marks: store.Table<Key, List<Due>> = store.Table(),
 }
 
@@ -38,6 +46,19 @@ pub fn History.get(self, key: Key) -> Record? {
   row = try @rows.get(key)
   due = @marks.get(key) else return row
   Record { ..row, values: schedule.applied(row.values, due) }
+}
+
+pub fn History.count_with_subject(self, subject: Text) -> Int {
+  @rows.count_by(it => it.subject, subject)
+}
+
+// The records that had this subject in an earlier version.
+pub fn History.ids_with_subject(self, subject: Text) -> Set<Text> {
+  claim every key: Key {
+    if @row(key)?.subject == subject { result.has(key.0) }
+  }
+
+  Set.of(@rows.all_with_key(it => it.subject, subject).keys().map(key => key.0))
 }
 
 // allow(slow-guard): it's one lookup.

@@ -30,7 +30,6 @@ pub data RecordIndexes {
   form: store.Index<Text>,
   case: store.Index<Text>,
   subject: store.Index<Text>,
-  corrected_in: store.Index<Text>,  // The present case of a record that has earlier versions.
 }
 
 pub RecordIndexes is store.Indexes<Text, Record> {
@@ -38,6 +37,5 @@ pub RecordIndexes is store.Indexes<Text, Record> {
     @form.add(record.form)
     @case.add(record.case)
     if record.subject is some(subject) { @subject.add(subject) }
-    if record.version > 1 { @corrected_in.add(record.case) }
   }
 }

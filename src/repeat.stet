@@ -70,8 +70,8 @@ spec fn is_true(found: Found, state: State, filing: Filing) -> Bool {
   }
 }
 
-// Other writers wait for this, so it reads no more of a large case than it has to. A record that
-// was never corrected can only be repeated under its present subject.
+// Other writers wait for this, so it reads no more of a large case than it has to. A record can
+// only be repeated under a subject that it has or has had.
 pub fn find(state: State, filing: Filing) -> Found {
   claim is_true(result, state, filing)
   claim every id: Text { accounts_for(result, state, id, filing) }
@@ -95,10 +95,10 @@ pub fn find(state: State, filing: Filing) -> Found {
 
   records = state.records
   if filing.subject is some(subject)
-      and records.count_by(it => it.subject, subject)
+      and records.count_by(it => it.subject, subject) + state.history.count_with_subject(subject)
         < records.count_by(it => it.case, filing.case) {
     found = best_of(:new, state, it => it.subject, subject, filing)
-    return best_of(found, state, it => it.corrected_in, filing.case, filing)
+    return best_of_former(found, state, subject, filing)
   }
 
   best_of(:new, state, it => it.case, filing.case, filing)
@@ -124,17 +124,47 @@ inline fn best_of(
       }
     }
 
-    id = row.key()
-    match (judge_record(state, id, row.value(), filing), copy found) {
-      (:definite, :repeats(lowest)) => if id < lowest { found = :repeats(id) }
-      (:definite, _) => found = :repeats(id)
-      (:possible, :may_repeat(lowest)) => if id < lowest { found = :may_repeat(id) }
-      (:possible, :new) => found = :may_repeat(id)
-      else => {}
+    found = better(found, row.key(), judge_record(state, row.key(), row.value(), filing))
+  }
+
+  found
+}
+
+// The same, among the records that had `subject` until it was corrected.
+inline fn best_of_former(before: Found, state: State, subject: Name, filing: Filing) -> Found {
+  proved require is_true(before, state, filing), filing.subject == subject
+  proved require every id: Text {
+    if state.records.row(id)?.subject == subject { accounts_for(before, state, id, filing) }
+  }
+
+  ids = state.history.ids_with_subject(subject)
+  var found = before
+  for id in ids {
+    invariant is_true(found, state, filing)
+    invariant every other: Text {
+      if accounts_for(before, state, other, filing) or not _rest.has(other) {
+        accounts_for(found, state, other, filing)
+      }
+    }
+
+    record = state.records.get(id) else panic("a record is never removed")
+    if record.subject != subject {
+      found = better(found, id, judge_record(state, id, record, filing))
     }
   }
 
   found
+}
+
+// The better of `found` and the record `id`.
+fn better(take found: Found, id: Text, verdict: Verdict) -> Found {
+  match (verdict, found) {
+    (:definite, :repeats(lowest)) if lowest <= id => found
+    (:definite, _) => :repeats(id)
+    (:possible, :may_repeat(lowest)) if id < lowest => :may_repeat(id)
+    (:possible, :new) => :may_repeat(id)
+    else => found
+  }
 }
 
 // It reads one version at a time, since they may not all fit when memory is full.
