@@ -9,7 +9,8 @@ import sys
 import tempfile
 
 sys.path.append(str(pathlib.Path(__file__).resolve().parent.parent / "test"))
-from archive import fill_with_addresses, log_in_and_hold, new_archive, new_hold
+from archive import date, fill, fill_with_addresses, log_in_and_hold
+from archive import new_archive, new_hold, request, send_all
 from researchers import hold_and_sweep_during, sending_again_and_again
 from run import call, send, sweep, tokens
 from shapes import a_few_numbers, dates_and_numbers, long_texts, small_numbers, sweep_what_is_accepted
@@ -35,12 +36,32 @@ def hold_and_sweep_after_logouts():
         assert sweep()["records_faded"] == addresses + 1
 
 
+def sweep_rows_that_hardly_grow(letters, zeros):
+    """After a restart their blocks are all of one size, and the sweep moves them all to the next."""
+    steps = [{"event": "closed", "keep": {"band": 10000}}]
+    numbers = [{"name": f"f{n}", "kind": "number", "steps": steps} for n in range(zeros)]
+    record = {"case": "c1", "values": {"a": "a" * letters} | {field["name"]: 0 for field in numbers}}
+    with new_archive() as restart:
+        call("officer", "PUT", "/forms/f", {"fields": [{"name": "a", "kind": "text"}] + numbers}, 201)
+        date("c1", "8000-01-01")
+        count = fill("f", record)
+        sweep()
+        restart()
+        count += fill("f", record)
+        holds = (request("legal", "POST", "/holds", new_hold(n, "a" * 1700), f"k{n}") for n in itertools.count())
+        assert {status for status, _ in send_all(holds)} == {201, 507}
+        date("c1", "2020-01-01")
+        assert sweep()["records_faded"] == count
+
+
 os.environ |= {"PROGRAM": os.path.abspath(sys.argv[1]), "PORT": "18081"}
 with tempfile.TemporaryDirectory() as folder:
     os.chdir(folder)
     slow_count = {"where": {"a": {"starts_with": "a" * 1499}}}
     hold_and_sweep_during(sending_again_and_again("/forms/f/count", slow_count, 12))
     hold_and_sweep_after_logouts()
+    sweep_rows_that_hardly_grow(letters=150, zeros=8)
+    sweep_rows_that_hardly_grow(letters=750, zeros=30)
     shapes = [small_numbers, a_few_numbers, dates_and_numbers, long_texts]
     for each in itertools.product(shapes, [False, True], range(2)):
         sweep_what_is_accepted(*each)

@@ -49,12 +49,18 @@ pub fn to_fade(version: Record, form: Form) -> Int {
     unpacked_bytes(version) + max_packed_bytes
   } else if least < now and may_be_unpacked(now) {
     min(most, max_packed_bytes)
+  } else if growth > 0 {
+    growth + gap_bytes(now)
   } else {
-    2 * growth  // Rows that grow leave gaps, which are too small for the next ones.
+    0
   }
 
   needed + needed / 4  // Blocks of memory are rounded up.
 }
+
+// A packed row that grows moves to a larger block, and leaves a gap that's too small for the next.
+// A page is only freed once it's all gaps, which takes longer the smaller its rows are.
+fn gap_bytes(size: Int) -> Int { max(min(size, 256), size * 3 / 5) }
 
 fn may_be_packed(size: Int) -> Bool { size - margin <= max_packed_bytes }
 

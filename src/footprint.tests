@@ -30,6 +30,10 @@ test "enough is kept for each way that a record can grow, and not twice that" {
   expect 700 <= needed(1, :text, :text("a".repeat(1_500)), [:prefix(900), :nothing]) < 1_400
 }
 
+test "a small row that grows by one byte has its whole size kept" {
+  expect needed(1, :number, :number(0), [:band(100)]) >= 18
+}
+
 test number_bytes {
   63                    => 1
   -64                   => 1
