@@ -2,12 +2,7 @@
 
 ## Open questions
 
-- **What should a filing with `once` get when only faded detail could tell whether it's a repeat?**
-  The ticket wants 200 for a repeat however old the record is, and 201 otherwise. But once an income
-  is the band 50000 to 59999, 52340 and 52341 can't be told apart without keeping something of the
-  original, and even a hash would let it be guessed, against rule 2. Then 200 could drop a new
-  return, against rule 13, and 201 could add a copy, against rule 12. So it gets 409 `may_repeat`,
-  and an officer decides. An old batch that has faded is refused this way, and doesn't get 200.
+None.
 
 ## What must always hold
 
@@ -27,6 +22,9 @@
 11. No correction frees a record from a hold.
 12. A filing with `once` never adds a repeat to its case, even when two are sent at the same moment.
 13. A filing gets 200 only if it repeats the record that's named, and then it changes no record.
+14. A sweep never fails for lack of memory on data that the service accepted under the same limit.
+15. In a full archive, legal staff can log in and place any valid hold until the room for holds runs
+    out, whatever researchers are doing.
 
 ## Other rules
 
@@ -40,12 +38,12 @@
   event, of which no history is kept, or drop a computed field, which held records then no longer
   show.
 - A hold on a subject misses a record of that subject's case that has no `subject`, until a
-  correction adds it.
+  correction adds it. It also misses one that had already been corrected to another subject.
 - There's no grace period. A record that's filed, dated or corrected as overdue, as by a mistyped
   year, stays whole only until a sweep reaches it. That's the next midnight, or within seconds if a
   sweep is running. Nor is a sweep tied to the preview before it.
 - Cases and subjects never fade, in any version, so they should be opaque numbers. A name or a tax
-  number belongs in a field.
+  number belongs in a field. Not even a correction removes one that was filed as a subject.
 - Nor does `filed_on`. Officers and legal staff can always see it and a case's events, so a date
   field that repeats one can't really fade. Researchers see neither.
 - A record stays when all of its fields are erased, since a search that left it out would claim to
@@ -53,8 +51,8 @@
 - Backups aren't among the service's files. A sweep can't reach a copy of the data folder, or disk
   blocks that the files no longer use, so expire backups and encrypt the disk. Restoring a backup
   also loses the holds that were placed since, and the service sweeps as it starts.
-- Days are in UTC, by the machine's clock. A clock that's set far ahead fades records early, for
-  good. A sweep begins whenever the clock's date changes, even if it's put back.
+- Days are in UTC, by the machine's clock. A clock that's set far ahead, even for seconds, may fade
+  records early, for good. A sweep begins whenever the clock's date changes, even if it's put back.
 - A step is due on its day. Years and months are added before days, and stop at a short month's end,
   so a year after 29 February is 28 February.
 - A field takes its last step that's due, even if an earlier one is still waiting for its event.
@@ -66,8 +64,18 @@
 - If catching up fails at the start, as on a full disk, the service logs that and serves anyway. The
   sweep is retried until it's done. A full disk can refuse a hold too, with 507, and once there's
   room the sweep may get there first.
-- When memory is full, sweeps and holds go on, but filings, corrections and new event dates are
-  refused. So may be the history or the preview of a record whose versions come to megabytes.
+- In a full archive an officer can still redate or withdraw an event, or retime a step, but not with
+  an idempotency key, which would have to be stored.
+- With memory nearly used up, a record's history or preview may get 503 if its versions come to
+  megabytes, or if it has a few versions and its form is among the largest.
+- From 68% of the memory limit, a logout or a new password gets 507 if it has an idempotency key.
+  From 70%, a release or a request for a sweep is carried out as if it had none.
+- While 80% of memory is in use, counting requests, researchers get 503. So does a researcher's
+  request of over 4 KB while other such requests are using what's spare.
+- From 70% of the memory limit, a sweep waits between its batches for the searches, counts and
+  previews that are running, and new ones may wait too.
+- An account may use 100,000 idempotency keys in a day. The next gets 429 `too_many`.
+- Adding a step reads all of the form's records, while other writes wait. After 30 s it gets 422.
 - Once a whole day has had no sweep, corrections and changes to forms and events get 503
   `sweep_late` until one has reached every record. Holds and filings don't wait.
 - Once a form has records, it keeps its fields' names, kinds and order, and what each step keeps.
@@ -123,10 +131,12 @@
   them. So a version that's all erased may be repeated by any values.
 - The lowest id that a filing surely repeats gets it 200, even if it may also repeat a lower one.
   Otherwise the lowest that it may repeat is the `id` in its 409 `may_repeat`, and nothing is saved.
-  An officer who finds that it's new sends it without `once`.
+  An officer who finds that it's new sends it without `once`. So an old batch that has faded gets
+  409, and not 200.
 - A `once` that's `null` gets 400.
 - A filing with `once` may take up to 30 s to search its case, while other writes wait, and after
-  that gets 422. When memory is full, a large one may get 503 even if it's a repeat.
+  that gets 422. One with no subject reads the whole case, so a large batch of those takes minutes.
+  With memory nearly used up, a large one may get 503 even if it's a repeat.
 - Names of forms, fields, events, cases and subjects are 1 to 64 of a-z, 0-9, _ and -. Numbers are
   within 10^15 of 0, in a search too, though a computed total can be larger. A form has up to 200
   fields of 20 steps, and 50 computed fields. A case has up to 200 events, and a record or a

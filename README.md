@@ -51,6 +51,30 @@ The held record is a `definite` match, with `{"state":"exact","value":52340}`. T
 `possible` one, with `{"state":"range","from":50000,"to":59999}`, and its `taxable` is now a range
 too.
 
+## When the archive is full
+
+The data is all in memory. Set the limit with `STET_MEMORY`, to **at least `200M`**, which is the
+least at which all that follows holds. Under `112M`, nobody may be able to log in to a full archive.
+
+The archive is full when its data, and the memory that's kept for fading it, come to 65% of the
+limit. Fading can need more memory, as when a 0 becomes a band, so fewer such records fit. Filings,
+corrections, new event dates and additions to forms then get 507. So does a new step whose sweep
+wouldn't fit. Sweeps, logins, searches and releases go on, though a researcher may get 503.
+
+**Holds have another 5% of the limit.** With `200M` that's 1,166 more holds with the longest reason,
+about 3,500 with 1,000 bytes, or 10,000 short ones. A release gives none of it back. When it has run
+out, a hold gets 507 with the message "there's no room, so the hold wasn't placed, and fading goes
+on".
+
+**When filings get 507, restart with a higher `STET_MEMORY`.** Do it at once if a hold was refused,
+and send that hold again before the next sweep. That's at midnight UTC, or at the start if the
+service was stopped over midnight. A sweep that removes long texts also makes room, some of it only
+after a restart, but don't ask for one while a hold is waiting.
+
+Data that was accepted under a higher limit, or by a release that kept no room, may need a higher
+limit before it can be swept, or even logged in to. Each earlier version that has a subject takes
+more memory than it did in those releases, by 25 to 40 bytes. They can't open this one's data.
+
 ## The API
 
 | Route | Who | What it does |
@@ -180,14 +204,18 @@ date events, and only legal staff change holds.
   what a correction cut.
 - A sweep runs each midnight, even after the clock was wrong, and catches up after an outage, or
   later if the disk is full. Requests for one don't pile up.
-- A sweep finishes when memory is full, even of records with 20 of the largest versions. The tests
-  leave out small numbers that become bands, where a sweep can run out of memory (REVIEWS.md).
+- A sweep finishes in a full archive, even of records that grow as they fade, or have 20 of the
+  largest versions, and even when the room for holds has run out. What's kept for fading is an
+  estimate from measurements of the store, which scripts try on many shapes of record.
+- A full archive takes 1,000 holds of any kind, whichever writes filled it. Holds, logins and sweeps
+  work while a researcher searches on many connections, or stalls on hundreds.
 - Records, versions, searches, counts, previews, sweeps' reports and the replies to filings with
   `once` agree with a model that sweeps every day. Its generated histories have numbers, dates,
   texts, blanks, a computed field, corrections, holds, outages, and steps that are retimed or added.
 - Of copies that are sent with `once` at the same moment, one is filed. A repeat saves nothing, and
   the search for one works when memory or the disk is full. The reply can't confirm a guess at
   detail that has been swept.
+- Other subjects' records and corrections don't slow a filing with `once` that has a subject.
 - A researcher is sent the same bytes by two archives that differ in a record's case, subject or
   time of filing, in its earlier versions, in having a withdrawn record, or in a hold or an event
   that hasn't yet changed what fades. So are legal staff, by two that differed only in detail that
@@ -199,5 +227,5 @@ With a million records of four fields, it used 250 MB. A search of them all took
 that changed them all took 9 s.
 
 With a million records in one case, a filing with `once` took 1 ms if its subject had few records.
-With no subject it took 0.6 s, since it read them all, and other writes waited for it. Even with a
-subject, it reads all of the case's corrected records, which took 22 ms for 20,000.
+With no subject it took 0.6 s, since it read them all, and other writes waited for it. They also wait
+while a step is added to a form, which took 0.2 s for 200,000 records of four fields.
