@@ -26,7 +26,6 @@ pub fn no_trace_after_revisions(
   claim result
 
   for change in history {
-    invariant at < form.fields.size and fits(first, form) and fits(second, form)
     invariant is_within_one_step((a, b), (first[at], second[at]), form.fields[at])
 
     match change {
