@@ -73,7 +73,7 @@ None.
 - While 80% of memory is in use, counting requests, researchers get 503. So does a researcher's
   request of over 4 KB while other such requests are using what's spare.
 - From 70% of the memory limit, a sweep waits between its batches for the searches, counts and
-  previews that are running, and new ones may wait too.
+  previews that are running.
 - An account may use 100,000 idempotency keys in a day. The next gets 429 `too_many`.
 - Adding a step reads all of the form's records, while other writes wait. After 30 s it gets 422.
 - Once a whole day has had no sweep, corrections and changes to forms and events get 503

@@ -32,6 +32,7 @@ pub fn to_fade(version: Record, form: Form) -> Int {
     size = value_bytes(value)
     var smallest = size, largest = if size <= max_packed_bytes { size } else { 0 }
     for step in field.steps {
+      if value is :blank | :erased { break }  // No step changes their size.
       later = value_bytes(coarsened(value, field.kind, step.keep))
       smallest = min(smallest, later)
       if later <= max_packed_bytes { largest = max(largest, later) }

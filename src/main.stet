@@ -18,6 +18,7 @@ import ./routes/preview
 import ./routes/records
 import ./routes/search
 import ./routes/sweeps
+import ./scans
 import ./state { database }
 import ./sweep
 
@@ -49,7 +50,7 @@ fn main() {
 
   // Check the settings first, since opening the data may upgrade it, and that can't be undone.
   http_config.validate(host)
-  with saved_state.Store = database.open() {
+  with saved_state.Store = database.open(), scans.Scans = scans.Running.new() {
     members.add_admin_from_env("ADMIN_NAME", "ADMIN_PASSWORD", database, role: Role.admin.code)
 
     // Legal staff have to be able to place holds even if these fail, as on a full disk.

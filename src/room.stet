@@ -210,47 +210,42 @@ pub ResearchersGiveWay is http.Order<Text> {
   fn answer(self, edit arrived: http.Arrived<Text>, steps: http.OrderSteps<Text>) -> Response {
     (memory, body) = (measure(), body_bytes(arrived.request()))
     is_crowded = (runtime.read(:memory) else 0) > memory.at(:crowded)
-    gives_way = (is_crowded or body > small_body_bytes)
+    gives_way = (is_crowded or small_body_bytes < body <= largest_body_bytes)
       and arrived.caller() is some(id)
       and database.members().get(id)?.role == Role.researcher.code
-    if not gives_way { return http.UsualOrder {}.answer(edit arrived, steps) }
-    if is_crowded { fail too_busy() }
+    if gives_way {
+      if is_crowded { fail too_busy() }
+      arrived.require_path()
+      _ = arrived.require_route()
 
-    // Many large bodies could be let in before any of them showed in a measurement.
-    spare = Size(max(memory.at(:tight) - memory.in_use, 0))
-    slots.run_when_free_by_size("bodies", body, spare / 2, 0s, () => {
-      http.UsualOrder {}.answer(edit arrived, steps)
-    }) else fail too_busy()
+      // Many large bodies could be let in before any of them showed in a measurement.
+      spare = Size(max(memory.at(:tight) - memory.in_use, 0))
+      read = slots.run_when_free_by_size("bodies", body, spare / 2, 0s, () => {
+        arrived.read_body(steps, largest_body_bytes)
+      })
+
+      if read is none { fail too_busy() }
+    }
+
+    http.UsualOrder {}.answer(edit arrived, steps)
   }
 }
 
 // A body of this size is small beside what its connection takes.
 const small_body_bytes = 4_096
 
-// One that's sent in chunks doesn't give its size, so it counts as the largest that a route takes.
+// No route takes more.
+const largest_body_bytes = 2 << 20
+
+// One that's sent in chunks doesn't give its size, so it counts as the largest.
 fn body_bytes(request: Request) -> Size {
-  if request.header("transfer-encoding") is not none { return 2 << 20 }
+  if request.header("transfer-encoding") is not none { return largest_body_bytes }
   length = request.header("content-length") else return 0
   Size.of(length.to_int() else return 0) else 0
 }
 
-// Each scan takes one of these, so they never wait for each other.
-const scan_slots = 1_000_000
-
-// Like `database.read`, for one that may go through every record.
-pub inline fn scan<T: Copy + Owned>(
-  request: Request,
-  read: pure fn(State) -> T fails error.Error,
-) -> T {
-  slots.run_when_free_by_size("scans", 1, scan_slots, forever, () => database.read(request, read))
-    else fail too_busy()
-}
-
-// A scan keeps the rows as they were when it began, so a sweep that ran far ahead of one would have
-// the archive in memory twice. Call this between its batches.
-pub fn wait_for_scans_if_tight() {
+// Whether a sweep should let the scans that are running end, before it replaces more rows.
+pub fn is_tight() -> Bool {
   memory = measure()
-  if memory.in_use > memory.at(:tight) {
-    _ = slots.run_when_free_by_size("scans", scan_slots, scan_slots, forever, () => {})
-  }
+  memory.in_use > memory.at(:tight)
 }

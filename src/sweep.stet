@@ -10,6 +10,7 @@ import ./history { Key }
 import ./hold
 import ./record { Record }
 import ./room
+import ./scans
 import ./schedule
 import ./state { State, Sweep, database }
 import ./value { Value, text_bytes }
@@ -325,7 +326,7 @@ fn fade_all(sweep_id: Str) {
     rules.no_caller(),
     (state, tx) => next_counted_batch(edit state, edit tx, sweep_id),
   ) {
-    room.wait_for_scans_if_tight()
+    if room.is_tight() { scans.wait_for_running() }
   }
 }
 

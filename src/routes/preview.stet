@@ -7,7 +7,7 @@ import /src/access { Custodian }
 import /src/form { Form }
 import /src/hold
 import /src/record { Record }
-import /src/room
+import /src/scans
 import /src/state { State }
 import /src/sweep
 import /src/value { Value }
@@ -40,7 +40,7 @@ data Day is http.Query { on: Date? = none }
 // This takes the forms, events and holds as they are now, whatever the day.
 fn preview(_: Custodian, request: Request, day: Day, paging: Paging) -> Preview {
   on = day.on else time.date(Clock.now())
-  room.scan(request, state => {
+  scans.read(request, state => {
     page = state.records.all()
       .page(paging.after, paging.limit, (id, record) => affected(state, id, record, on))
     Preview { on, records: page.items, next: page.next }

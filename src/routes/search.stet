@@ -11,7 +11,7 @@ import /src/access { Reader }
 import /src/form { Form, Name, invalid }
 import /src/matching { Bounds, Condition, Test, Verdict }
 import /src/record { Record }
-import /src/room
+import /src/scans
 import /src/state { State }
 import /src/value { Amount, Dates, Kind }
 import /src/wire { Known, Paging }
@@ -42,7 +42,7 @@ data Matches is Json { definite: List<Match>, possible: List<Match>, next: Text?
 
 // Each handler only passes on its inputs, so that search_privacy.stet covers all that it sends.
 fn search(_: Reader, request: Request, name: Name, paging: Paging, sent: Search) -> Matches {
-  room.scan(request, state => matches_in(state, name, paging, sent))
+  scans.read(request, state => matches_in(state, name, paging, sent))
 }
 
 fn matches_in(state: State, name: Name, paging: Paging, sent: Search) -> Matches {
@@ -75,7 +75,7 @@ fn match_for(id: Str, record: Record, form: Form, tests: [Test]) -> (Verdict, Ma
 data Counts is Json { definite: Int = 0, possible: Int = 0 }
 
 fn count(_: Reader, request: Request, name: Name, sent: Search) -> Counts {
-  room.scan(request, state => counts_in(state, name, sent))
+  scans.read(request, state => counts_in(state, name, sent))
 }
 
 fn counts_in(state: State, name: Name, sent: Search) -> Counts {
