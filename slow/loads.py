@@ -3,23 +3,19 @@
 so the gate leaves this out. Run it as `slow/loads.py tmp/main`."""
 import concurrent.futures
 import itertools
-import os
 import pathlib
 import sys
-import tempfile
 
 sys.path.append(str(pathlib.Path(__file__).resolve().parent.parent / "test"))
-from archive import date, fill, fill_with_addresses, log_in_and_hold
-from archive import new_archive, new_hold, request, send_all
 from researchers import hold_and_sweep_during, sending_again_and_again
-from run import call, send, sweep, tokens
 from shapes import a_few_numbers, dates_and_numbers, long_texts, small_numbers, sweep_what_is_accepted
+from support.archive import date, fill, fill_with_addresses, log_in_and_hold, new_hold, small_server, sweep
+from support.server import call, log_in, request, run_by_hand, send, send_all
 
 
 def log_out_until_refused(client):
-    login = {"name": "researcher", "password": "researcher password"}
     for n in range(25_000):  # Between them, the clients may have 100,000 keys.
-        tokens[client] = call(None, "POST", "/login", login)["token"]
+        log_in("researcher", who=client)
         status, _ = send(client, "POST", "/logout", key=f"{client}-{n}")
         if status != 204:
             return status
@@ -27,7 +23,7 @@ def log_out_until_refused(client):
 
 def hold_and_sweep_after_logouts():
     """Each logout leaves its idempotency key in memory."""
-    with new_archive(), concurrent.futures.ThreadPoolExecutor(4) as pool:
+    with small_server(), concurrent.futures.ThreadPoolExecutor(4) as pool:
         _, addresses = fill_with_addresses()
         assert set(pool.map(log_out_until_refused, "abcd")) == {507}
         for n in range(1000):
@@ -41,12 +37,12 @@ def sweep_rows_that_hardly_grow(letters, zeros):
     steps = [{"event": "closed", "keep": {"band": 10000}}]
     numbers = [{"name": f"f{n}", "kind": "number", "steps": steps} for n in range(zeros)]
     record = {"case": "c1", "values": {"a": "a" * letters} | {field["name"]: 0 for field in numbers}}
-    with new_archive() as restart:
+    with small_server() as server:
         call("officer", "PUT", "/forms/f", {"fields": [{"name": "a", "kind": "text"}] + numbers}, 201)
         date("c1", "8000-01-01")
         count = fill("f", record)
         sweep()
-        restart()
+        server.kill_and_restart()
         count += fill("f", record)
         holds = (request("legal", "POST", "/holds", new_hold(n, "a" * 1700), f"k{n}") for n in itertools.count())
         assert {status for status, _ in send_all(holds)} == {201, 507}
@@ -54,9 +50,7 @@ def sweep_rows_that_hardly_grow(letters, zeros):
         assert sweep()["records_faded"] == count
 
 
-os.environ |= {"PROGRAM": os.path.abspath(sys.argv[1]), "PORT": "18081"}
-with tempfile.TemporaryDirectory() as folder:
-    os.chdir(folder)
+with run_by_hand(port=18081):
     slow_count = {"where": {"a": {"starts_with": "a" * 1499}}}
     hold_and_sweep_during(sending_again_and_again("/forms/f/count", slow_count, 12))
     hold_and_sweep_after_logouts()

@@ -1,10 +1,10 @@
 #!/usr/bin/env python3
 """Stops a batch of 1,000 after 600, and then has several clients send all of it to the built server
-at once. It starts as run.py does."""
+at once."""
 import concurrent.futures
 import json
 
-from run import call, log_in, send, start
+from support.server import call, running_server, send
 
 
 def send_a_batch_again():
@@ -24,10 +24,5 @@ def send_a_batch_again():
     assert call("researcher", "POST", "/forms/batch/count", {})["definite"] == 1000
 
 
-server = start()
-try:
-    for name in ["root", "officer", "researcher"]:
-        log_in(name)
+with running_server():
     send_a_batch_again()
-finally:
-    server.kill()

@@ -1,11 +1,10 @@
 #!/usr/bin/env python3
-"""Times the built server on a batch of 20,000 that's sent again after each record was corrected. It
-starts as run.py does."""
+"""Times the built server on a batch of 20,000 that's sent again after each record was corrected."""
 import json
 import time
 
-from archive import TAX, new_archive, request, send_all
-from run import call
+from support.archive import TAX, small_server
+from support.server import call, request, send_all
 
 
 def filing(case, n, **more):
@@ -26,7 +25,7 @@ def seconds_to_send_again(case, batch):
 
 
 def send_again_after(changes):
-    with new_archive():
+    with small_server():
         call("officer", "PUT", "/forms/tax", TAX, 201)
         corrected, untouched = file_batch("c1", range(20_000)), file_batch("c3", range(20_000, 40_000))
         correction = {"version": 1, "reason": "mistake"} | changes

@@ -1,21 +1,21 @@
 #!/usr/bin/env python3
-"""Places holds in a full archive, on the built server. It starts as run.py does."""
+"""Places holds in a full archive, on the built server."""
 import itertools
 import json
 import random
 
-from archive import TAX, fill, fill_with_addresses, log_in_and_hold, new_archive, request, send_all
-from run import call, sweep
+from support.archive import TAX, fill, fill_with_addresses, log_in_and_hold, small_server, sweep
+from support.server import call, request, send_all
 
 LARGEST = {"case": "c1", "values": {"address": "a" * 131_000}}
 
 
 def hold_with_the_longest_reason():
-    with new_archive() as restart:
+    with small_server() as server:
         id, addresses = fill_with_addresses()
         hold = {"scope": {"case": "c1"}, "reason": "a" * 4000}
         holds = [call("legal", "POST", "/holds", hold, 201, key)["id"] for key in [None, "k"]]
-        restart()
+        server.kill_and_restart()
         assert all(call("legal", "GET", f"/holds/{each}")["reason"] == "a" * 4000 for each in holds)
         assert sweep()["records_faded"] == addresses
         income = call("legal", "GET", f"/records/{id}")["values"]["income"]
@@ -60,7 +60,7 @@ def fill_with_idempotency_keys():
 
 def place_any_hold_after(fill_archive):
     draw = random.Random(fill_archive.__name__)
-    with new_archive():
+    with small_server():
         call("officer", "PUT", "/forms/tax", TAX, 201)
         id = call("officer", "POST", "/forms/tax/records", LARGEST, 201)["id"]
         fill_archive()

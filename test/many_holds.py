@@ -1,32 +1,31 @@
 #!/usr/bin/env python3
-"""Uses up a full archive's room for holds, on the built server. It starts as run.py does."""
+"""Uses up a full archive's room for holds, on the built server."""
 import itertools
 import json
 import random
 
-from archive import date, fill, fill_with_addresses, log_in_and_hold
-from archive import new_archive, new_hold, request, send_all
-from run import call, sweep
+from support.archive import date, fill, fill_with_addresses, log_in_and_hold, new_hold, small_server, sweep
+from support.server import call, log_in, request, send_all
 
 
 def hold_until_refused(holds, at_once):
     """Returns the ids of those that were placed."""
     replies = list(send_all((request("legal", "POST", "/holds", *each) for each in holds), at_once))
-    call(None, "POST", "/login", {"name": "legal", "password": "legal password"})
+    log_in("legal")
     refusals = {(status, json.loads(text)["message"]) for status, text in replies if status != 201}
     assert refusals == {(507, "there's no room, so the hold wasn't placed, and fading goes on")}, refusals
     return [json.loads(text)["id"] for status, text in replies if status == 201]
 
 
 def place_a_thousand_of_the_longest():
-    with new_archive():
+    with small_server():
         fill_with_addresses()
         ids = [call("legal", "POST", "/holds", new_hold(n, "a" * 4000), 201)["id"] for n in range(1000)]
         call("legal", "POST", f"/holds/{ids[0]}/release")
 
 
 def sweep_when_the_room_has_run_out():
-    with new_archive():
+    with small_server():
         id, addresses = fill_with_addresses()
         hold_until_refused(([new_hold(n, "a" * 1000)] for n in range(50_000)), at_once=1)
         assert sweep()["records_faded"] == addresses + 1
@@ -44,7 +43,7 @@ def sweep_after_all_that_staff_can_store(longest_reason, key_share):
         for n in itertools.count()
     )
 
-    with new_archive() as restart:
+    with small_server() as server:
         steps = [{"event": "closed", "keep": {"band": 10**9}}]
         fields = [{"name": f"f{n}", "kind": "number", "steps": steps} for n in range(200)]
         call("officer", "PUT", "/forms/f", {"fields": fields}, 201)
@@ -55,13 +54,13 @@ def sweep_after_all_that_staff_can_store(longest_reason, key_share):
         assert len(ids) >= 1000
         releases = (request("legal", "POST", f"/holds/{id}/release", {}, id) for id in ids)
         assert {status for status, _ in send_all(releases)} == {200}
-        restart()
+        server.kill_and_restart()
         hold_until_refused(holds, at_once=32)
         assert sweep()["records_faded"] == count
 
         sweeps = (request("officer", "POST", "/sweeps", {}, f"k{n}") for n in range(90_000))
         assert {status for status, _ in send_all(sweeps)} == {202}
-        call(None, "POST", "/login", {"name": "legal", "password": "legal password"})
+        log_in("legal")
         sweep()
 
 

@@ -1,14 +1,12 @@
 #!/usr/bin/env python3
-"""Places holds in a full archive while a researcher keeps the built server busy. It starts as run.py
-does."""
+"""Places holds in a full archive while a researcher keeps the built server busy."""
 import concurrent.futures
 import contextlib
 import threading
 import time
 
-from archive import connect, date, fill, fill_with_addresses, log_in_and_hold
-from archive import new_archive, new_hold, request, send_all
-from run import call, send, sweep
+from support.archive import date, fill, fill_with_addresses, log_in_and_hold, new_hold, small_server, sweep
+from support.server import call, connect, request, send, send_all
 
 
 @contextlib.contextmanager
@@ -52,7 +50,7 @@ def never_reading(path, body, connections, method="POST", is_cut_short=False):
 
 def hold_and_sweep_during(load):
     """The sweep replaces every record, and a search keeps the old ones in memory until it ends."""
-    with new_archive():
+    with small_server():
         steps = [{"event": "closed", "keep": {"prefix": 1499}}]
         fields = [{"name": "a", "kind": "text", "steps": steps}]
         call("officer", "PUT", "/forms/f", {"fields": fields}, 201)
@@ -73,7 +71,7 @@ def hold_and_sweep_during(load):
 
 
 if __name__ == "__main__":
-    with new_archive():
+    with small_server():
         fill_with_addresses()
         hold_during_searches()
 

@@ -1,64 +1,11 @@
 #!/usr/bin/env python3
 """Checks the built server for what a simulation can't show: the bytes of its real files, the
-largest forms and records, and a full memory. It starts in an empty folder, with PROGRAM and PORT
-set."""
+largest forms and records, and a full memory."""
 import datetime
-import http.client
-import json
-import os
 import pathlib
-import subprocess
-import tempfile
-import time
 
-tokens = {}
-
-
-def start(**more):
-    settings = {"ADMIN_NAME": "root", "ADMIN_PASSWORD": "root password", "DATA": "data"} | more
-    with open("server.log", "a") as log:
-        server = subprocess.Popen(
-            [os.environ["PROGRAM"]], env=os.environ | settings, stdout=subprocess.PIPE, stderr=log
-        )
-    assert server.stdout.readline().startswith(b"ready"), "the server didn't start"
-    return server
-
-
-def send(who, method, path, body=None, key=None):
-    headers = {"content-type": "application/json"}
-    if who:
-        headers["authorization"] = f"Bearer {tokens[who]}"
-    if key:
-        headers["idempotency-key"] = key
-    connection = http.client.HTTPConnection("127.0.0.1", int(os.environ["PORT"]), timeout=60)
-    connection.request(method, path, None if body is None else json.dumps(body), headers)
-    reply = connection.getresponse()
-    text = reply.read()
-    connection.close()
-    return reply.status, text
-
-
-def call(who, method, path, body=None, status=200, key=None):
-    got, text = send(who, method, path, body, key)
-    assert got == status, (method, path, got, text[:300])
-    return json.loads(text)
-
-
-def log_in(name):
-    login = {"name": name, "password": f"{name} password"}
-    if name != "root":
-        call("root", "POST", "/users", login | {"role": name}, 201)
-    tokens[name] = call(None, "POST", "/login", login)["token"]
-
-
-def sweep():
-    path = "/sweeps/" + call("officer", "POST", "/sweeps", status=202)["id"]
-    for _ in range(1200):
-        report = call("officer", "GET", path)
-        if "finished_at" in report:
-            return report
-        time.sleep(0.05)
-    raise AssertionError("the sweep didn't finish")
+from support.archive import correct, date, small_server, sweep
+from support.server import call, running_server, send
 
 
 def is_in_files(*spellings):
@@ -92,7 +39,7 @@ def fade_a_record():
     record = {"case": "c1", "values": {"income": held_income}}
     held = call("officer", "POST", "/forms/tax/records", record, 201)["id"]
     call("legal", "POST", "/holds", {"scope": {"record": held}, "reason": "appeal"}, 201)
-    call("officer", "PUT", "/cases/c1/events/closed", {"on": "2020-01-01"})
+    date("c1", "2020-01-01")
     call("officer", "GET", "/preview")
     call("researcher", "POST", "/forms/tax/search", {"where": {"total": {"equals": income}}}, key="k2")
 
@@ -131,21 +78,16 @@ def fade_in_two_steps():
     assert is_date_in_files(born) and is_number_in_files(wage)
     assert not is_number_in_files(wage + tips)
 
-    call("officer", "PUT", "/cases/c2/events/left", {"on": "2020-01-01"})
+    date("c2", "2020-01-01", "left")
     call("officer", "GET", "/preview")
     sweep()
     assert not is_date_in_files(born) and not is_number_in_files(wage)
     assert all(map(is_date_in_files, month)) and all(map(is_number_in_files, band))
 
-    call("officer", "PUT", "/cases/c2/events/closed", {"on": "2020-01-01"})
+    date("c2", "2020-01-01")
     sweep()
     assert not any(map(is_date_in_files, month)) and not any(map(is_number_in_files, band))
     assert is_date_in_files("8765-01-01") and is_date_in_files(held_born)
-
-
-def correct(id, version, key=None, **changes):
-    body = {"version": version, "reason": "mistake"} | changes
-    return call("officer", "POST", f"/records/{id}/corrections", body, key=key)
 
 
 def fade_a_corrected_record():
@@ -171,7 +113,7 @@ def use_every_route_on(name, form, values, count):
     call("officer", "PUT", f"/forms/{name}", form, 201)
     for _ in range(count):
         call("officer", "POST", f"/forms/{name}/records", {"case": name, "values": values}, 201)
-    call("officer", "PUT", f"/cases/{name}/events/e", {"on": "2020-01-01"})
+    date(name, "2020-01-01", "e")
 
     named = form["fields"] + form.get("computed", [])
     search = {"where": {f["name"]: {"from": 0} for f in named if f.get("kind") != "text"}}
@@ -204,25 +146,18 @@ def sweep_when_memory_is_full(fields, values, file_first=lambda record: 0):
     # A full server may turn away any large request. With `once`, this one is still compared with
     # every version of every record.
     small = {"case": "c1", "values": {"secret": "Medlar Road"}}
-    with tempfile.TemporaryDirectory(dir=".") as folder:
-        server = start(DATA=folder, STET_MEMORY="200M")
-        try:
-            for name in ["root", "officer"]:
-                log_in(name)
-            call("officer", "PUT", "/forms/f", {"fields": fields + [secret]}, 201)
-            call("officer", "POST", "/forms/f/records", small, 201)
-            count = 1 + file_first(record)
-            while (status := send("officer", "POST", "/forms/f/records", record)[0]) == 201:
-                count += 1
-            assert status in (503, 507) and is_in_files(b"Medlar Road")
-            call("officer", "POST", "/forms/f/records", small | {"once": True}, 200)
+    with small_server():
+        call("officer", "PUT", "/forms/f", {"fields": fields + [secret]}, 201)
+        call("officer", "POST", "/forms/f/records", small, 201)
+        count = 1 + file_first(record)
+        while (status := send("officer", "POST", "/forms/f/records", record)[0]) == 201:
+            count += 1
+        assert status in (503, 507) and is_in_files(b"Medlar Road")
+        call("officer", "POST", "/forms/f/records", small | {"once": True}, 200)
 
-            assert sweep()["records_faded"] == count
-            call("officer", "POST", "/forms/f/records", small | {"once": True}, 409)
-            assert not is_in_files(b"Medlar Road")
-        finally:
-            server.kill()
-            server.wait()
+        assert sweep()["records_faded"] == count
+        call("officer", "POST", "/forms/f/records", small | {"once": True}, 409)
+        assert not is_in_files(b"Medlar Road")
 
 
 def sweep_every_shape_when_memory_is_full():
@@ -241,21 +176,13 @@ def sweep_every_shape_when_memory_is_full():
 if __name__ == "__main__":
     sweep_every_shape_when_memory_is_full()
 
-    server = start()
-    try:
-        for name in ["root", "officer", "legal", "researcher"]:
-            log_in(name)
+    with running_server() as server:
         faded = fade_a_record()
         fade_in_two_steps()
         fade_a_corrected_record()
 
-        server.kill()
-        server.wait()
-        server = start()
+        server.kill_and_restart()
         assert call("legal", "GET", f"/records/{faded}")["values"]["income"]["from"] == 918 * 10**9
 
         use_the_largest_inputs()
-        server.terminate()
-        assert server.wait(30) == 0, "the server didn't stop cleanly"
-    finally:
-        server.kill()
+        server.stop_cleanly()

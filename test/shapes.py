@@ -1,14 +1,14 @@
 #!/usr/bin/env python3
 """Fills the built server with records of drawn shapes, and sweeps them through each of their steps.
-It starts as run.py does, and slow/loads.py draws more."""
+slow/loads.py draws more."""
 import concurrent.futures
 import itertools
 import json
 import random
 import time
 
-from archive import date, fill, log_in_and_hold, new_archive, new_hold, request, send_all
-from run import call, send, sweep
+from support.archive import date, fill, log_in_and_hold, new_hold, small_server, sweep
+from support.server import call, request, send, send_all
 
 EVENTS = ["e0", "e1"]
 
@@ -51,7 +51,7 @@ def sweep_what_is_accepted(draw_shape, are_steps_added_later, seed=0):
         for n, (kind, _, keeps) in enumerate(shape)
     ]
 
-    with new_archive() as restart:
+    with small_server() as server:
         first = [field | {"steps": []} for field in fields] if are_steps_added_later else fields
         call("officer", "PUT", "/forms/f", {"fields": first}, 201)
         for event in EVENTS:
@@ -72,7 +72,7 @@ def sweep_what_is_accepted(draw_shape, are_steps_added_later, seed=0):
             return
 
         assert status == 200
-        restart()
+        server.kill_and_restart()
         count = len(ids) + fill("f", record)
         for event in EVENTS:
             holds = [request("legal", "POST", "/holds", new_hold(n, "a" * 4000)) for n in range(400)]

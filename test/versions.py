@@ -1,10 +1,12 @@
 #!/usr/bin/env python3
 """Checks the built server on records that have as many versions as they may: with memory full of
-them, and at their largest. It starts as run.py does."""
+them, and at their largest."""
 import concurrent.futures
 import json
 
-from run import call, correct, log_in, send, start, sweep, sweep_when_memory_is_full
+from run import sweep_when_memory_is_full
+from support.archive import correct, date, sweep
+from support.server import call, running_server, send
 
 
 def file_with_versions(record):
@@ -49,7 +51,7 @@ def use_every_route_on(name, form, values, count):
     for id in ids:
         for version in range(1, 19):
             correct(id, version, values=values)
-    call("officer", "PUT", f"/cases/{name}/events/e", {"on": "2020-01-01"})
+    date(name, "2020-01-01", "e")
     once = record | {"once": True}
     assert call("officer", "POST", f"/forms/{name}/records", once)["id"] == min(ids)
 
@@ -81,10 +83,5 @@ sweep_when_memory_is_full(*texts(1, 131_000), fill_memory)
 sweep_when_memory_is_full(*texts(199, 640), fill_memory)
 sweep_when_memory_is_full(*texts(1, 131_000), file_small_records)
 
-server = start()
-try:
-    for name in ["root", "officer", "legal"]:
-        log_in(name)
+with running_server():
     use_the_largest_inputs()
-finally:
-    server.kill()

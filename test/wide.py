@@ -1,8 +1,7 @@
 #!/usr/bin/env python3
-"""Sweeps a full archive of small numbers, which take more memory once they're bands. It starts as
-run.py does."""
-from archive import date, fill, log_in_and_hold, new_archive
-from run import call, sweep
+"""Sweeps a full archive of small numbers, which take more memory once they're bands."""
+from support.archive import date, fill, log_in_and_hold, small_server, sweep
+from support.server import call
 
 STEPS = [{"event": "closed", "keep": {"band": 10000}}]
 RECORD = {"case": "c1", "values": {f"f{n}": 0 if n % 5 else 52340 for n in range(100)}}
@@ -13,7 +12,7 @@ def wide(steps):
 
 
 def sweep_wide_records():
-    with new_archive() as restart:
+    with small_server() as server:
         call("officer", "PUT", "/forms/wide", wide(STEPS), 201)
         date("c1", "2020-01-01")
         count = fill("wide", RECORD)
@@ -23,12 +22,12 @@ def sweep_wide_records():
         search = {"where": {"f0": {"equals": 52340}}}
         assert call("researcher", "POST", "/forms/wide/count", search) == {"definite": 0, "possible": count}
         log_in_and_hold()
-        restart()
+        server.kill_and_restart()
         log_in_and_hold()
 
 
 def add_steps_too_late():
-    with new_archive():
+    with small_server():
         form = call("officer", "PUT", "/forms/wide", wide([]), 201)
         date("c1", "2020-01-01")
         fill("wide", RECORD)
