@@ -82,7 +82,7 @@ test "1: a correction takes the place of what was filed, which stays in the hist
 }
 
 // The store writes a number's significant bytes, lowest first, and these incomes' aren't valid
-// text, so test/run.py looks for them in the real files.
+// text, so test/removed_detail_leaves_the_files.py looks for them in the real files.
 test "2 and 3: all versions fade together, and a new value is then cut before it's saved" {
   with_archive(officer => {
     id = file_return(officer, "open", mistyped)
