@@ -4,7 +4,8 @@
 // - A row that shrinks enough to be packed moves to new memory. Little of the old can be used again
 //   until the sweep is nearly over.
 //
-// The store doesn't tell a row's size. These sizes were measured, and test/shapes.py checks them.
+// The store doesn't tell a row's size. These sizes were measured, and
+// test/full_archive_sweeps_drawn_shapes.py checks them.
 import bytes
 import time { Date }
 import ./form { Form }

@@ -1,6 +1,4 @@
-#!/usr/bin/env python3
-"""Fills the built server with records of drawn shapes, and sweeps them through each of their steps.
-slow/loads.py draws more."""
+"""Fills the archive with records of a drawn shape, and sweeps them through each of their steps."""
 import concurrent.futures
 import itertools
 import json
@@ -80,10 +78,3 @@ def sweep_what_is_accepted(draw_shape, are_steps_added_later, seed=0):
             date("c1", "2020-01-01", event)
             assert sweep_while_holding()["records_faded"] == count
             log_in_and_hold()
-
-
-if __name__ == "__main__":
-    sweep_what_is_accepted(small_numbers, are_steps_added_later=False)
-    sweep_what_is_accepted(dates_and_numbers, are_steps_added_later=False)
-    sweep_what_is_accepted(small_numbers, are_steps_added_later=True)
-    sweep_what_is_accepted(long_texts, are_steps_added_later=True)

@@ -1,5 +1,5 @@
 #!/usr/bin/env python3
-"""Uses up a full archive's room for holds, on the built server."""
+"""When a full archive's room for holds runs out, the refusal says so, and sweeps and logins go on."""
 import itertools
 import json
 import random

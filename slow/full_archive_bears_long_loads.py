@@ -1,15 +1,16 @@
 #!/usr/bin/env python3
-"""Tries the loads that are too slow for test/researchers.py and test/shapes.py. They take minutes,
-so the gate leaves this out. Run it as `slow/loads.py tmp/main`."""
+"""Holds and sweeps go on in a full archive, under loads and shapes of record that take too many
+minutes for the gate. Run it as `slow/full_archive_bears_long_loads.py tmp/main`."""
 import concurrent.futures
 import itertools
 import pathlib
 import sys
 
 sys.path.append(str(pathlib.Path(__file__).resolve().parent.parent / "test"))
-from researchers import hold_and_sweep_during, sending_again_and_again
-from shapes import a_few_numbers, dates_and_numbers, long_texts, small_numbers, sweep_what_is_accepted
 from support.archive import date, fill, fill_with_addresses, log_in_and_hold, new_hold, small_server, sweep
+from support.drawn_shapes import a_few_numbers, dates_and_numbers, long_texts, small_numbers
+from support.drawn_shapes import sweep_what_is_accepted
+from support.researcher_loads import hold_and_sweep_during, sending_again_and_again
 from support.server import call, log_in, request, run_by_hand, send, send_all
 
 

@@ -1,5 +1,5 @@
 #!/usr/bin/env python3
-"""Places holds in a full archive, on the built server."""
+"""A full archive takes 1,000 holds of any kind, whichever writes filled it."""
 import itertools
 import json
 import random

@@ -1,6 +1,6 @@
 #!/usr/bin/env python3
 """Previews an archive that takes over a minute to read through. Filing it takes several minutes,
-so the gate leaves this out. Run it as `slow/preview.py tmp/main`."""
+so the gate leaves this out. Run it as `slow/long_preview_finishes.py tmp/main`."""
 import itertools
 import pathlib
 import sys

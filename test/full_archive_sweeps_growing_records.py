@@ -1,5 +1,6 @@
 #!/usr/bin/env python3
-"""Sweeps a full archive of small numbers, which take more memory once they're bands."""
+"""Small numbers take more memory once they're bands. A sweep of a full archive of them finishes,
+and a step whose sweep wouldn't fit is refused."""
 from support.archive import date, fill, log_in_and_hold, small_server, sweep
 from support.server import call
 

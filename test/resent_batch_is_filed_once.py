@@ -1,6 +1,5 @@
 #!/usr/bin/env python3
-"""Stops a batch of 1,000 after 600, and then has several clients send all of it to the built server
-at once."""
+"""A batch of 1,000 that stopped after 600 is filed once, though several clients resend it at once."""
 import concurrent.futures
 import json
 

@@ -1,11 +1,10 @@
-#!/usr/bin/env python3
-"""Places holds in a full archive while a researcher keeps the built server busy."""
+"""Ways for a researcher to keep the server busy, and a check that holds and sweeps go on."""
 import concurrent.futures
 import contextlib
 import threading
 import time
 
-from support.archive import date, fill, fill_with_addresses, log_in_and_hold, new_hold, small_server, sweep
+from support.archive import date, fill, log_in_and_hold, new_hold, small_server, sweep
 from support.server import call, connect, request, send, send_all
 
 
@@ -27,13 +26,6 @@ def sending_again_and_again(path, body, connections):
             done.set()
     statuses = set().union(*(client.result() for client in clients))
     assert statuses in [{200}, {200, 503}], statuses
-
-
-def hold_during_searches():
-    with sending_again_and_again("/forms/tax/search?limit=1000", {}, 32):
-        for n in range(100):
-            call("legal", "POST", "/holds", new_hold(n, "appeal"), 201)
-            time.sleep(0.05)
 
 
 @contextlib.contextmanager
@@ -68,15 +60,3 @@ def hold_and_sweep_during(load):
                 time.sleep(0.01)
             log_in_and_hold()
             assert report.result()["records_faded"] == count
-
-
-if __name__ == "__main__":
-    with small_server():
-        fill_with_addresses()
-        hold_during_searches()
-
-    long_search = {"where": {"a": {"equals": "a" * 130_000}}}
-    hold_and_sweep_during(sending_again_and_again("/forms/f/search?limit=1000", {}, 32))
-    hold_and_sweep_during(never_reading("/forms/f/search?limit=200", {}, 900))
-    hold_and_sweep_during(never_reading("/forms/large", {}, 900, method="GET"))
-    hold_and_sweep_during(never_reading("/forms/f/search", long_search, 900, is_cut_short=True))
