@@ -1,21 +1,12 @@
-import time { Date }
 import ./form { Step }
-import ./value { Amount, Amounts, Dates, max_amount }
+import ./samples { amounts, dates }
+import ./value { Amount, max_amount }
 
 fn field_of(kind: Kind, details: [Detail]) -> Field {
   Field { name: "a", kind, steps: details.map(keep => Step { event: "closed", keep }) }
 }
 
-fn amounts(low: Amount, high: Amount) -> Value { :amounts(Amounts { low, high }) }
-
 fn number(amount: Amount) -> Value { amounts(amount, amount) }
-
-fn dates(first: Str, last: Str) -> Value {
-  :dates(Dates {
-    first: Date.parse(first) else panic("that's a date"),
-    last: Date.parse(last) else panic("that's a date"),
-  })
-}
 
 test "a new number is cut to the band that any version shows, and otherwise stays whole" {
   income = field_of(:number, [:band(100), :band(10_000), :band(50_000), :nothing])

@@ -1,6 +1,4 @@
-import ./value { Amounts, exact }
-
-fn day(text: Str) -> Date { Date.parse(text) else panic("that's a date") }
+import ./samples { amounts, day }
 
 fn due(step: Step, closed: Str) -> Date? { due_on(step, Map.of_pairs([("closed", day(closed))])) }
 
@@ -53,8 +51,8 @@ fn income_on(today: Str, events: [(Text, Date)]) -> Value {
 test "each step applies from its day on" {
   events: List<(Text, Date)> = [("filed", day("2020-01-01")), ("closed", day("2021-06-15"))]
   expect income_on("2022-06-14", events) == exact(:number(52_340))
-  expect income_on("2022-06-15", events) == :amounts(Amounts { low: 52_000, high: 52_999 })
-  expect income_on("2024-06-15", events) == :amounts(Amounts { low: 50_000, high: 59_999 })
+  expect income_on("2022-06-15", events) == amounts(52_000, 52_999)
+  expect income_on("2024-06-15", events) == amounts(50_000, 59_999)
   expect income_on("2030-01-01", events) == :erased
 }
 

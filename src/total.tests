@@ -1,10 +1,10 @@
-import ./value { Amounts }
+import ./samples { amounts }
 
 const net = [Term { at: 0, is_subtracted: false }, Term { at: 1, is_subtracted: true }]
 
 test "a total is as vague as its inputs, and no vaguer" {
-  band = Value.amounts(Amounts { low: 100, high: 199 })
-  seven = Value.amounts(Amounts { low: 7, high: 7 })
+  band = amounts(100, 199)
+  seven = amounts(7, 7)
   expect total([seven, seven], net) == :between(0, 0)
   expect total([band, seven], net) == :between(93, 192)
   expect total([seven, band], net) == :between(-192, -93)

@@ -1,8 +1,4 @@
-fn amounts(low: Amount, high: Amount) -> Value { :amounts(Amounts { low, high }) }
-
-fn day(text: Str) -> Date { Date.parse(text) else panic("that's a date") }
-
-fn dates(first: Str, last: Str) -> Value { :dates(Dates { first: day(first), last: day(last) }) }
+import ./samples { amounts, dates }
 
 test "an amount becomes the band that it's in" {
   expect coarsened(amounts(52_340, 52_340), :number, :band(10_000)) == amounts(50_000, 59_999)
