@@ -6,28 +6,16 @@ import server/scenarios {
   start, wait,
 }
 import ./scene {
-  banded_income, close_case, correct, erased, exact_income, file_return, hire, hire_named,
-  place_hold, release_hold, remains, signed_in, sweep_now, with_server,
+  banded_income, close_case, correct, count, erased, exact_income, file_return, hire, hire_named,
+  open_archive, place_hold, release_hold, signed_in, sweep_now, tax_return, with_server,
 }
 
 with scenarios
 
-const tax = """
-  \{"fields": [
-    \{"name": "income", "kind": "number", "steps": [
-      \{"event": "closed", "years": 2, "keep": \{"band": 10000}},
-      \{"event": "closed", "years": 10, "keep": "nothing"}]},
-    \{"name": "address", "kind": "text", "steps": [
-      \{"event": "closed", "years": 2, "keep": \{"prefix": 3}}]},
-    \{"name": "deductions", "kind": "number"}],
-   "computed": [\{"name": "taxable", "add": ["income"], "subtract": ["deductions"]}]}
-  """
-
 // The case "open" has no events, "old" closed three years ago, and "ancient" eleven.
 fn with_archive(scene: fn(TestClient)) {
   with_server(() => {
-    officer = hire(:officer)
-    expect officer.put("/forms/tax", tax).status() == 201
+    officer = open_archive()
     close_case(officer, "old", "2024-03-01")
     close_case(officer, "ancient", "2016-03-01")
     scene(officer)
@@ -54,13 +42,7 @@ fn history(client: TestClient, id: Str, field: Str) -> List<Text> {
   List.filled_by(reply.int_at("versions.size"), at => reply.json_at("versions.{at}.values.{field}"))
 }
 
-// `conditions` is JSON. Returns how many matches are definite, and how many are possible.
-fn count(client: TestClient, conditions: Str) -> (Int, Int) {
-  reply = client.post("/forms/tax/count", `{"where":` + conditions + `}`)
-  (reply.int_at("definite"), reply.int_at("possible"))
-}
-
-const mistyped = `{"income":523400,"deductions":1200,"address":"12 Quince Lane"}`
+const mistyped = `{"income":523400,"deductions":1200,"postcode":"SW1A 2AA"}`
 const retyped = `"values":{"income":52340}`
 const blank = `{"state":"blank"}`
 
@@ -70,7 +52,7 @@ test "1: a correction takes the place of what was filed, which stays in the hist
     id = file_return(officer, "open", mistyped)
     reply = correct(officer, id, 1, retyped)
     expect reply.status() == 200 and reply.text_at("id") == id and reply.int_at("version") == 2
-    expect reply.text_at("values.address.value") == "12 Quince Lane"
+    expect reply.text_at("values.postcode.value") == "SW1A 2AA"
     expect reply.json_at("values.taxable") == exact(51_140)
     expect history(legal, id, "taxable") == [exact(522_200), exact(51_140)]
     expect count(researcher, `{"income":{"from":500000}}`) == (0, 0)
@@ -98,19 +80,19 @@ test "2 and 3: all versions fade together, and a new value is then cut before it
     expect preview.json_at("records.0.earlier.0.changes.income.becomes") == range(520_000, 529_999)
     expect preview.int_at("records.0.earlier.1.version") == 2
 
-    expect count_files_containing("Quince") > 0
+    expect count_files_containing("A 2AA") > 0
     expect sweep_now(officer).int_at("records_faded") == 1
     expect history(officer, id, "income") == [range(520_000, 529_999), banded_income, banded_income]
-    expect history(officer, id, "address")
-      .all(shown => shown == `{"state":"prefix","starts_with":"12 "}`)
-    expect count_files_containing("Quince") == 0
+    expect history(officer, id, "postcode")
+      .all(shown => shown == `{"state":"prefix","starts_with":"SW1"}`)
+    expect count_files_containing("A 2AA") == 0
 
     since = checkpoint()
-    moved = correct(officer, id, 3, `"values":{"income":61777,"address":"98 Medlar Road"}`)
+    moved = correct(officer, id, 3, `"values":{"income":61777,"postcode":"EC4M 7RF"}`)
     expect moved.int_at("version") == 4 and moved.json_at("values.income") == range(60_000, 69_999)
     expect moved.json_at("values.taxable") == range(58_800, 68_799)
-    expect moved.text_at("values.address.starts_with") == "98 "
-    expect count_files_containing("Medlar") == 0 and since.places_reached("Medlar").is_empty()
+    expect moved.text_at("values.postcode.starts_with") == "EC4"
+    expect count_files_containing("M 7RF") == 0 and since.places_reached("M 7RF").is_empty()
 
     expect correct(officer, id, 4, `"values":{"income":null},"case":"open"`)
         .json_at("values.income")
@@ -220,7 +202,7 @@ test "7: a withdrawn record is only left out of searches and counts, and can be 
     )
     expect correct(officer, duplicate, 1, `"withdrawn":true`).json_at("withdrawn") == "true"
     expect officer.get("/records/{kept}").json_at("withdrawn") == "false"
-    expect count(researcher, `{}`) == (1, 0)
+    expect count(researcher) == (1, 0)
     found = researcher.post("/forms/tax/search?limit=1", `{}`)
     expect found.text_at("definite.0.id") == kept and not found.contains(`"next"`)
     expect officer.get("/cases/old/records").int_at("records.size") == 2
@@ -238,7 +220,8 @@ test "a withdrawn record keeps its form in use, and can be held and corrected" {
   with_archive(officer => {
     id = file_return(officer, "old", `{"income":52340}`)
     _ = correct(officer, id, 1, `"withdrawn":true`)
-    expect conflict(officer.put("/forms/tax", tax.replace("address", "street"))) == "form_in_use"
+    expect conflict(officer.put("/forms/tax", tax_return.replace("postcode", "district")))
+      == "form_in_use"
 
     _ = place_hold(hire(:legal), "record", id)
     expect correct(officer, id, 2, `"withdrawn":true,"case":"ancient"`).status() == 200
@@ -343,22 +326,22 @@ test "a correction's values are in no log or stored reply, even under an idempot
   with_archive(officer => {
     id = file_return(officer, "old", `{}`)
     (keyed, since) = (officer.with_header("idempotency-key", "k"), checkpoint())
-    moved = `"values":{"address":"98 Medlar Road"}`
-    expect correct(keyed, id, 1, moved).contains("Medlar")
+    moved = `"values":{"postcode":"EC4M 7RF"}`
+    expect correct(keyed, id, 1, moved).contains("M 7RF")
     expect conflict(correct(keyed, id, 1, moved)) == "already_done"
-    expect conflict(correct(keyed, id, 2, `"values":{"address":"a guess"}`)) == "already_done"
+    expect conflict(correct(keyed, id, 2, `"values":{"postcode":"a guess"}`)) == "already_done"
     expect conflict(correct(officer, id, 1, moved)) == "stale"
-    expect count_files_containing("Medlar") > 0 and not since.was_logged("address")
+    expect count_files_containing("M 7RF") > 0 and not since.was_logged("postcode")
 
     _ = sweep_now(officer)
-    expect count_files_containing("Medlar") == 0 and since.places_reached("Medlar").is_empty()
+    expect count_files_containing("M 7RF") == 0 and since.places_reached("M 7RF").is_empty()
   })
 }
 
 // Its 20 versions take a sweep several changes to rewrite. Returns its id.
 fn file_the_largest(officer: TestClient) -> Text {
-  address = json.object().put("address", "12 Quince Lane".pad_end(100_000)).finish()
-  id = file_return(officer, "old", address)
+  postcode = json.object().put("postcode", "SW1A 2AA".pad_end(100_000)).finish()
+  id = file_return(officer, "old", postcode)
   for version in 1..=19 { _ = correct(officer, id, version, `"subject":"t1"`) }
   id
 }
@@ -371,8 +354,8 @@ test "all versions fade at one moment, whatever comes while a sweep is rewriting
     path = "/sweeps/{officer.post("/sweeps", "").text_at("id")}"
     while officer.get(path).int_at("records_faded") == 0 { wait(10ms) }
 
-    prefixes = List<Text>.filled(20, `{"state":"prefix","starts_with":"12 "}`)
-    expect history(legal, id, "address") == prefixes
+    prefixes = List<Text>.filled(20, `{"state":"prefix","starts_with":"SW1"}`)
+    expect history(legal, id, "postcode") == prefixes
     if each(false, true) {
       _ = place_hold(legal, "record", id)
     } else {
@@ -387,7 +370,7 @@ test "all versions fade at one moment, whatever comes while a sweep is rewriting
 
     expect becomes_true(1m, () => officer.get(path).contains("finished_at"))
     expect officer.get(path).int_at("records_faded") == 1
-    expect history(legal, id, "address") == prefixes and count_files_containing("Quince") == 0
+    expect history(legal, id, "postcode") == prefixes and count_files_containing("A 2AA") == 0
   })
 }
 
@@ -403,7 +386,7 @@ test "whatever fails, a sweep that has begun erases its detail from every versio
     })
 
     expect becomes_true(5m, () => officer.get("/sweeps?limit=1").contains("finished_at"))
-    has_faded = count_files_containing("Quince") == 0
+    has_faded = count_files_containing("A 2AA") == 0
     expect has_faded or begun.end is not :status(202)
     expect history(officer, id, "income")
       == List.filled(2, if has_faded { range(520_000, 529_999) } else { exact(523_400) })

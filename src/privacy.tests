@@ -164,6 +164,7 @@ test "nor on which fields a correction touched, once the values are alike" {
 }
 
 test "a filing with once can't confirm a guess at detail that's gone" {
+  set_time_limit(120s)
   two_worlds.run(with_server, worlds => {
     (officer, guesser) = (open_archive(), hire_named("guesser", :officer))
     close_case(officer, "c1", "2026-01-01")

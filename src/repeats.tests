@@ -3,22 +3,17 @@ import tasks
 import server/scenarios {
   Reply, TestClient, checkpoint, count_files_containing, kill, set_disk_fault, start,
 }
-import ./scene { ann, close_case, correct, hire, open_archive, place_hold, sweep_now, with_server }
+import ./scene {
+  ann, close_case, correct, count, hire, open_archive, place_hold, sweep_now, tax_return,
+  with_server,
+}
 
 with scenarios
-
-const tax = """
-  \{"fields": [
-    \{"name": "income", "kind": "number", "steps": [
-      \{"event": "closed", "years": 2, "keep": \{"band": 10000}}]},
-    \{"name": "deductions", "kind": "number"},
-    \{"name": "address", "kind": "text"}]}
-  """
 
 // A filing's members, without braces around them.
 const quince = """
   "case":"c1","subject":"t1","filed_on":"2026-04-05",
-  "values":\{"income":52340,"address":"12 Quince Lane"}
+  "values":\{"income":52340,"employer":"Quince Farm"}
   """
 
 const undated = quince.replace(`"filed_on":"2026-04-05",`, "")
@@ -49,17 +44,10 @@ fn doubted(reply: Reply) -> Text {
   reply.text_at("id")
 }
 
-// How many records are definite matches for no conditions, and how many are possible ones.
-fn count(client: TestClient) -> (Int, Int) {
-  reply = client.post("/forms/tax/count", `{}`)
-  (reply.int_at("definite"), reply.int_at("possible"))
-}
-
 // The scene is given an officer, and the id of `quince`, which they filed without `once`.
 fn with_record(scene: fn(TestClient, Text)) {
   with_server(() => {
-    officer = hire(:officer)
-    expect officer.put("/forms/tax", tax).status() == 201
+    officer = open_archive()
     scene(officer, filed(send(officer, quince)))
   })
 }
@@ -77,11 +65,11 @@ test "1: a repeat gets the record's id, even after a restart, and isn't filed" {
 
 test "2: a filing that differs in any one way is filed, and only once" {
   with_record((officer, _) => {
-    expect officer.put("/forms/other", tax).status() == 201
+    expect officer.put("/forms/other", tax_return).status() == 201
     others: List<(Text, Text)> = [
       (quince.replace("52340", "52341"), "tax"),
       (quince.replace(`"income"`, `"deductions":0,"income"`), "tax"),
-      (quince.replace("Quince Lane", "quince lane"), "tax"),
+      (quince.replace("Quince Farm", "quince farm"), "tax"),
       (quince.replace(`"subject":"t1",`, ""), "tax"),
       (quince.replace("c1", "c2"), "tax"),
       (quince.replace("2026-04-05", "2026-04-06"), "tax"),
@@ -103,11 +91,11 @@ test "3: alike records are filed without once, and the lowest of their ids is na
 test "4: a filing may repeat any one version, but not a mix of them" {
   with_record((officer, id) => {
     expect correct(officer, id, 1, `"values":{"income":48000}`).status() == 200
-    expect correct(officer, id, 2, `"values":{"address":"98 Medlar Road"}`).status() == 200
+    expect correct(officer, id, 2, `"values":{"employer":"Medlar Mill"}`).status() == 200
     expect repeated(send_once(officer, quince)) == id
     expect repeated(send_once(officer, quince.replace("52340", "48000"))) == id
     expect officer.get("/records/{id}").int_at("version") == 3
-    expect send_once(officer, quince.replace("12 Quince Lane", "98 Medlar Road")).status() == 201
+    expect send_once(officer, quince.replace("Quince Farm", "Medlar Mill")).status() == 201
   })
 }
 
@@ -192,8 +180,9 @@ test "a repeat saves nothing, not even its idempotency key" {
   })
 }
 
+// Turns the incomes in "c1" into bands.
 fn fade(officer: TestClient) {
-  close_case(officer, "c1", "2020-01-01")
+  close_case(officer, "c1", "2026-01-01")
   _ = sweep_now(officer)
 }
 
@@ -241,7 +230,8 @@ test "that goes for years, prefixes and erased fields too, and none of its value
       expect send_once(officer, start + ann.replace(was, other)).status() == 201
     }
 
-    fade(officer)
+    close_case(officer, "c1", "2020-01-01")
+    _ = sweep_now(officer)
     expect send_once(officer, start + `{"deductions":1200,"born":"1980-02-02"}`).status() == 409
     expect send_once(officer, start + ann.replace("1200", "1201")).status() == 201
   })

@@ -33,7 +33,8 @@ pub const tax_return = """
       \{"event": "filed", "years": 10, "keep": "year"}]},
     \{"name": "postcode", "kind": "text", "steps": [
       \{"event": "closed", "years": 1, "keep": \{"prefix": 3}},
-      \{"event": "closed", "years": 5, "keep": "nothing"}]}],
+      \{"event": "closed", "years": 5, "keep": "nothing"}]},
+    \{"name": "employer", "kind": "text"}],
    "computed": [\{"name": "taxable", "add": ["income"], "subtract": ["deductions"]}]}
   """
 
@@ -92,6 +93,12 @@ pub fn sweep_now(officer: TestClient) -> Reply {
 // What remains of one field, as JSON.
 pub fn remains(client: TestClient, id: Str, field: Str) -> Text {
   client.get("/records/{id}").json_at("values.{field}")
+}
+
+// `conditions` is JSON. Returns how many matches are definite, and how many are possible.
+pub fn count(client: TestClient, conditions: Str = `{}`) -> (Int, Int) {
+  reply = client.post("/forms/tax/count", `{"where":` + conditions + `}`)
+  (reply.int_at("definite"), reply.int_at("possible"))
 }
 
 pub const exact_income = `{"state":"exact","value":52340}`
