@@ -69,6 +69,16 @@ pub fn close_case(officer: TestClient, case: Str, on: Str) {
   expect officer.put("/cases/{case}/events/closed", date).status() == 200
 }
 
+// The case "open" has no events, "old" closed three years ago, and "ancient" eleven.
+pub fn with_aged_cases(scene: fn(TestClient)) {
+  with_server(() => {
+    officer = open_archive()
+    close_case(officer, "old", "2024-03-01")
+    close_case(officer, "ancient", "2016-03-01")
+    scene(officer)
+  })
+}
+
 // `scope` is "record", "case" or "subject".
 pub fn new_hold(scope: Str, name: Str) -> Text {
   json.object().object("scope", json.object().put(scope, name)).put("reason", "appeal").finish()
@@ -95,10 +105,24 @@ pub fn remains(client: TestClient, id: Str, field: Str) -> Text {
   client.get("/records/{id}").json_at("values.{field}")
 }
 
+// What remains of one field in each version, as JSON.
+pub fn remains_by_version(client: TestClient, id: Str, field: Str) -> List<Text> {
+  reply = client.get("/records/{id}/versions")
+  List.filled_by(reply.int_at("versions.size"), at => reply.json_at("versions.{at}.values.{field}"))
+}
+
 // `conditions` is JSON. Returns how many matches are definite, and how many are possible.
 pub fn count(client: TestClient, conditions: Str = `{}`) -> (Int, Int) {
   reply = client.post("/forms/tax/count", `{"where":` + conditions + `}`)
   (reply.int_at("definite"), reply.int_at("possible"))
+}
+
+pub fn exact_json(number: Int) -> Text {
+  json.object().put("state", "exact").put("value", number).finish()
+}
+
+pub fn range_json(from: Int, to: Int) -> Text {
+  json.object().put("state", "range").put("from", from).put("to", to).finish()
 }
 
 pub const exact_income = `{"state":"exact","value":52340}`
