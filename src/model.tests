@@ -1,5 +1,5 @@
 // A plain model of the archive, which keeps every original and sweeps on every day. It's written
-// from the spec, and calls none of the server's code. histories.tests compares the two.
+// from the spec, and calls none of the server's code. model_agreement.tests compares the two.
 //
 // It has few possible values, so that they often meet the edge of a band or of a condition.
 import json

@@ -1,5 +1,5 @@
 import server/scenarios { anonymous, kill, start }
-import /src/scene { hire, with_server }
+import /src/scene { ann, file_return, hire, open_archive, tax_return, with_server }
 
 with scenarios
 
@@ -77,5 +77,17 @@ test "a computed field has its own name, and uses each of some number fields onc
         .text_at("field")
         .starts_with("computed[0]")
     }
+  })
+}
+
+test "a form that has records can retime and add steps, but not drop one or change its fields" {
+  with_server(() => {
+    officer = open_archive()
+    _ = file_return(officer, "c1", ann)
+    expect officer.put("/forms/tax", tax_return.replace(`"years": 5`, `"years": 7`)).status() == 200
+    wider = tax_return.replace(`10000}}`, `10000}}, {"event": "closed", "keep": {"band": 50000}}`)
+    expect officer.put("/forms/tax", wider).status() == 200
+    expect officer.put("/forms/tax", wider.replace("10000", "25000")).status() == 409
+    expect officer.put("/forms/tax", wider.replace("income", "wages")).status() == 409
   })
 }

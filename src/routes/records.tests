@@ -1,5 +1,5 @@
 import server/scenarios { kill, start }
-import /src/scene { ann, file_return, new_record, open_archive, tax_return, with_server }
+import /src/scene { ann, file_return, new_record, open_archive, with_server }
 
 with scenarios
 
@@ -50,18 +50,6 @@ test "records are listed by case and by subject, in pages" {
     expect rest.int_at("records.size") == 1 and rest.text_at("records.0.id") == in_order[1]
     of_subject = officer.get("/subjects/t2/records")
     expect of_subject.int_at("records.size") == 1 and of_subject.text_at("records.0.id") == ids[1]
-  })
-}
-
-test "a form that has records can retime and add steps, but not drop one or change its fields" {
-  with_server(() => {
-    officer = open_archive()
-    _ = file_return(officer, "c1", ann)
-    expect officer.put("/forms/tax", tax_return.replace(`"years": 5`, `"years": 7`)).status() == 200
-    wider = tax_return.replace(`10000}}`, `10000}}, {"event": "closed", "keep": {"band": 50000}}`)
-    expect officer.put("/forms/tax", wider).status() == 200
-    expect officer.put("/forms/tax", wider.replace("10000", "25000")).status() == 409
-    expect officer.put("/forms/tax", wider.replace("income", "wages")).status() == 409
   })
 }
 
