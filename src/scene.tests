@@ -79,6 +79,18 @@ pub fn with_aged_cases(scene: fn(TestClient)) {
   })
 }
 
+// The scene is given an officer, and the id of a record in "c1" that no sweep has reached. Here an
+// income becomes a band after two years, so its own has been due since 2022-06-30.
+pub fn with_overdue_return(scene: fn(TestClient, Text)) {
+  with_server(() => {
+    officer = hire(:officer)
+    form = tax_return.replace(`"years": 1,`, `"years": 2,`).replace(`"years": 5,`, `"years": 50,`)
+    expect officer.put("/forms/tax", form).status() == 201
+    close_case(officer, "c1", "2020-06-30")
+    scene(officer, file_return(officer, "c1", `{"income":52340,"deductions":1200}`))
+  })
+}
+
 // `scope` is "record", "case" or "subject".
 pub fn new_hold(scope: Str, name: Str) -> Text {
   json.object().object("scope", json.object().put(scope, name)).put("reason", "appeal").finish()

@@ -1,5 +1,5 @@
 import tasks
-import server/scenarios { anonymous, served_routes }
+import server/scenarios { anonymous, kill, served_routes, start }
 import /src/scene { hire, hire_named, signed_in, with_server }
 
 with scenarios
@@ -71,5 +71,17 @@ test "someone can replace the password that the admin gave them" {
     expect hire(:legal).put("/me/password", change).status() == 200
     expect anonymous().post("/login", "name=legal&password=legal+password", :form).status() == 401
     expect anonymous().post("/login", "name=legal&password=only+I+know+this", :form).status() == 200
+  })
+}
+
+test "logging out ends just that session, even after a restart" {
+  with_server(() => {
+    (first, second) = (hire(:legal), signed_in("legal"))
+    expect first.post("/logout", "").status() == 204
+    expect first.get("/holds").status() == 401 and second.get("/holds").status() == 200
+
+    kill()
+    start([])
+    expect first.get("/holds").status() == 401 and second.get("/holds").status() == 200
   })
 }

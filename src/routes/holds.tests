@@ -1,7 +1,8 @@
 import tasks
 import server/scenarios
 import /src/scene {
-  ann, file_return, hire, new_hold, open_archive, place_hold, release_hold, with_server,
+  ann, correct, file_return, hire, new_hold, open_archive, place_hold, release_hold, sweep_now,
+  with_overdue_return, with_server,
 }
 
 with scenarios
@@ -47,5 +48,30 @@ test "when two people release a hold at once, only one of them does" {
       () => tasks.map_index(2, _ => legal.post("/holds/{id}/release", "").status()),
     )
     expect statuses.sorted() == [200, 409]
+  })
+}
+
+test "a hold's reason is 1 to 4,000 bytes" {
+  with_server(() => {
+    legal = hire(:legal)
+    longest = "é".repeat(2_000)
+    reasons: List<(Text, Int)> = [("", 400), (longest, 201), (longest + "a", 400)]
+    for (reason, status) in reasons {
+      hold = new_hold("case", "c1").replace("appeal", reason)
+      expect legal.post("/holds", hold).status() == status
+    }
+  })
+}
+
+test "a hold on a subject covers a withdrawn record, but not one that now has another subject" {
+  with_overdue_return((officer, id) => {
+    expect correct(officer, id, 1, `"subject":"t2"`).status() == 200
+    _ = file_return(officer, "c1", `{"income":7}`)
+    withdrawn = file_return(officer, "c1", `{"income":8}`)
+    expect correct(officer, withdrawn, 1, `"withdrawn":true`).status() == 200
+
+    expect hire(:legal).post("/holds", new_hold("subject", "t1")).int_at("records") == 2
+    report = sweep_now(officer)
+    expect report.int_at("records_faded") == 1 and report.int_at("records_held") == 2
   })
 }

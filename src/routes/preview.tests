@@ -1,7 +1,7 @@
 import server/scenarios
 import /src/scene {
   ann, banded_income, close_case, erased, exact_income, file_return, hire, open_archive, place_hold,
-  remains, sweep_now, with_server,
+  remains, sweep_now, with_overdue_return, with_server,
 }
 
 with scenarios
@@ -61,5 +61,13 @@ test "a preview's pages list each record that has something due, once" {
     }
 
     expect listed == due.sorted()
+  })
+}
+
+test "a preview may be for a day that has passed" {
+  with_overdue_return((officer, id) => {
+    expect officer.get("/preview?on=2022-06-29").int_at("records.size") == 0
+    shown = officer.get("/preview?on=2022-06-30")
+    expect shown.int_at("records.size") == 1 and shown.text_at("records.0.id") == id
   })
 }

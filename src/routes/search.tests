@@ -1,6 +1,7 @@
 import server/scenarios { Reply, TestClient }
 import /src/scene {
-  ann, close_case, file_return, hire, open_archive, sweep_now, tax_return, with_server,
+  ann, close_case, file_return, hire, open_archive, remains, sweep_now, tax_return,
+  with_overdue_return, with_server,
 }
 
 with scenarios
@@ -109,5 +110,26 @@ test "a condition has to suit its field" {
     }
 
     expect officer.post("/forms/other/search", `{}`).status() == 404
+  })
+}
+
+test "conditions are judged one at a time, even if they couldn't all hold together" {
+  with_overdue_return((officer, _) => {
+    researcher = hire(:researcher)
+    conditions = `{"income":{"to":51000},"taxable":{"from":58000}}`
+    expect scene.count(researcher, conditions) == (0, 0)
+    _ = sweep_now(officer)
+    expect scene.count(researcher, conditions) == (0, 1)
+  })
+}
+
+test "a computed total may be larger than any number that can be sent" {
+  with_overdue_return((officer, _) => {
+    researcher = hire(:researcher)
+    id = file_return(officer, "c2", `{"income":1000000000000000,"deductions":-1000000000000000}`)
+    expect remains(officer, id, "taxable") == `{"state":"exact","value":2000000000000000}`
+    expect scene.count(researcher, `{"taxable":{"from":1000000000000000}}`) == (1, 0)
+    too_large = `{"where":{"taxable":{"equals":2000000000000000}}}`
+    expect researcher.post("/forms/tax/count", too_large).status() == 400
   })
 }

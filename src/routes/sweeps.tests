@@ -6,7 +6,7 @@ import server/scenarios {
 import /src/scene {
   ann, banded_income, close_case, correct, erased, exact_income, file_return, hire, new_hold,
   new_record, open_archive, place_hold, release_hold, remains, signed_in, sweep_now, tax_return,
-  with_server,
+  with_overdue_return, with_server,
 }
 
 with scenarios
@@ -40,6 +40,24 @@ test "a sweep applies the steps that are due, and no others" {
     // A later date doesn't bring anything back.
     close_case(officer, "old", "2026-01-01")
     expect sweep_now(officer).int_at("records_faded") == 0
+  })
+}
+
+test "sweeps are listed in pages, latest first, and say who asked for them" {
+  with_overdue_return((officer, _) => {
+    for _ in 0..2 { _ = sweep_now(officer) }
+    officer_id = signed_in("root").get("/users").text_at("users.1.id")
+
+    var page = officer.get("/sweeps?limit=1")
+    for faded in [0, 1] {
+      expect page.int_at("sweeps.size") == 1 and page.int_at("sweeps.0.records_faded") == faded
+      expect page.text_at("sweeps.0.by") == officer_id
+      page = officer.get("/sweeps?limit=1&after={page.text_at("next")}")
+    }
+
+    // This one is from the service's start.
+    expect page.int_at("sweeps.size") == 1 and page.int_at("sweeps.0.records_faded") == 0
+    expect not page.contains(`"by"`) and not page.contains(`"next"`)
   })
 }
 
