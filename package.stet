@@ -8,5 +8,5 @@ limits src/main.stet
   may edit ($DATA or data) including $MORE_DATA
   // So that no route is left out of the proofs in `State.rules`.
   nobody may use saved_state.Tx.skip_proof
-  // So that a new route can't use up the memory that src/room.stet keeps for holds and sweeps.
-  only src/room, src/routes/accounts, src/routes/holds, src/routes/sweeps may use saved_state.Database.write
+  // So that a new route can't use up the memory that src/memory/room.stet keeps for holds and sweeps.
+  only src/memory/room, src/routes/accounts, src/routes/holds, src/routes/sweeps may use saved_state.Database.write

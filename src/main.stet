@@ -9,7 +9,7 @@ import server/members
 import server/saved_state
 import server/slots
 import ./access { Role }
-import ./room
+import ./memory/room
 import ./routes/accounts
 import ./routes/cases
 import ./routes/forms
@@ -18,7 +18,7 @@ import ./routes/preview
 import ./routes/records
 import ./routes/search
 import ./routes/sweeps
-import ./scans
+import ./memory/scans
 import ./state { database }
 import ./sweep
 

@@ -9,7 +9,7 @@ import ./form { Form }
 import ./history { History }
 import ./hold { Hold, Holds }
 import ./record { Record, RecordIndexes }
-import ./room { Ledger }
+import ./memory/room { Ledger }
 import ./schedule { Events }
 import ./value { Value }
 

@@ -9,8 +9,8 @@ import server/saved_state { Tx }
 import ./history { Key }
 import ./hold
 import ./record { Record }
-import ./room
-import ./scans
+import ./memory/room
+import ./memory/scans
 import ./schedule
 import ./state { State, Sweep, database }
 import ./value { Value, text_bytes }

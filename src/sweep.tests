@@ -1,4 +1,4 @@
-import ./footprint
+import ./memory/footprint
 import ./form { Field, Form, Name, Step }
 import ./value { Detail, exact }
 

@@ -6,7 +6,7 @@ import server/http { Anyone, NoLimit, Request, Response, SignedIn, Staff }
 import server/members { Member }
 import server/verbs { Verbs }
 import /src/access { Role }
-import /src/room
+import /src/memory/room
 import /src/state { database }
 
 pub fn add_routes(edit router: http.Router<Text>) {

@@ -7,7 +7,7 @@ import server/verbs { Verbs }
 import /src/access { Custodian, Officer }
 import /src/form { Name }
 import /src/schedule { Events }
-import /src/room
+import /src/memory/room
 import /src/state { Case, database }
 import /src/sweep
 

@@ -5,7 +5,7 @@ import server/http { Request, Response }
 import server/verbs { Verbs }
 import /src/access { Officer, Reader }
 import /src/form { Form, Name }
-import /src/room
+import /src/memory/room
 import /src/state { database }
 import /src/sweep
 

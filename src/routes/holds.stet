@@ -6,7 +6,7 @@ import server/verbs { Verbs }
 import /src/access { Custodian, Legal }
 import /src/form { invalid }
 import /src/hold { Hold, Reason, Scope, Signature }
-import /src/room
+import /src/memory/room
 import /src/state { State, database }
 import /src/wire { Paging }
 

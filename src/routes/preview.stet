@@ -7,7 +7,7 @@ import /src/access { Custodian }
 import /src/form { Form }
 import /src/hold
 import /src/record { Record }
-import /src/scans
+import /src/memory/scans
 import /src/state { State }
 import /src/sweep
 import /src/value { Value }

@@ -12,7 +12,7 @@ import /src/hold
 import /src/record { Correction, Reason, Record }
 import /src/repeat { Filing }
 import /src/schedule
-import /src/room
+import /src/memory/room
 import /src/state { State, database }
 import /src/sweep
 import /src/value { Detail, exact }

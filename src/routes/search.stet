@@ -11,7 +11,7 @@ import /src/access { Reader }
 import /src/form { Form, Name, invalid }
 import /src/matching { Bounds, Condition, Test, Verdict }
 import /src/record { Record }
-import /src/scans
+import /src/memory/scans
 import /src/state { State }
 import /src/value { Amount, Dates, Kind }
 import /src/wire { Known, Paging }

@@ -4,7 +4,7 @@ import json { Json }
 import server/http { Request, Response }
 import server/verbs { Verbs }
 import /src/access { Custodian, Officer }
-import /src/room
+import /src/memory/room
 import /src/state { Sweep, database }
 import /src/sweep
 import /src/wire { Paging }

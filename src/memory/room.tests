@@ -1,8 +1,8 @@
 import time { Date }
 import server/scenarios
-import ./form { Field, Form }
-import ./record { Record }
-import ./scene {
+import ../form { Field, Form }
+import ../record { Record }
+import ../scene {
   ann, close_case, correct, file_return, new_record, open_archive, tax_return, with_server,
 }
 

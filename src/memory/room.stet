@@ -11,10 +11,10 @@ import server/rules
 import server/saved_state { Edit }
 import server/slots
 import server/store
-import ./access { Legal, Officer, Role }
+import ../access { Legal, Officer, Role }
 import ./footprint { unpacked_bytes }
-import ./hold { Reason }
-import ./state { State, database }
+import ../hold { Reason }
+import ../state { State, database }
 
 // What happens once this percentage of the memory limit is in use.
 table Level | percent: Int {
