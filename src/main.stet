@@ -9,7 +9,9 @@ import server/members
 import server/saved_state
 import server/slots
 import ./access { Role }
+import ./memory/ledger
 import ./memory/room
+import ./memory/scans
 import ./routes/accounts
 import ./routes/cases
 import ./routes/forms
@@ -18,7 +20,6 @@ import ./routes/preview
 import ./routes/records
 import ./routes/search
 import ./routes/sweeps
-import ./memory/scans
 import ./state { database }
 import ./sweep
 
@@ -54,7 +55,10 @@ fn main() {
     members.add_admin_from_env("ADMIN_NAME", "ADMIN_PASSWORD", database, role: Role.admin.code)
 
     // Legal staff have to be able to place holds even if these fail, as on a full disk.
-    room.count_older_data() catch e { Log.line("couldn't count the memory that fading needs: {e}") }
+    ledger.count_older_data() catch e {
+      Log.line("couldn't count the memory that fading needs: {e}")
+    }
+
     sweep.catch_up() catch e { Log.line("couldn't catch up with the daily sweeps: {e}") }
 
     with slots.Slots = slots.SlotTable.new() {

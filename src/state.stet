@@ -8,8 +8,8 @@ import ./correction
 import ./form { Form }
 import ./history { History }
 import ./hold { Hold, Holds }
+import ./memory/ledger { Ledger }
 import ./record { Record, RecordIndexes }
-import ./memory/room { Ledger }
 import ./schedule { Events }
 import ./value { Value }
 
@@ -42,8 +42,27 @@ pub State is store.Tables
 
 pub const database = saved_state.Database<State>.new()
 
-pub fn State.form_of(self, record: Record) -> Form {
-  @forms.get(record.form) else panic("a form is never removed")
+// Lends a form that's known to be stored. Use this for each version in a sweep or a preview, since
+// a form can be far larger than a version, and `form_of` copies it.
+pub inline fn State.read_form<T: Owned>(self, name: Str, use: fn(Form) -> T) -> T {
+  @forms.read(name, use) else panic("a form is never removed")
+}
+
+pub fn State.form_of(self, record: Record) -> Form { @read_form(record.form, form => copy form) }
+
+// The names of the forms whose steps have changed since `before`, other than in their timing.
+pub fn State.forms_with_new_steps(self, before: State) -> List<Text> {
+  // The store has no other way to list a change's rows, and there may be too many forms to compare.
+  var names = List<Text>()
+  _ = @forms.all_changes(before.forms, (name, was, new) => {
+    if was is some(current) and new is some(revised) and not current.keeps_the_same(revised) {
+      names.push(name)
+    }
+
+    true
+  })
+
+  names
 }
 
 pub fn State.earlier_version(self, id: Str, version: Int) -> Record {
@@ -98,8 +117,7 @@ pub fn State.due_values(self, record: Record, version: Record, today: Date) -> L
   claim @forms.row(record.form) is some(form)
     and result == schedule.faded(version.values, form, @events_of(record), today)
 
-  @forms.read(record.form, form => schedule.faded(version.values, form, @events_of(record), today))
-    else panic("a form is never removed")
+  @read_form(record.form, form => schedule.faded(version.values, form, @events_of(record), today))
 }
 
 pub fn State.sweep(self, id: Str) -> Sweep {

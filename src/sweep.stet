@@ -8,9 +8,10 @@ import server/rules
 import server/saved_state { Tx }
 import ./history { Key }
 import ./hold
-import ./record { Record }
+import ./memory/ledger
 import ./memory/room
 import ./memory/scans
+import ./record { Record }
 import ./schedule
 import ./state { State, Sweep, database }
 import ./value { Value, text_bytes }
@@ -317,7 +318,7 @@ pub fn sweep_reaches_every_record(edit state: State, edit tx: Tx, id: Text) -> B
 fn next_counted_batch(edit state: State, edit tx: Tx, sweep_id: Str) -> Bool {
   before = copy state
   has_more = next_batch(edit state, edit tx, sweep_id)
-  room.account_for(before, edit state)
+  ledger.account_for(before, edit state)
   has_more
 }
 

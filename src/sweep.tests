@@ -1,8 +1,14 @@
-import ./memory/footprint
 import ./form { Field, Form, Name, Step }
+import ./memory/footprint
 import ./value { Detail, exact }
 
-type Action = file(Bool, i16) | correct_first | add_step(Bool) | begin_sweep | run_batch | upgrade
+type Action =
+  | file(Bool, i16)
+  | correct_first
+  | add_step(Bool)
+  | begin_sweep
+  | run_batch
+  | upgrade(Bool)
 
 const keeps: List<Detail> = [:band(100), :band(100_000), :band(10_000_000_000), :nothing]
 
@@ -47,13 +53,14 @@ fn act(edit state: State, edit tx: Tx, action: Action) {
 
       return
     }
-    :upgrade => {
-      state.ledger = room.Ledger()  // It's like this in data from before there was one.
-      return room.account_for(copy state, edit state)
+    :upgrade(is_counted_at_start) => {
+      state.ledger = ledger.Ledger()  // It's like this in data from before there was one.
+      if is_counted_at_start { return ledger.recount(edit state) }
+      return act(edit state, edit tx, :correct_first)
     }
   }
 
-  room.account_for(before, edit state)
+  ledger.account_for(before, edit state)
 }
 
 // So it also keeps no trace of what has faded.

@@ -8,9 +8,9 @@
 // test/full_archive_sweeps_drawn_shapes.py checks them.
 import bytes
 import time { Date }
-import ../form { Form }
-import ../record { Record }
-import ../value { Value, coarsened }
+import /src/form { Form }
+import /src/record { Record }
+import /src/value { Value, coarsened }
 
 const max_packed_bytes = 1_024
 

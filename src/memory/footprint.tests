@@ -1,5 +1,5 @@
-import ../form { Field, Step }
-import ../value { Detail, Kind, Original, exact }
+import /src/form { Field, Step }
+import /src/value { Detail, Kind, Original, exact }
 
 // For a record of `count` fields that are alike.
 fn needed(count: Size, kind: Kind, filed: Original, keeps: List<Detail>) -> Int {

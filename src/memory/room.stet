@@ -10,11 +10,11 @@ import server/http { Request, Response, SignedIn }
 import server/rules
 import server/saved_state { Edit }
 import server/slots
-import server/store
-import ../access { Legal, Officer, Role }
+import /src/access { Legal, Officer, Role }
+import /src/hold { Reason }
+import /src/state { State, database }
 import ./footprint { unpacked_bytes }
-import ../hold { Reason }
-import ../state { State, database }
+import ./ledger { Ledger, account_for }
 
 // What happens once this percentage of the memory limit is in use.
 table Level | percent: Int {
@@ -30,27 +30,6 @@ const holds_percent = 5
 
 // About the most that the store keeps for an idempotency key, once memory is half full.
 const key_bytes = 3_000
-
-// What a measurement of memory doesn't show.
-pub type Ledger {
-  // The total of `footprint.to_fade` over the stored versions, or none if they've yet to be
-  // counted. If that function changes, give this a new name, so that they're counted again.
-  pub readonly to_fade: Int? = none,
-  // How much of their room holds have used since the archive became full. It's counted and not
-  // measured, so that other requests' memory can't make it run out.
-  for_holds: Int = 0,
-  // It has one row, which mustn't be saved, or it would tell how long a text was before it faded.
-  added: store.Table<Int, Int, store.Unsaved> = store.Table(),
-}
-
-pub Ledger is store.Tables { may edit }
-
-pub fn Ledger.new() -> Ledger { Ledger {} }
-
-// About how much requests have added since the server started. It never goes down.
-fn Ledger.bytes_added(self) -> Int { @added.get(0) else 0 }
-
-fn Ledger.count_added(edit self, size: Int) { @added.put(0, @bytes_added() + size) }
 
 // A change can't measure memory, so that's done just before it. `in_use` leaves out most of what
 // requests are using, and `added` is what `Ledger.bytes_added` was at the time.
@@ -70,43 +49,6 @@ fn Memory.at(self, level: Level) -> Int { @share(level.percent) }
 // been waiting their turn.
 fn Memory.is_past(self, level: Level, ledger: Ledger) -> Bool {
   @in_use + ledger.bytes_added() - @added + (ledger.to_fade else 0) > @at(level)
-}
-
-// Brings `Ledger.to_fade` up to date with a change.
-pub fn account_for(before: State, edit state: State) {
-  var total = before.ledger.to_fade
-    else before.forms.all()
-      .map(row => {
-        form = row.value()
-        before.versions_total(row.key(), version => footprint.to_fade(version, form))
-      })
-      .sum()
-
-  _ = state.forms.all_changes(before.forms, (name, was, new) => {
-    if was is some(current) and new is some(revised) and not current.keeps_the_same(revised) {
-      total += before.versions_total(name, version => {
-        footprint.to_fade(version, revised) - footprint.to_fade(version, current)
-      })
-    }
-
-    true
-  })
-
-  total += Int(state.versions_change(before, version => {
-    state.forms.read(version.form, form => footprint.to_fade(version, form))
-      else panic("a form is never removed")
-  }))
-
-  state.ledger.to_fade = total
-}
-
-// Call this at the start, so that no request has to wait while older data is counted.
-pub fn count_older_data() {
-  if database.state().ledger.to_fade is not none { return }
-  database.change(rules.no_caller(), (state, tx) => {
-    tx.allow_when_full()
-    account_for(copy state, edit state)
-  })
 }
 
 fn bytes_for_key(request: Request) -> Int {
@@ -139,7 +81,7 @@ fn admit(before: State, edit state: State, memory: Memory, for_key: Int) {
   needs_more = added > 0 or (state.ledger.to_fade else 0) > (before.ledger.to_fade else 0)
   if not needs_more { return }
   if memory.is_past(:full, state.ledger) { fail no_room() }
-  state.ledger.for_holds = 0
+  state.ledger.renew_room_for_holds()
 }
 
 // Like `database.write`, for a change that places a hold. It fails with 507 if the room has run
@@ -154,7 +96,7 @@ pub inline fn write_hold(
   database.write(request, legal.caller, (state, tx) => {
     tx.allow_when_full()  // Sweeps go on when the store is full, so holds have to as well.
     response = place(edit state, edit tx)
-    state.ledger.admit_hold(memory, reason)
+    admit_hold(edit state.ledger, memory, reason)
     response
   }) catch refusal {
     if refusal.status != 507 { fail refusal }
@@ -166,20 +108,20 @@ pub inline fn write_hold(
 }
 
 // While any of the room is left, a hold gets in however long its reason is.
-fn Ledger.admit_hold(edit self, memory: Memory, reason: Reason) {
+fn admit_hold(edit ledger: Ledger, memory: Memory, reason: Reason) {
   // The store may keep the reason a second time, in the reply to an idempotency key.
   size = 2 * reason.size + 1_000
-  if memory.is_past(:full, self) {
-    if @for_holds >= memory.share(holds_percent) or memory.in_use > memory.at(:last) {
+  if memory.is_past(:full, ledger) {
+    if ledger.for_holds >= memory.share(holds_percent) or memory.in_use > memory.at(:last) {
       fail no_room()
     }
 
-    @for_holds += size
+    ledger.use_room_for_holds(size)
   } else {
-    @for_holds = 0
+    ledger.renew_room_for_holds()
   }
 
-  @count_added(size)
+  ledger.count_added(size)
 }
 
 // The caller of a write that must never be refused, and does no harm if it's made twice.

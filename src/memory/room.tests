@@ -1,8 +1,8 @@
 import time { Date }
 import server/scenarios
-import ../form { Field, Form }
-import ../record { Record }
-import ../scene {
+import /src/form { Field, Form }
+import /src/record { Record }
+import /src/scene {
   ann, close_case, correct, file_return, new_record, open_archive, tax_return, with_server,
 }
 
@@ -36,7 +36,7 @@ fn in_use(percent: Int, ledger: Ledger) -> Memory {
 fn holds_that_fit(edit ledger: Ledger, percent: Int, reason: Reason) -> Int {
   var count = 0
   loop {
-    ledger.admit_hold(in_use(percent, ledger), reason) catch _ { return count }
+    admit_hold(edit ledger, in_use(percent, ledger), reason) catch _ { return count }
     count += 1
   }
 }
@@ -52,7 +52,7 @@ test "the room for holds is the same whatever else is in use, and is new each ti
   if each(true, false) {
     file_in(edit state, with_room)
   } else {
-    state.ledger.admit_hold(with_room, "a")
+    admit_hold(edit state.ledger, with_room, "a")
   }
 
   expect holds_that_fit(edit state.ledger, percent, "appeal") == 10_362

@@ -5,7 +5,7 @@
 import error
 import tasks
 import server/http { Request }
-import ../state { State, database }
+import /src/state { State, database }
 
 // Scans are numbered in the order that they begin.
 pub locked type Running { begun: Int = 0, numbers: Set<Int> = Set() }

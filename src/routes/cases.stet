@@ -6,8 +6,8 @@ import server/http { Request, Response }
 import server/verbs { Verbs }
 import /src/access { Custodian, Officer }
 import /src/form { Name }
-import /src/schedule { Events }
 import /src/memory/room
+import /src/schedule { Events }
 import /src/state { Case, database }
 import /src/sweep
 

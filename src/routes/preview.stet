@@ -6,8 +6,8 @@ import server/verbs { Verbs }
 import /src/access { Custodian }
 import /src/form { Form }
 import /src/hold
-import /src/record { Record }
 import /src/memory/scans
+import /src/record { Record }
 import /src/state { State }
 import /src/sweep
 import /src/value { Value }

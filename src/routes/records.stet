@@ -9,10 +9,10 @@ import /src/access { Custodian, Officer }
 import /src/correction { Changes, Refusal }
 import /src/form { Form, Name }
 import /src/hold
+import /src/memory/room
 import /src/record { Correction, Reason, Record }
 import /src/repeat { Filing }
 import /src/schedule
-import /src/memory/room
 import /src/state { State, database }
 import /src/sweep
 import /src/value { Detail, exact }

@@ -10,8 +10,8 @@ import server/verbs { Verbs }
 import /src/access { Reader }
 import /src/form { Form, Name, invalid }
 import /src/matching { Bounds, Condition, Test, Verdict }
-import /src/record { Record }
 import /src/memory/scans
+import /src/record { Record }
 import /src/state { State }
 import /src/value { Amount, Dates, Kind }
 import /src/wire { Known, Paging }
