@@ -14,8 +14,8 @@ from support.researcher_loads import hold_and_sweep_during, sending_again_and_ag
 from support.server import call, log_in, request, run_by_hand, send, send_all
 
 
-def log_out_until_refused(client):
-    for n in range(25_000):  # Between them, the clients may have 100,000 keys.
+def log_out_until_refused(client, keys):
+    for n in keys:
         log_in("researcher", who=client)
         status, _ = send(client, "POST", "/logout", key=f"{client}-{n}")
         if status != 204:
@@ -26,7 +26,12 @@ def hold_and_sweep_after_logouts():
     """Each logout leaves its idempotency key in memory."""
     with small_server(), concurrent.futures.ThreadPoolExecutor(4) as pool:
         _, addresses = fill_with_addresses()
-        assert set(pool.map(log_out_until_refused, "abcd")) == {507}
+
+        # An account may have this many. The clients share them, since the memory for one's login
+        # can get the others refused early, and the last then has to use up the room alone.
+        keys = iter(range(100_000))
+        statuses = list(pool.map(log_out_until_refused, "abcd", [keys] * 4))
+        assert statuses == [507] * 4, statuses
         for n in range(1000):
             call("legal", "POST", "/holds", new_hold(n, "a" * 4000), 201)
         log_in_and_hold()

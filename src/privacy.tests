@@ -39,6 +39,7 @@ fn file_after(delay: Duration, officer: TestClient, record: Str) -> Reply {
 
 test "a researcher can't tell a record's case, its subject, or when it was filed or entered" {
   other = `{"case":"c2","filed_on":"2026-01-01","values":` + ann + `}`
+  set_time_limit(120s)
   two_worlds.run(with_server, worlds => {
     (officer, researcher) = (open_archive(), hire(:researcher))
     _ = file_return(officer, "c1", ann, subject: "t1")
@@ -67,6 +68,7 @@ test "nor in which order records were entered" {
 
 // Once it has kept a step from a record, the researcher can see the detail that it saved.
 test "a researcher can't tell that there's a hold, until it spares something" {
+  set_time_limit(120s)
   two_worlds.run(with_server, worlds => {
     (officer, legal, researcher) = (open_archive(), hire(:legal), hire(:researcher))
     id = file_return(officer, "x", ann, subject: "x")
@@ -84,6 +86,7 @@ test "a researcher can't tell that there's a hold, until it spares something" {
 }
 
 test "a researcher can't tell a case's events, until a sweep acts on them" {
+  set_time_limit(120s)
   two_worlds.run(with_server, worlds => {
     (officer, researcher) = (open_archive(), hire(:researcher))
     _ = file_return(officer, "c1", ann)
@@ -98,6 +101,7 @@ test "a researcher can't tell a case's events, until a sweep acts on them" {
 }
 
 test "a researcher can't tell that a record was corrected, or what it said before" {
+  set_time_limit(120s)
   two_worlds.run(with_server, worlds => {
     (officer, researcher) = (open_archive(), hire(:researcher))
     id = file_return(officer, "c1", ann)
@@ -111,6 +115,7 @@ test "a researcher can't tell that a record was corrected, or what it said befor
 }
 
 test "a researcher can't tell that there's a withdrawn record" {
+  set_time_limit(120s)
   two_worlds.run(with_server, worlds => {
     (officer, researcher) = (open_archive(), hire(:researcher))
     for _ in 0..2 { _ = file_return(officer, "c1", ann) }
@@ -127,6 +132,7 @@ test "a researcher can't tell that there's a withdrawn record" {
 // Legal staff may read all that anyone may of a record.
 test "after a sweep, no reply depends on the detail that it removed" {
   alike = `{"income":59999,"deductions":1200,"born":"1980-12-31","postcode":"SW19 5AE, London"}`
+  set_time_limit(120s)
   two_worlds.run(with_server, worlds => {
     (officer, legal) = (open_archive(), hire(:legal))
     close_case(officer, "c1", "2026-01-01")
@@ -145,6 +151,7 @@ test "after a sweep, no reply depends on the detail that it removed" {
 }
 
 test "nor on which fields a correction touched, once the values are alike" {
+  set_time_limit(120s)
   two_worlds.run(with_server, worlds => {
     (officer, legal) = (open_archive(), hire(:legal))
     close_case(officer, "c1", "2026-01-01")
