@@ -9,7 +9,7 @@ import server/saved_state { Tx }
 import ./history { Key }
 import ./hold
 import ./memory/ledger
-import ./memory/room
+import ./memory/levels
 import ./memory/scans
 import ./record { Record }
 import ./schedule
@@ -327,7 +327,7 @@ fn fade_all(sweep_id: Str) {
     rules.no_caller(),
     (state, tx) => next_counted_batch(edit state, edit tx, sweep_id),
   ) {
-    if room.is_tight() { scans.wait_for_running() }
+    if levels.is_past(:sweeps_wait) { scans.wait_for_running() }
   }
 }
 

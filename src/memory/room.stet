@@ -1,11 +1,5 @@
 // Shares out memory, so that holds, sweeps and logins go on in a full archive.
-//
-// From 75% of the memory limit the store refuses all but the smallest changes, whoever makes them.
-// So officers are stopped well before that, and what their records may need as they fade counts as
-// in use already.
 import error
-import runtime
-import system
 import server/http { Request, Response, SignedIn }
 import server/rules
 import server/saved_state { Edit }
@@ -15,41 +9,13 @@ import /src/hold { Reason }
 import /src/state { State, database }
 import ./footprint { unpacked_bytes }
 import ./ledger { Ledger, account_for }
-
-// What happens once this percentage of the memory limit is in use.
-table Level | percent: Int {
-  full      | 65  // Officers can add nothing more, and holds begin to use their own room.
-  overfull  | 68  // Logouts and new passwords can't leave their idempotency keys.
-  tight     | 70  // Nor can releases and sweeps, and a sweep waits for scans.
-  last      | 76  // No hold is placed. Only data that was accepted with more room gets this far.
-  crowded   | 80  // Researchers are turned away. Only this one counts all that requests are using.
-}
+import ./levels { Memory, measure }
 
 // The room for holds in a full archive, as a percentage of the memory limit.
 const holds_percent = 5
 
 // About the most that the store keeps for an idempotency key, once memory is half full.
 const key_bytes = 3_000
-
-// A change can't measure memory, so that's done just before it. `in_use` leaves out most of what
-// requests are using, and `added` is what `Ledger.bytes_added` was at the time.
-data Memory { limit: Int, in_use: Int, added: Int }
-
-fn measure() -> Memory {
-  added = database.state().ledger.bytes_added()
-  limit = runtime.read(:memory_limit) else system.no_limit
-  Memory { limit, in_use: runtime.read(:memory_long_lived) else 0, added }
-}
-
-fn Memory.share(self, percent: Int) -> Int { @limit / 100 * percent }
-
-fn Memory.at(self, level: Level) -> Int { @share(level.percent) }
-
-// It counts what's kept for fading, and the changes since it was measured, as hundreds may have
-// been waiting their turn.
-fn Memory.is_past(self, level: Level, ledger: Ledger) -> Bool {
-  @in_use + ledger.bytes_added() - @added + (ledger.to_fade else 0) > @at(level)
-}
 
 fn bytes_for_key(request: Request) -> Int {
   key = request.header("idempotency-key") catch _ { none }  // The store refuses a malformed one.
@@ -80,7 +46,7 @@ fn admit(before: State, edit state: State, memory: Memory, for_key: Int) {
   account_for(before, edit state)
   needs_more = added > 0 or (state.ledger.to_fade else 0) > (before.ledger.to_fade else 0)
   if not needs_more { return }
-  if memory.is_past(:full, state.ledger) { fail no_room() }
+  if memory.is_past(:archive_full, state.ledger) { fail no_room() }
   state.ledger.renew_room_for_holds()
 }
 
@@ -111,8 +77,8 @@ pub inline fn write_hold(
 fn admit_hold(edit ledger: Ledger, memory: Memory, reason: Reason) {
   // The store may keep the reason a second time, in the reply to an idempotency key.
   size = 2 * reason.size + 1_000
-  if memory.is_past(:full, ledger) {
-    if ledger.for_holds >= memory.share(holds_percent) or memory.in_use > memory.at(:last) {
+  if memory.is_past(:archive_full, ledger) {
+    if ledger.for_holds >= memory.share(holds_percent) or memory.is_past(:holds_refused, ledger) {
       fail no_room()
     }
 
@@ -127,18 +93,12 @@ fn admit_hold(edit ledger: Ledger, memory: Memory, reason: Reason) {
 // The caller of a write that must never be refused, and does no harm if it's made twice.
 pub fn without_key_if_tight(caller: SignedIn<Text>) -> rules.Actor<Text> {
   actor = rules.caller(caller)
-  if measure().is_past(:tight, database.state().ledger) {
-    actor.ignore_idempotency_key()
-  } else {
-    actor
-  }
+  if levels.is_past(:keys_ignored) { actor.ignore_idempotency_key() } else { actor }
 }
 
 // Call this before a write that anyone may repeat without end, each time with a new key.
 pub fn refuse_key_if_overfull(request: Request) {
-  if bytes_for_key(request) > 0 and measure().is_past(:overfull, database.state().ledger) {
-    fail no_room()
-  }
+  if bytes_for_key(request) > 0 and levels.is_past(:keys_refused) { fail no_room() }
 }
 
 fn too_busy() -> error.Error {
@@ -150,8 +110,8 @@ pub data ResearchersGiveWay {}
 
 pub ResearchersGiveWay is http.Order<Text> {
   fn answer(self, edit arrived: http.Arrived<Text>, steps: http.OrderSteps<Text>) -> Response {
-    (memory, body) = (measure(), body_bytes(arrived.request()))
-    is_crowded = (runtime.read(:memory) else 0) > memory.at(:crowded)
+    body = body_bytes(arrived.request())
+    is_crowded = levels.is_past(:researchers_refused)
     gives_way = (is_crowded or small_body_bytes < body <= largest_body_bytes)
       and arrived.caller() is some(id)
       and database.members().get(id)?.role == Role.researcher.code
@@ -161,7 +121,7 @@ pub ResearchersGiveWay is http.Order<Text> {
       _ = arrived.require_route()
 
       // Many large bodies could be let in before any of them showed in a measurement.
-      spare = Size(max(memory.at(:tight) - memory.in_use, 0))
+      spare = Size(max(levels.left_under(:nothing_spare), 0))
       read = slots.run_when_free_by_size("bodies", body, spare / 2, 0s, () => {
         arrived.read_body(steps, largest_body_bytes)
       })
@@ -184,10 +144,4 @@ fn body_bytes(request: Request) -> Size {
   if request.header("transfer-encoding") is not none { return largest_body_bytes }
   length = request.header("content-length") else return 0
   Size.of(length.to_int() else return 0) else 0
-}
-
-// Whether a sweep should let the scans that are running end, before it replaces more rows.
-pub fn is_tight() -> Bool {
-  memory = measure()
-  memory.in_use > memory.at(:tight)
 }

@@ -1,3 +1,4 @@
+import runtime
 import time { Date }
 import server/scenarios
 import /src/form { Field, Form }
@@ -23,14 +24,15 @@ fn file_in(edit state: State, memory: Memory) {
 test "filings that measured memory at the same moment don't each take the last of the room" {
   var state = State {}
   state.forms.put("f", Form { fields: [Field { name: "a", kind: :text }] })
-  memory = Memory { limit: 100_000_000, in_use: 64_750_000, added: 0 }
+  memory = Memory { limit: 100_000_000, lasting: 64_750_000, with_requests: 64_750_000, added: 0 }
   for _ in 0..2 { file_in(edit state, memory) }
   expect file_in(edit state, memory) fails error.Error { status: 507, .. }
 }
 
 // Of 200 MB.
 fn in_use(percent: Int, ledger: Ledger) -> Memory {
-  Memory { limit: 200 << 20, in_use: percent * (2 << 20), added: ledger.bytes_added() }
+  lasting = percent * (2 << 20)
+  Memory { limit: 200 << 20, lasting, with_requests: lasting, added: ledger.bytes_added() }
 }
 
 fn holds_that_fit(edit ledger: Ledger, percent: Int, reason: Reason) -> Int {
