@@ -10,7 +10,7 @@ import server/saved_state
 import server/slots
 import ./access { Role }
 import ./memory/ledger
-import ./memory/room
+import ./memory/researchers
 import ./memory/scans
 import ./routes/accounts
 import ./routes/cases
@@ -71,7 +71,7 @@ fn main() {
           http.coded_errors,
           add_routes,
           store: database.upkeep(),
-          order: room.ResearchersGiveWay {},
+          order: researchers.GiveWay {},
         )
       })
     }

@@ -6,6 +6,9 @@ import ./form { Form, invalid }
 import ./total
 import ./value { Amount, Original, Value, exact, max_amount }
 
+// No route may take more. It's enough for a form that's at all of its limits.
+pub const largest_body_bytes = 2 << 20
+
 pub type PageSize = Int where 1 <= it <= 1_000
 
 // `after` is the `next` of the page before.

@@ -4,6 +4,7 @@
 // From 75% of the memory limit the store refuses all but the smallest changes, whoever makes them.
 // So officers are stopped well before that, and what their records may need as they fade counts as
 // in use already.
+import error
 import runtime
 import system
 import /src/state { database }
@@ -64,3 +65,6 @@ pub fn Memory.is_past(self, level: Level, ledger: Ledger) -> Bool { @left_under(
 pub fn left_under(level: Level) -> Int { measure().left_under(level, database.state().ledger) }
 
 pub fn is_past(level: Level) -> Bool { measure().is_past(level, database.state().ledger) }
+
+// It's the same as the store's own refusal.
+pub fn no_room() -> error.Error { error.new(507, "the archive is full", code: "memory") }

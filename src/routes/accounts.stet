@@ -6,7 +6,7 @@ import server/http { Anyone, NoLimit, Request, Response, SignedIn, Staff }
 import server/members { Member }
 import server/verbs { Verbs }
 import /src/access { Role }
-import /src/memory/room
+import /src/memory/idempotency
 import /src/state { database }
 
 pub fn add_routes(edit router: http.Router<Text>) {
@@ -28,7 +28,7 @@ fn log_in(_: Anyone<NoLimit>, request: Request) -> Response {
 }
 
 fn log_out(caller: SignedIn<Text>, request: Request) -> Response {
-  room.refuse_key_if_overfull(request)
+  idempotency.refuse_key_if_no_room(request)
   members.log_out(request, caller, database)
 }
 
@@ -74,7 +74,7 @@ fn disable(admin: Staff<Text>, request: Request, id: Str) -> Response {
 data NewPassword is Json { old_password: Password, new_password: Password }
 
 fn change_password(caller: SignedIn<Text>, request: Request, sent: NewPassword) -> Response {
-  room.refuse_key_if_overfull(request)
+  idempotency.refuse_key_if_no_room(request)
   members.new_password(
     request,
     caller,

@@ -8,10 +8,11 @@ import /src/form { Form, Name }
 import /src/memory/room
 import /src/state { database }
 import /src/sweep
+import /src/wire { largest_body_bytes }
 
 pub fn add_routes(edit router: http.Router<Text>) {
-  // There's room for a form that's at all of its limits. Adding a step reads all of its records.
-  router.with(http.Options { max_body: 2 << 20, cpu: 30s }, group => {
+  // Adding a step reads all of the form's records.
+  router.with(http.Options { max_body: largest_body_bytes, cpu: 30s }, group => {
     // allow(mass-assignment): whoever defines a form sets all of it.
     group.write("PUT /forms/:name", define)
   })

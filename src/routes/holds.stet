@@ -6,6 +6,7 @@ import server/verbs { Verbs }
 import /src/access { Custodian, Legal }
 import /src/form { invalid }
 import /src/hold { Hold, Reason, Scope, Signature }
+import /src/memory/idempotency
 import /src/memory/room
 import /src/state { State, database }
 import /src/wire { Paging }
@@ -65,7 +66,7 @@ fn place(legal: Legal, request: Request, new: NewHold) -> Response {
 }
 
 fn release(legal: Legal, request: Request, id: Str) -> Response {
-  database.write(request, room.without_key_if_tight(legal.caller), (state, tx) => {
+  database.write(request, idempotency.without_key_if_no_room(legal.caller), (state, tx) => {
     var hold = error.found(state.holds.get(id))
     if hold.released is not none {
       fail error.conflict("it's already released", code: "released")

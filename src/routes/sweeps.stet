@@ -4,7 +4,7 @@ import json { Json }
 import server/http { Request, Response }
 import server/verbs { Verbs }
 import /src/access { Custodian, Officer }
-import /src/memory/room
+import /src/memory/idempotency
 import /src/state { Sweep, database }
 import /src/sweep
 import /src/wire { Paging }
@@ -39,7 +39,7 @@ fn reply_for(id: Str, row: Sweep) -> SweepReply {
 }
 
 fn begin(officer: Officer, request: Request) -> Response {
-  database.write(request, room.without_key_if_tight(officer.caller), (state, tx) => {
+  database.write(request, idempotency.without_key_if_no_room(officer.caller), (state, tx) => {
     id = sweep.begin(edit state, edit tx, by: copy tx.user_id)
     http.json_of(202, reply_for(id, state.sweep(id)))
   })
