@@ -269,11 +269,15 @@ fn rewrite_batch(edit state: State, edit tx: Tx) -> Bool {
   not keys.is_empty()
 }
 
-// Does the next piece of a sweep, and returns whether any may be left.
+// Does the next piece of a sweep, and returns whether any may be left. It has to be the whole of
+// the server's change, or `sweep_reaches_every_record` wouldn't be about what the server runs.
 fn next_batch(edit state: State, edit tx: Tx, sweep_id: Str) -> Bool {
   claim result or state.history.is_rewritten()
 
-  rewrite_batch(edit state, edit tx) or fade_batch(edit state, edit tx, sweep_id)
+  before = copy state
+  has_more = rewrite_batch(edit state, edit tx) or fade_batch(edit state, edit tx, sweep_id)
+  ledger.account_for(before, edit state)  // This gives back what was kept for what has now faded.
+  has_more
 }
 
 // A sweep's batches, from first to last, pass over no record, and give each just the outcome that a
@@ -314,18 +318,10 @@ pub fn sweep_reaches_every_record(edit state: State, edit tx: Tx, id: Text) -> B
   }
 }
 
-// The same as `next_batch`, but it also gives back the memory that was kept for what has now faded.
-fn next_counted_batch(edit state: State, edit tx: Tx, sweep_id: Str) -> Bool {
-  before = copy state
-  has_more = next_batch(edit state, edit tx, sweep_id)
-  ledger.account_for(before, edit state)
-  has_more
-}
-
 fn fade_all(sweep_id: Str) {
   while database.change(
     rules.no_caller(),
-    (state, tx) => next_counted_batch(edit state, edit tx, sweep_id),
+    (state, tx) => next_batch(edit state, edit tx, sweep_id),
   ) {
     if levels.is_past(:sweeps_wait) { scans.wait_for_running() }
   }

@@ -48,7 +48,7 @@ fn act(edit state: State, edit tx: Tx, action: Action) {
     :begin_sweep => { _ = begin(edit state, edit tx, by: none) }
     :run_batch => {
       for id in state.sweeps.all().reversed().limit(1).keys() {
-        _ = next_counted_batch(edit state, edit tx, id)
+        _ = next_batch(edit state, edit tx, id)
       }
 
       return

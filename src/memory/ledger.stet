@@ -30,6 +30,8 @@ pub fn Ledger.renew_room_for_holds(edit self) { @for_holds = 0 }
 
 // Brings `Ledger.to_fade` up to date with a change.
 pub fn account_for(before: State, edit state: State) {
+  claim identical(state, State { ..old state, ledger: state.ledger })
+
   // It's only none if `count_older_data` failed, as on a full disk.
   counted = before.ledger.to_fade else return recount(edit state)
   state.ledger.to_fade = counted + for_new_steps(before, state) + for_new_values(before, state)
