@@ -9,6 +9,7 @@ import server/members
 import server/saved_state
 import server/slots
 import ./access { Role }
+import ./daily
 import ./memory/ledger
 import ./memory/researchers
 import ./memory/scans
@@ -21,7 +22,6 @@ import ./routes/records
 import ./routes/search
 import ./routes/sweeps
 import ./state { database }
-import ./sweep
 
 fn add_routes(edit router: http.Router<Text>) {
   accounts.add_routes(edit router)
@@ -59,7 +59,7 @@ fn main() {
       Log.line("couldn't count the memory that fading needs: {e}")
     }
 
-    sweep.catch_up() catch e { Log.line("couldn't catch up with the daily sweeps: {e}") }
+    daily.catch_up() catch e { Log.line("couldn't catch up with the daily sweeps: {e}") }
 
     with slots.Slots = slots.SlotTable.new() {
       cores.each(config.core_count(port), _ => {

@@ -1,6 +1,5 @@
 // A sweep applies every step that's due, a batch of records at a time, and then has the store
 // rewrite its files. Its row and its job are saved together, so a crash can only delay it.
-import error
 import tasks
 import time { Date }
 import server/jobs
@@ -89,13 +88,6 @@ pub fn begin(edit state: State, edit tx: Tx, by: Text?) -> Text {
   state.sweeps.insert(id, Sweep { by, started_at: tx.now })
   Sweeps {}.add(edit tx, "archive", id)
   id
-}
-
-fn begin_daily(edit state: State, edit tx: Tx) {
-  today = time.date(tx.now)
-  if state.last_daily_sweep == today { return }
-  state.last_daily_sweep = today
-  _ = begin(edit state, edit tx, by: none)
 }
 
 // Whether a sweep is done with the record `id`.
@@ -318,7 +310,7 @@ pub fn sweep_reaches_every_record(edit state: State, edit tx: Tx, id: Text) -> B
   }
 }
 
-fn fade_all(sweep_id: Str) {
+pub fn fade_all(sweep_id: Str) {
   while database.change(
     rules.no_caller(),
     (state, tx) => next_batch(edit state, edit tx, sweep_id),
@@ -350,32 +342,4 @@ pub fn run_queue() {
     try_timeout: 24h,
     limits: tasks.Limits {},
   })
-}
-
-// Begins a sweep whenever the date changes, until the server stops. It looks each minute and not
-// just at midnight, so as to notice when a clock that had run into tomorrow is put back.
-pub fn run_daily() { jobs.every(database, "daily sweep", 1m, begin_daily) }
-
-// Call this in a correction, or a change to a form or an event, which mustn't get ahead of a sweep
-// that's late.
-pub fn refuse_if_late(state: State, now: Moment) {
-  claim succeeds == not state.has_missed_a_sweep(time.date(now))
-
-  if state.has_missed_a_sweep(time.date(now)) {
-    late = error.unavailable("a sweep is late", code: "sweep_late")
-    fail error.with_retry_after(
-      error.with_client_message(late, "a late sweep has to run first"),
-      1m,
-    )
-  }
-}
-
-// Applies what fell due while the server was stopped. Call this before it takes requests, or a new
-// hold could reach a record first, and leave it other values than daily sweeps would have. The
-// queue then does the erasing.
-pub fn catch_up() {
-  database.change(rules.no_caller(), (state, tx) => begin_daily(edit state, edit tx))
-  for (id, sweep) in database.state().sweeps.all().to_list() {
-    if sweep.stage is :fading(_) { fade_all(id) }
-  }
 }

@@ -5,11 +5,11 @@ import time { Date }
 import server/http { Request, Response }
 import server/verbs { Verbs }
 import /src/access { Custodian, Officer }
+import /src/daily
 import /src/form { Name }
 import /src/memory/room
 import /src/schedule { Events }
 import /src/state { Case, database }
-import /src/sweep
 
 const max_events = 200
 
@@ -30,7 +30,7 @@ data EventDate is Json { on: Date }
 fn set(officer: Officer, request: Request, name: Name, event: Name, date: EventDate) -> Response {
   error.check(event != schedule.filed, "that event is each record's own filed_on", code: "invalid")
   room.write(request, officer, (state, tx) => {
-    sweep.refuse_if_late(state, tx.now)
+    daily.refuse_if_late(state, tx.now)
     var case = state.case(name)
     case.events[event] = date.on
     if case.events.size > max_events {
@@ -45,7 +45,7 @@ fn set(officer: Officer, request: Request, name: Name, event: Name, date: EventD
 // As when a case is reopened. The steps that haven't been applied wait for the event again.
 fn withdraw(officer: Officer, request: Request, name: Name, event: Name) -> Response {
   room.write(request, officer, (state, tx) => {
-    sweep.refuse_if_late(state, tx.now)
+    daily.refuse_if_late(state, tx.now)
     var case = state.case(name)
     _ = error.found(case.events.swap_remove(event))
     state.cases.put(name, case)

@@ -4,10 +4,10 @@ import json { Json }
 import server/http { Request, Response }
 import server/verbs { Verbs }
 import /src/access { Officer, Reader }
+import /src/daily
 import /src/form { Form, Name }
 import /src/memory/room
 import /src/state { database }
-import /src/sweep
 import /src/wire { largest_body_bytes }
 
 pub fn add_routes(edit router: http.Router<Text>) {
@@ -24,7 +24,7 @@ pub fn add_routes(edit router: http.Router<Text>) {
 fn define(officer: Officer, request: Request, name: Name, form: Form) -> Response {
   form.validate()
   room.write(request, officer, (state, tx) => {
-    sweep.refuse_if_late(state, tx.now)
+    daily.refuse_if_late(state, tx.now)
     if not state.can_define(name, form) {
       fail error.conflict(
         "a form that has records has to keep its fields, and can only retime or add steps",

@@ -7,6 +7,7 @@ import server/http { Request, Response }
 import server/verbs { Verbs }
 import /src/access { Custodian, Officer }
 import /src/correction { Changes, Refusal }
+import /src/daily
 import /src/form { Form, Name }
 import /src/hold
 import /src/memory/room
@@ -14,7 +15,6 @@ import /src/record { Correction, Reason, Record }
 import /src/repeat { Filing }
 import /src/schedule
 import /src/state { State, database }
-import /src/sweep
 import /src/value { Detail, exact }
 import /src/wire { Known, Paging }
 
@@ -126,7 +126,7 @@ fn conflict_for(refusal: Refusal) -> error.Error {
 fn correct(officer: Officer, request: Request, id: Str, sent: NewVersion) -> Response {
   error.check(sent.names_a_change(), "a correction has to name something", code: "invalid")
   room.write(request, officer, (state, tx) => {
-    sweep.refuse_if_late(state, tx.now)
+    daily.refuse_if_late(state, tx.now)
     record = error.found(state.records.get(id))
     form = state.form_of(record)
     changes = Changes {

@@ -4,6 +4,7 @@ import json { Json }
 import server/http { Request, Response }
 import server/verbs { Verbs }
 import /src/access { Custodian, Officer }
+import /src/daily
 import /src/memory/idempotency
 import /src/state { Sweep, database }
 import /src/sweep
@@ -14,7 +15,7 @@ pub fn add_routes(edit router: http.Router<Text>) {
   router.read("GET /sweeps/:id", show)
   router.read("GET /sweeps", list)
   router.background(() => sweep.run_queue())
-  router.background(() => sweep.run_daily())
+  router.background(() => daily.run())
 }
 
 // Removed detail is gone from the files once `finished_at` is there.
