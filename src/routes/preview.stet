@@ -7,9 +7,9 @@ import /src/access { Custodian }
 import /src/form { Form }
 import /src/hold
 import /src/memory/scans
+import /src/outcome { outcome }
 import /src/record { Record }
 import /src/state { State }
-import /src/sweep
 import /src/value { Value }
 import /src/wire { Known, Paging }
 
@@ -50,7 +50,7 @@ fn preview(_: Custodian, request: Request, day: Day, paging: Paging) -> Preview 
 fn affected(state: State, id: Str, record: Record, on: Date) -> Affected? {
   // It lists just the records that have something due, and names a hold just when a sweep spares
   // one.
-  claim match sweep.outcome(state, id, record, on) {
+  claim match outcome(state, id, record, on) {
     :unchanged => result is none
     :held(_) => result is some(shown) and shown.id == id and not shown.holds.is_empty()
     :fades(_) => result is some(shown) and shown.id == id and shown.holds.is_empty()
@@ -58,7 +58,7 @@ fn affected(state: State, id: Str, record: Record, on: Date) -> Affected? {
 
   claim if result is some(shown) { shown.holds == hold.holds_on(state.holds, id, record) }
 
-  values = match sweep.outcome(state, id, record, on) {
+  values = match outcome(state, id, record, on) {
     :unchanged => return none
     :held(values) | :fades(values) => values
   }

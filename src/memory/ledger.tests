@@ -1,6 +1,10 @@
-import ./form { Field, Form, Name, Step }
-import ./memory/footprint
-import ./value { Detail, exact }
+import time
+import server/saved_state { Tx }
+import /src/batch { next_batch }
+import /src/form { Field, Form, Name, Step }
+import /src/record { Record }
+import /src/sweep
+import /src/value { Detail, exact }
 
 type Action =
   | file(Bool, i16)
@@ -45,7 +49,7 @@ fn act(edit state: State, edit tx: Tx, action: Action) {
         form = form_with(form.fields[0].steps.size + 1)
       })
     }
-    :begin_sweep => { _ = begin(edit state, edit tx, by: none) }
+    :begin_sweep => { _ = sweep.begin(edit state, edit tx, by: none) }
     :run_batch => {
       for id in state.sweeps.all().reversed().limit(1).keys() {
         _ = next_batch(edit state, edit tx, id)
@@ -54,13 +58,13 @@ fn act(edit state: State, edit tx: Tx, action: Action) {
       return
     }
     :upgrade(is_counted_at_start) => {
-      state.ledger = ledger.Ledger()  // It's like this in data from before there was one.
-      if is_counted_at_start { return ledger.recount(edit state) }
+      state.ledger = Ledger()  // It's like this in data from before there was one.
+      if is_counted_at_start { return recount(edit state) }
       return act(edit state, edit tx, :correct_first)
     }
   }
 
-  ledger.account_for(before, edit state)
+  account_for(before, edit state)
 }
 
 // So it also keeps no trace of what has faded.
