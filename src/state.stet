@@ -1,5 +1,7 @@
-// The stored data, and the rules that it follows. Rows are kept in memory, and each change is
+// The stored data, whose rules are in state_rules.stet. Rows are kept in memory, and each change is
 // synced to a log on disk before its response is sent.
+part state_rules
+
 import time { Date }
 import server/saved_state { Tx }
 import server/store
@@ -144,156 +146,4 @@ pub fn State.can_define(self, name: Str, form: Form) -> Bool {
 
   current = @forms.get(name) else return true
   current.can_become(form) or @records.count_by(it => it.form, name) == 0
-}
-
-fn is_correction(was: Record?, new: Record?) -> Bool {
-  was is some(record) and new is some(now) and now.version != record.version
-}
-
-pub State is saved_state.Stored {
-  keeps_members = true
-  keeps_jobs = true
-
-  // This runs after every change, whichever route or job made it. If a rule is broken, nothing is
-  // saved.
-  fn rules(before: State, after: State, edit tx: Tx) {
-    // A new table won't compile until it's listed here.
-    State { forms, records, history, cases, holds, sweeps: _, last_daily_sweep: _, ledger: _ } =
-      after
-
-    held_stay = records.all_changes(before.records, (id, was, new) => {
-      not (was is some(record) and hold.is_held(before.holds, id, record))
-        or is_correction(was, new)
-    })
-      and history.all_changes(before.history, (key, was, new) => {
-        was is none
-          or new == was
-          or not (before.records.get(key.0) is some(record)
-            and hold.is_held(before.holds, key.0, record))
-      })
-
-    kept_held_stay = tx.keeps_rule("a record under any hold loses nothing", held_stay)
-    proved require kept_held_stay
-
-    only_fading = records.all_changes(before.records, (id, was, new) => {
-      record = was else return true
-      if new is some(next) and next.version == record.version + 1 {
-        return next.form == record.form and history.get((id, record.version)) == record
-      }
-
-      new == Record { ..record, values: before.due_values(record, record, time.date(tx.now)) }
-    })
-
-    kept_only_fading = tx.keeps_rule(
-      "a record only changes by the steps that are due, or by gaining a version",
-      only_fading,
-    )
-    proved require kept_only_fading
-
-    history_stays = history.all_changes(before.history, (key, was, new) => {
-      if new == was { return true }
-      record = before.records.get(key.0) else return false
-      is_replaced = key.1 == record.version and is_correction(record, records.get(key.0))
-      version = was else return is_replaced and new == record
-      new == Record { ..version, values: before.due_values(record, version, time.date(tx.now)) }
-    })
-
-    kept_history_stays = tx.keeps_rule(
-      "only a correction adds an earlier version, which only changes by the steps that are due",
-      history_stays,
-    )
-    proved require kept_history_stays
-
-    forms_stay = forms.all_changes(before.forms, (name, _, new) => {
-      new is some(form) and before.can_define(name, form)
-    })
-
-    kept_forms_stay = tx.keeps_rule(
-      "a form is never removed, and keeps its fields and steps once in use",
-      forms_stay,
-    )
-    proved require kept_forms_stay
-
-    records_fit = records.all_changes(before.records, (_, _, new) => {
-      new is some(record)
-        and forms.get(record.form) is some(form)
-        and schedule.fits(record.values, form)
-    })
-
-    kept_records_fit = tx.keeps_rule("a record is never removed, and fits its form", records_fit)
-    proved require kept_records_fit
-
-    // So that a sweep's batch is read once for all the rules about corrections.
-    corrects_none =
-      records.all_changes(before.records, (_, was, new) => not is_correction(was, new))
-
-    holds_stay_on = corrects_none or records.all_changes(before.records, (id, was, new) => {
-      (some(record), some(now)) = (was, new) else return true
-      not hold.is_freed(before.holds, id, record, now)
-    })
-
-    kept_holds_stay_on = tx.keeps_rule("no correction frees a record from a hold", holds_stay_on)
-    proved require kept_holds_stay_on
-
-    held_stay_found = corrects_none or records.all_changes(before.records, (id, was, new) => {
-      (some(record), some(now)) = (was, new) else return true
-      not hold.withdraws_held(before.holds, id, record, now)
-    })
-
-    kept_held_stay_found = tx.keeps_rule("no held record is withdrawn", held_stay_found)
-    proved require kept_held_stay_found
-
-    detail_stays_gone = corrects_none or records.all_changes(before.records, (id, was, new) => {
-      (some(record), some(now)) = (was, new) else return true
-      not is_correction(was, new)
-        or correction.restores_nothing(
-          record,
-          before.versions_of(id, record),
-          before.form_of(record),
-          now,
-        )
-    })
-
-    kept_detail_stays_gone =
-      tx.keeps_rule("no correction gives a field finer detail than it shows", detail_stays_gone)
-    proved require kept_detail_stays_gone
-
-    // Otherwise a step could be put off after the day when a daily sweep would have applied it.
-    is_on_time = not before.has_missed_a_sweep(time.date(tx.now))
-    timing_waits = forms.all_changes(before.forms, (_, _, _) => is_on_time)
-      and cases.all_changes(before.cases, (_, _, _) => is_on_time)
-
-    kept_timing_waits =
-      tx.keeps_rule("no form or event changes while a sweep is late", timing_waits)
-    proved require kept_timing_waits
-
-    corrections_wait = corrects_none or is_on_time
-    kept_corrections_wait =
-      tx.keeps_rule("no record is corrected while a sweep is late", corrections_wait)
-    proved require kept_corrections_wait
-
-    is_officer = tx.role == Role.officer.code
-    forms_by_officer = forms.all_changes(before.forms, (_, _, _) => is_officer)
-    tx.guard_rule("only an officer defines a form", forms_by_officer)
-
-    filed_by_officer =
-      records.all_changes(before.records, (_, was, _) => was is not none or is_officer)
-    tx.guard_rule("only an officer files a record", filed_by_officer)
-
-    tx.guard_rule("only an officer corrects a record", corrects_none or is_officer)
-
-    events_by_officer = cases.all_changes(before.cases, (_, _, _) => is_officer)
-    tx.guard_rule("only an officer records an event", events_by_officer)
-
-    holds_by_legal = holds.all_changes(before.holds, (_, _, _) => tx.role == Role.legal.code)
-    tx.guard_rule("only legal staff place or release a hold", holds_by_legal)
-
-    only_released = holds.all_changes(before.holds, (_, was, new) => {
-      placed = was else return true
-      new is some(hold) and Hold { ..hold, released: none } == placed
-    })
-
-    kept_only_released = tx.keeps_rule("the only change to a hold is its release", only_released)
-    proved require kept_only_released
-  }
 }
