@@ -5,13 +5,13 @@ import time { Date }
 import server/saved_state { Tx }
 import ./history { Key }
 import ./hold
+import ./memory/footprint { bytes_in_a_batch }
 import ./memory/ledger
 import ./outcome { due_version, outcome }
 import ./record { Record }
 import ./schedule
 import ./state { State }
 import ./sweep
-import ./value { text_bytes }
 
 // A batch has to fit in the little memory that's left when the store is full.
 const max_batch_size = 250
@@ -52,9 +52,9 @@ fn batch_size(state: State, last_id: Str) -> Int {
   var size = 0, bytes = 0
   for row in state.records.all().after(last_id).limit(max_batch_size) {
     record = row.value()
-    bytes += bytes_in_memory(record)
+    bytes += bytes_in_a_batch(record)
     for version in 1..record.version {
-      bytes += mark_bytes + bytes_in_memory(state.earlier_version(row.key(), version))
+      bytes += mark_bytes + bytes_in_a_batch(state.earlier_version(row.key(), version))
     }
 
     if bytes > batch_bytes { break }
@@ -63,9 +63,6 @@ fn batch_size(state: State, last_id: Str) -> Int {
 
   max(size, 1)
 }
-
-// It's only an estimate.
-fn bytes_in_memory(version: Record) -> Int { 32 * version.values.size + text_bytes(version.values) }
 
 // Sweeps the next batch, and returns whether any records may be left. Holds are checked in the same
 // change as the edits, so one that's placed during a sweep counts from that moment.
@@ -183,7 +180,7 @@ fn rewrite_batch(edit state: State, edit tx: Tx) -> Bool {
   keys = state.history.to_rewrite(max_batch_size)
   var bytes = 0
   for done, key in keys {
-    bytes += bytes_in_memory(state.earlier_version(key.0, key.1))
+    bytes += bytes_in_a_batch(state.earlier_version(key.0, key.1))
     if done > 0 and bytes > batch_bytes { break }
     state.history.rewrite(key)
   }

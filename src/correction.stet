@@ -6,7 +6,7 @@ import ./record { Correction, Record }
 import ./schedule { fits }
 import ./value {
   Detail, Kind, Original, Value, coarsened, exact, finer_step_is_done, is_of, may_be, suits,
-  text_bytes,
+  total_text_size,
 }
 
 const max_versions = 20
@@ -36,7 +36,10 @@ pub fn refusal(holds: Holds, id: Str, record: Record, changes: Changes, new: Rec
     if value is not none and record.values[at] is :erased { return :erased }
   }
 
-  if new.version > max_versions or text_bytes(new.values) > max_text_bytes { return :too_large }
+  if new.version > max_versions or total_text_size(new.values) > max_text_bytes {
+    return :too_large
+  }
+
   none
 }
 

@@ -8,14 +8,14 @@ import ./record { Record }
 pub type Scope = record(Name) | case(Name) | subject(Name)
 pub Scope is Json
 
-pub type Reason = Text where 1 <= it.size <= 4_000
+pub type HoldReason = Text where 1 <= it.size <= 4_000
 
 // `by` is a user's id.
 pub data Signature { by: Text, at: Moment }
 pub Signature is Json
 
 // A hold is kept after its release, as the reason why a record was late to fade.
-pub data Hold { scope: Scope, reason: Reason, placed: Signature, released: Signature? = none }
+pub data Hold { scope: Scope, reason: HoldReason, placed: Signature, released: Signature? = none }
 
 // Only the holds that are in force are in these.
 pub data HoldIndexes {

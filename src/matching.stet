@@ -1,7 +1,7 @@
 // Whether a record meets a search's conditions, going only by what remains of it.
 import time { Date }
-import ./total { Term, may_all_be, true_total }
-import ./value { Amount, Dates, Original, Value, exact, may_be }
+import ./total { Term, true_total }
+import ./value { Amount, Dates, Original, Value, exact, may_all_be, may_be }
 
 // Both ends are included, and one that's none is open.
 pub data Bounds { from: Amount?, to: Amount? }

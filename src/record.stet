@@ -5,12 +5,12 @@ import server/store
 import ./form { Name }
 import ./value { Value }
 
-pub type Reason = mistake | amended
-pub Reason is Json
+pub type CorrectionReason = mistake | amended
+pub CorrectionReason is Json
 
 // Why a version was made, by which user, and when. It doesn't say what changed, since that would
 // outlast the detail: two values that have become the same band mustn't be known to differ.
-pub data Correction { reason: Reason, by: Text, at: Moment }
+pub data Correction { reason: CorrectionReason, by: Text, at: Moment }
 
 // One version of a record. `values` are in the order of the form's fields. They're the only copy
 // that the service has.

@@ -6,8 +6,7 @@ import ./form { Name }
 import ./matching { Verdict }
 import ./record { Record, RecordIndexes }
 import ./state { State }
-import ./total { may_all_be }
-import ./value { Original, Value, exact, may_be }
+import ./value { Original, Value, exact, may_all_be, may_be }
 
 // What an officer sent. `values` are in the order of the form's fields.
 pub data Filing { form: Name, case: Name, subject: Name?, filed_on: Date?, values: List<Original> }

@@ -1,5 +1,5 @@
 // When steps fall due, and what a record's values are once they have.
-part revisions
+part no_trace_proof
 
 import time { Date }
 import ./form { Field, Form, Step }

@@ -1,6 +1,6 @@
 // Computed fields, which add and subtract a record's numbers. One is never stored. It's worked out
 // from what remains each time that it's read, so it can't keep what its inputs have lost.
-import ./value { Original, Value, may_be }
+import ./value { Original, Value, may_all_be }
 
 // `at` is the position of a number field in its form.
 pub data Term { at: Size, is_subtracted: Bool }
@@ -16,11 +16,6 @@ pub spec fn true_total(originals: [Original], terms: [Term]) -> Int {
 spec fn true_share(originals: [Original], term: Term) -> Int {
   some(:number(amount)) = originals.get(term.at) else return 0
   if term.is_subtracted { -amount } else { amount }
-}
-
-// Whether a record that now has `values` could have been filed with `originals`.
-pub spec fn may_all_be(values: [Value], originals: [Original]) -> Bool {
-  values.size == originals.size and every at, stored in values { may_be(stored, originals[at]) }
 }
 
 pub fn total(values: [Value], terms: [Term]) -> Total {

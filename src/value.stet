@@ -22,7 +22,8 @@ pub type Value =
   | prefix(Text)
   | erased  // It may have been anything, even blank.
 
-pub fn text_bytes(values: [Value]) -> Int {
+// The size of all their texts and prefixes together, in UTF-8.
+pub fn total_text_size(values: [Value]) -> Int {
   values.sum(value => match value {
     :text(text) | :prefix(text) => text.size
     else => 0
@@ -53,6 +54,11 @@ pub spec fn may_be(value: Value, original: Original) -> Bool {
     :prefix(start) => original is :text(filed) and filed.starts_with(start)
     :erased => true
   }
+}
+
+// Whether a record that now has `values` could have been filed with `originals`.
+pub spec fn may_all_be(values: [Value], originals: [Original]) -> Bool {
+  values.size == originals.size and every at, stored in values { may_be(stored, originals[at]) }
 }
 
 pub type Width = Int where 2 <= it <= max_amount

@@ -1,16 +1,14 @@
-// How much more memory a version may take as it fades. Less detail can need more, in three ways:
-// - The store packs a small row, and there a band's ends may take more bytes than the number did.
-// - A row that grows too large to pack takes about ten times as much.
-// - A row that shrinks enough to be packed moves to new memory. Little of the old can be used again
-//   until the sweep is nearly over.
-//
-// The store doesn't tell a row's size. These sizes were measured, and
-// test/full_archive_sweeps_drawn_shapes.py checks them.
+// Estimates of a version's size, which the store doesn't tell. They differ because it packs a small
+// row into about a tenth of the memory, and unpacks it for a change to read.
+// - `unpacked_bytes` is a safe guess at what a write adds, until memory is next measured.
+// - `bytes_in_a_batch` is a rougher one, for how many versions a sweep can unpack at once.
+// - `to_fade` goes by packed sizes, since it's kept back for every version in the archive. Those
+//   were measured, and test/full_archive_sweeps_drawn_shapes.py checks them.
 import bytes
 import time { Date }
 import /src/form { Form }
 import /src/record { Record }
-import /src/value { Value, coarsened }
+import /src/value { Value, coarsened, total_text_size }
 
 const max_packed_bytes = 1_024
 
@@ -22,19 +20,29 @@ pub fn unpacked_bytes<T: Owned>(row: T) -> Int {
   bytes.memory_size(row) else panic("a row is plain data")
 }
 
-// The most that `version` may come to need beyond what it has, whichever steps fall due.
+// It counts only the values, since the rest is small and a batch's number of rows is limited too.
+pub fn bytes_in_a_batch(version: Record) -> Int {
+  32 * version.values.size + total_text_size(version.values)
+}
+
+// The most that `version` may come to need beyond what it has, whichever steps fall due. Less
+// detail can need more, in three ways:
+// - In a packed row, a band's ends may take more bytes than the number did.
+// - A row that grows too large to pack takes about ten times as much.
+// - A row that shrinks enough to be packed moves to new memory. Little of the old can be used again
+//   until the sweep is nearly over.
 pub fn to_fade(version: Record, form: Form) -> Int {
-  details = details_bytes(version)
+  details = packed_details_bytes(version)
 
   // Its packed size now, at its smallest, and at the largest that could be packed.
   var now = details, least = details, most = details, growth = 0
   for at, value in version.values {
     field = form.fields[at]
-    size = value_bytes(value)
+    size = packed_value_bytes(value)
     var smallest = size, largest = if size <= max_packed_bytes { size } else { 0 }
     for step in field.steps {
       if value is :blank | :erased { break }  // No step changes their size.
-      later = value_bytes(coarsened(value, field.kind, step.keep))
+      later = packed_value_bytes(coarsened(value, field.kind, step.keep))
       smallest = min(smallest, later)
       if later <= max_packed_bytes { largest = max(largest, later) }
     }
@@ -69,34 +77,34 @@ fn may_be_packed(size: Int) -> Bool { size - margin <= max_packed_bytes }
 fn may_be_unpacked(size: Int) -> Bool { size + margin > max_packed_bytes }
 
 // The packed size of all but its values.
-fn details_bytes(version: Record) -> Int {
-  subject = if version.subject is some(name) { text_bytes(name) } else { 0 }
-  made_by = if version.made_by is some(made) { text_bytes(made.by) + 9 } else { 0 }
-  text_bytes(version.form)
-    + text_bytes(version.case)
+fn packed_details_bytes(version: Record) -> Int {
+  subject = if version.subject is some(name) { packed_text_bytes(name) } else { 0 }
+  made_by = if version.made_by is some(made) { packed_text_bytes(made.by) + 9 } else { 0 }
+  packed_text_bytes(version.form)
+    + packed_text_bytes(version.case)
     + subject
-    + date_bytes(version.filed_on)
+    + packed_date_bytes(version.filed_on)
     + made_by
     + 5
 }
 
-fn value_bytes(value: Value) -> Int {
+fn packed_value_bytes(value: Value) -> Int {
   1 + match value {
     :blank | :erased => 0
-    :amounts(range) => number_bytes(range.low) + number_bytes(range.high)
-    :dates(range) => date_bytes(range.first) + date_bytes(range.last)
-    :text(text) | :prefix(text) => text_bytes(text)
+    :amounts(range) => packed_number_bytes(range.low) + packed_number_bytes(range.high)
+    :dates(range) => packed_date_bytes(range.first) + packed_date_bytes(range.last)
+    :text(text) | :prefix(text) => packed_text_bytes(text)
   }
 }
 
-fn text_bytes(text: Str) -> Int {
+fn packed_text_bytes(text: Str) -> Int {
   text.size + if text.size < 128 { 1 } else { 2 }
 }
 
-fn date_bytes(date: Date) -> Int { number_bytes(date.year) + 2 }
+fn packed_date_bytes(date: Date) -> Int { packed_number_bytes(date.year) + 2 }
 
 // Each byte has seven bits, and the sign takes one.
-fn number_bytes(number: Int) -> Int {
+fn packed_number_bytes(number: Int) -> Int {
   var size = 1, rest = (if number < 0 { ~number } else { number }) >> 6
   while rest > 0 {
     size += 1

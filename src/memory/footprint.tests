@@ -34,7 +34,7 @@ test "a small row that grows by one byte has its whole size kept" {
   expect needed(1, :number, :number(0), [:band(100)]) >= 18
 }
 
-test number_bytes {
+test packed_number_bytes {
   63                    => 1
   -64                   => 1
   64                    => 2

@@ -3,7 +3,7 @@ import error
 import server/http { Request, Response }
 import server/saved_state { Edit }
 import /src/access { Legal, Officer }
-import /src/hold { Reason }
+import /src/hold { HoldReason }
 import /src/state { State, database }
 import ./footprint { unpacked_bytes }
 import ./idempotency { bytes_for_key }
@@ -43,7 +43,7 @@ fn admit(before: State, edit state: State, memory: Memory, for_key: Int) {
 pub inline fn write_hold(
   request: Request,
   legal: Legal,
-  reason: Reason,
+  reason: HoldReason,
   place: Edit<State, Response>,
 ) -> Response {
   memory = measure()
@@ -62,7 +62,7 @@ pub inline fn write_hold(
 }
 
 // While any of the room is left, a hold gets in however long its reason is.
-fn admit_hold(edit ledger: Ledger, memory: Memory, reason: Reason) {
+fn admit_hold(edit ledger: Ledger, memory: Memory, reason: HoldReason) {
   // The store may keep the reason a second time, in the reply to an idempotency key.
   size = 2 * reason.size + 1_000
   if memory.is_past(:archive_full, ledger) {

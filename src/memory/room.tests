@@ -35,7 +35,7 @@ fn in_use(percent: Int, ledger: Ledger) -> Memory {
   Memory { limit: 200 << 20, lasting, with_requests: lasting, added: ledger.bytes_added() }
 }
 
-fn holds_that_fit(edit ledger: Ledger, percent: Int, reason: Reason) -> Int {
+fn holds_that_fit(edit ledger: Ledger, percent: Int, reason: HoldReason) -> Int {
   var count = 0
   loop {
     admit_hold(edit ledger, in_use(percent, ledger), reason) catch _ { return count }

@@ -5,7 +5,7 @@ import server/http { Request, Response }
 import server/verbs { Verbs }
 import /src/access { Custodian, Legal }
 import /src/form { invalid }
-import /src/hold { Hold, Reason, Scope, Signature }
+import /src/hold { Hold, HoldReason, Scope, Signature }
 import /src/memory/idempotency
 import /src/memory/room
 import /src/state { State, database }
@@ -45,7 +45,7 @@ fn reply_for(state: State, id: Str, hold: Hold) -> HoldReply {
   }
 }
 
-data NewHold is Json { scope: Scope, reason: Reason }
+data NewHold is Json { scope: Scope, reason: HoldReason }
 
 fn place(legal: Legal, request: Request, new: NewHold) -> Response {
   room.write_hold(request, legal, new.reason, (state, tx) => {

@@ -11,7 +11,7 @@ import /src/daily
 import /src/form { Form, Name }
 import /src/hold
 import /src/memory/room
-import /src/record { Correction, Reason, Record }
+import /src/record { Correction, CorrectionReason, Record }
 import /src/repeat { Filing }
 import /src/schedule
 import /src/state { State, database }
@@ -95,7 +95,7 @@ fn file(officer: Officer, request: Request, name: Name, new: NewRecord) -> Respo
 // A `subject` that's null is `some(none)`.
 data NewVersion {
   version: Int,
-  reason: Reason,
+  reason: CorrectionReason,
   values: Map<Text, json.Tree> = Map(),
   case: Name? = none,
   subject: Name?? = none,
@@ -203,7 +203,7 @@ data VersionReply {
   filed_on: Date,
   withdrawn: Bool,
   values: Map<Text, Known>,
-  reason: Reason?,
+  reason: CorrectionReason?,
   by: Text?,
   at: Moment?,
 }

@@ -10,7 +10,7 @@ pub type Change = revise(Form) | sweep(Events, Date)
 // may be, and go through the same history. After the next sweep, they're either whole, or just as
 // one of the form's steps would have left them by itself. And if they differed only in what a step
 // that's due removes, they're now the same.
-pub fn no_trace_after_revisions(
+pub fn steps_leave_no_trace(
   take form: Form,
   take first: List<Value>,
   take second: List<Value>,
