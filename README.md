@@ -56,8 +56,8 @@ api $researcher POST /forms/tax/search '{"where": {"income": {"from": 52000}}}'
 ```
 
 The last line of its output has both records. The held one is a `definite` match, since its income
-is still `{"state":"exact","value":52340}`. The other is only `possible`, since its income has become
-`{"state":"range","from":50000,"to":59999}`. Its `taxable` is now a range too.
+is still `{"state":"exact","value":52340}`. The other is only `possible`, since its income has
+become `{"state":"range","from":50000,"to":59999}`. Its `taxable` is now a range too.
 
 ## The API
 
